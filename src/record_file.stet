@@ -1,0 +1,134 @@
+// One file of fixed-size records, behind a cache of its pages.
+//
+// A record is seven 32-bit words and a checksum, all little-endian. A change stays in the cache
+// until `flush`, so that the caller can journal it first.
+import crc
+import io
+
+pub const record_bytes = 32
+const checksum_offset = 28
+const records_per_page = 128
+const page_bytes = records_per_page * record_bytes
+
+// A link to one of an edge's two ends has to fit in a word, which leaves 31 bits for a number.
+pub const max_records = (1 << 31) - 1
+
+// Records are numbered from 1, so that a word of 0 can stand for no record.
+pub type RecordNumber = Int where 1 <= it <= max_records
+pub type RecordCount = Int where 0 <= it <= max_records
+pub type Words = [u32; 7]
+
+// The store's files hold something that this program didn't write.
+pub data Damaged { problem: Text }
+
+type Page { bytes: List<u8>, is_dirty: Bool = false }
+
+pub type RecordFile {
+  file: io.File,
+  name: Text,
+  flushed_count: RecordCount,  // Anything in the file past this many records is left from a crash.
+  pub readonly count: RecordCount,
+  pages: Map<Int, Page> = Map(),
+  pub readonly dirty_page_count: Size = 0,
+  max_clean_pages: Size,
+}
+
+// `count` is the number of records that the file had after its last complete flush.
+pub fn RecordFile.new(
+  take file: io.File,
+  name: Str,
+  count: RecordCount,
+  max_clean_pages: Size,
+) -> RecordFile {
+  if file.size() < count * record_bytes { fail Damaged { problem: "the {name} file is too short" } }
+  RecordFile { file, name, flushed_count: count, count, max_clean_pages }
+}
+
+pub fn RecordFile.get(edit self, number: RecordNumber) -> Words {
+  if number > @count {
+    fail Damaged { problem: "the {@name} file has no record {number}" }
+  }
+
+  (page_number, offset) = locate(number)
+  if not @pages.has(page_number) { @load(page_number) }
+  decode(number, @pages[page_number].bytes[offset..offset + record_bytes])
+    else fail Damaged { problem: "record {number} of the {@name} file has a bad checksum" }
+}
+
+// Changes a record, or adds one at the end.
+pub fn RecordFile.put(edit self, number: RecordNumber, words: Words) {
+  require number <= @count + 1
+
+  (page_number, offset) = locate(number)
+  if not @pages.has(page_number) { @load(page_number) }
+  edit page = @pages[page_number]
+  page.bytes[offset..offset + record_bytes].copy_from(encode(number, words))
+  if not replace(edit page.is_dirty, true) { @dirty_page_count += 1 }
+  @count = max(@count, number)
+}
+
+// Writes the changed pages to the file, and makes them durable.
+pub fn RecordFile.flush(edit self) {
+  if @dirty_page_count == 0 { return }
+
+  // If an earlier run added blocks and then failed to sync them, writing over them may not be
+  // enough to save them. Cutting them off makes the disk start again.
+  @file.resize(@flushed_count * record_bytes)
+
+  dirty = @pages.filter_map((number, page) => if page.is_dirty { some(number) } else { none })
+  for page_number in dirty.sorted() {
+    used = @pages[page_number].bytes[..bytes_in_page(page_number, @count)]
+    @file.write_at(page_number * page_bytes, used)
+  }
+
+  @file.sync()
+  for page_number in dirty { @pages[page_number].is_dirty = false }
+  @dirty_page_count = 0
+  @flushed_count = @count
+}
+
+fn RecordFile.load(edit self, page_number: Int) {
+  if @pages.size - @dirty_page_count >= @max_clean_pages {
+    @pages.retain((_, page) => page.is_dirty)
+  }
+
+  var bytes = List.filled(page_bytes, u8(0))
+  size = bytes_in_page(page_number, @flushed_count)
+  if size > 0 and @file.read_at(page_number * page_bytes, edit bytes[..size]) < size {
+    fail Damaged { problem: "the {@name} file is too short" }
+  }
+
+  @pages[page_number] = Page { bytes }
+}
+
+// Returns a record's page, and its offset there.
+fn locate(number: RecordNumber) -> (Int, Int) {
+  ((number - 1) / records_per_page, (number - 1) % records_per_page * record_bytes)
+}
+
+// Returns how much of a page is in use, in a file of `count` records.
+fn bytes_in_page(page_number: Int, count: RecordCount) -> Int {
+  (count * record_bytes - page_number * page_bytes).clamp(0, page_bytes)
+}
+
+// The checksum starts from the record's number, so a record in the wrong place fails it too.
+fn checksum(number: RecordNumber, record: [u8]) -> u32 {
+  crc.crc32c(u32(number), record[..checksum_offset])
+}
+
+pub fn encode(number: RecordNumber, words: Words) -> [u8; record_bytes] {
+  var record = [u8(0); record_bytes]
+  for index, word in words { record.store_le32(4 * index, word) }
+  record.store_le32(checksum_offset, checksum(number, record))
+  record
+}
+
+// Returns none if the checksum is wrong.
+pub fn decode(number: RecordNumber, record: [u8]) -> Words? {
+  require record.size == record_bytes
+
+  if record.load_le32(checksum_offset) != checksum(number, record) { return none }
+  var words = [u32(0); 7]
+  for index in 0..7 { words[index] = record.load_le32(4 * index) }
+  words
+}
