@@ -1,0 +1,195 @@
+// Tables of records in one folder, changed in transactions that survive a crash.
+//
+// `commit` turns the writes since the last commit into one journal entry, and `sync` makes the
+// entries durable. Only a checkpoint writes to the tables' files, after which it starts a new
+// journal. So a journal with more than its first entry is one whose run didn't finish, and opening
+// the store replays it.
+import bytes { Bytes }
+import io
+import ./journal { Journal }
+import ./record_file { Damaged, RecordCount, RecordFile, RecordNumber, Words }
+
+pub table Table | noun: Str {
+  nodes         | "node"
+  edges         | "edge"
+  groups        | "group"
+  types         | "type"
+}
+
+pub type Positive = Int where it >= 1, "has to be 1 or more"
+
+// These are chosen when a store is created.
+pub data Settings {
+  crowded_at: Positive = 50,  // regroup a node once it has N edge ends
+  step_size: Positive = 16,   // move N edge ends in each step of a regrouping
+}
+
+// A record in use never has 0 as its first word. A free one does, and its second word links it to
+// the next free one.
+pub data Usage {
+  allocated: RecordCount = 0,
+  live: RecordCount = 0,
+  first_free: RecordNumber? = none,
+}
+
+// All that's stored outside the tables. Each journal entry has the whole of it.
+pub data Header { settings: Settings, usage: [Usage; 4] = [Usage {}; 4] }
+
+data Write { table: Table, number: RecordNumber, words: Words }
+data Entry { header: Header, writes: List<Write> = [] }
+
+Entry is Bytes { is_saved = true }
+
+pub type Access = read_only | writable
+
+// Tests make these small.
+pub data Tuning { max_clean_pages: Size = 1 << 16, checkpoint_bytes: Size = 64 << 20 }
+
+pub type NoStore {}
+pub type AlreadyExists {}
+pub data TableFull { table: Table }
+
+pub type Store {
+  _lock: io.Lock,
+  folder: Path,
+  tuning: Tuning,
+  journal: Journal,
+  files: List<RecordFile>,
+  change: Entry,  // The header as it is now, and the writes that haven't been committed.
+  scratch: List<u8> = [],
+}
+
+fn journal_path(folder: Path) -> Path { "{folder}/journal" }
+fn table_path(folder: Path, table: Table) -> Path { "{folder}/{table.name}" }
+
+// The journal comes last, since it's what makes a folder a store.
+pub fn create(folder: Path, settings: Settings) {
+  io.make_folders(folder)
+  _lock = io.lock("{folder}/")
+  if io.exists(journal_path(folder))
+      or Table.all.any(table => has_data(table_path(folder, table))) {
+    fail AlreadyExists {}
+  }
+
+  for table in Table.all { io.open_to_write(table_path(folder, table)).sync() }
+  _ = Journal.create(journal_path(folder), bytes.encode(Entry { header: Header { settings } }))
+}
+
+fn has_data(path: Path) -> Bool { io.stat(path) is some(stat) and stat.size > 0 }
+
+// Waits for its turn, which readers can share. After a crash a writer repairs the files, while a
+// reader only replays the journal into its cache.
+pub fn Store.open(folder: Path, access: Access, tuning: Tuning = Tuning {}) -> Store {
+  if not io.exists(journal_path(folder)) { fail NoStore {} }
+
+  lock = io.lock("{folder}/", shared: access is :read_only)
+  var files = List<RecordFile>(), header = Header { settings: Settings {} }, entry_count = 0
+  (journal, is_whole) = Journal.open(journal_path(folder), encoded => {
+    entry = bytes.try_decode<Entry>(encoded)
+      else fail Damaged { problem: "the journal has an entry that can't be read" }
+
+    if entry_count == 0 { files = open_tables(folder, access, entry.header, tuning) }
+    for write in entry.writes { files[Int(write.table)].put(write.number, write.words) }
+    header = entry.header
+    entry_count += 1
+  })
+
+  var store = Store { _lock: lock, folder, tuning, journal, files, change: Entry { header } }
+  if access is :writable and (entry_count > 1 or not is_whole) {
+    store.journal.secure()
+    store.checkpoint()
+  }
+
+  store
+}
+
+fn open_tables(folder: Path, access: Access, header: Header, tuning: Tuning) -> List<RecordFile> {
+  Table.all.map(table => {
+    path = table_path(folder, table)
+    file = match access {
+      :read_only => io.open(path)
+      :writable => io.open_to_write(path, create: false)
+    }
+
+    RecordFile(file, table.name, header.usage[Int(table)].allocated, tuning.max_clean_pages)
+  })
+}
+
+pub fn Store.settings(self) -> Settings { @change.header.settings }
+pub fn Store.usage(self, table: Table) -> Usage { @change.header.usage[Int(table)] }
+
+// Returns none if the record is free, or has never been used.
+pub fn Store.get(edit self, table: Table, number: RecordNumber) -> Words? {
+  if number > @usage(table).allocated { return none }
+  words = @files[Int(table)].get(number)
+  if words[0] == 0 { none } else { words }
+}
+
+// Changes a record that's in use.
+pub fn Store.put(edit self, table: Table, number: RecordNumber, words: Words) {
+  require words[0] != 0
+
+  @write(table, number, words)
+}
+
+// Stores a record in the place that was freed last, or else at the end.
+pub fn Store.insert(edit self, table: Table, words: Words) -> RecordNumber {
+  var usage = @usage(table)
+  number = usage.first_free else RecordNumber.of(usage.allocated + 1) else fail TableFull { table }
+  if usage.first_free is none {
+    usage.allocated = number
+  } else {
+    usage.first_free = @next_free(table, number)
+  }
+
+  usage.live += 1
+  @change.header.usage[Int(table)] = usage
+  @put(table, number, words)
+  number
+}
+
+// Frees a record that's in use.
+pub fn Store.remove(edit self, table: Table, number: RecordNumber) {
+  edit usage = @change.header.usage[Int(table)]
+  next = replace(edit usage.first_free, number)
+  usage.live -= 1
+  @write(table, number, [0, u32(next else 0), 0, 0, 0, 0, 0])
+}
+
+// Returns the record that follows this one on the table's free list.
+pub fn Store.next_free(edit self, table: Table, number: RecordNumber) -> RecordNumber? {
+  words = @files[Int(table)].get(number)
+  if words[0] != 0 {
+    fail Damaged { problem: "{table.noun} {number} is both free and in use" }
+  }
+
+  RecordNumber.of(Int(words[1]))
+}
+
+fn Store.write(edit self, table: Table, number: RecordNumber, words: Words) {
+  @files[Int(table)].put(number, words)
+  @change.writes.push(Write { table, number, words })
+}
+
+// Ends a transaction. A crash keeps all of its writes or none. There's no undoing one that fails
+// partway, other than by dropping the Store.
+pub fn Store.commit(edit self) {
+  @scratch.clear()
+  bytes.encode_to(@change, edit @scratch)
+  @journal.add(@scratch)
+  @change.writes.clear()
+}
+
+// Makes the committed transactions durable.
+pub fn Store.sync(edit self) { @journal.sync() }
+
+pub fn Store.is_checkpoint_due(self) -> Bool { @journal.synced_size >= @tuning.checkpoint_bytes }
+
+// Brings the tables' files up to date, and empties the journal.
+pub fn Store.checkpoint(edit self) {
+  require @change.writes.is_empty()
+
+  @journal.sync()
+  for edit file in @files { file.flush() }
+  @journal = Journal.create(journal_path(@folder), bytes.encode(@change))
+}

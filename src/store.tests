@@ -1,0 +1,101 @@
+import sim
+import system { FakeDisk }
+
+with Fs, Disk, FileInfo, FileControl = FakeDisk.new()
+
+fn words_of(value: u32) -> Words { [1, value, 0, 0, 0, 0, 0] }
+
+fn new_store() -> Store {
+  create("db", Settings {})
+  Store.open("db", :writable)
+}
+
+// Returns the value in each of a table's records, as a new reader sees it.
+fn stored_values(table: Table) -> List<u32?> {
+  var store = Store.open("db", :read_only)
+  List.filled_by(store.usage(table).allocated, index => store.get(table, index + 1).map(w => w[1]))
+}
+
+test "the record that was freed last is used first" {
+  var store = new_store()
+  for value in 1..=3 { expect store.insert(:edges, words_of(u32(value))) == value }
+  store.remove(:edges, 1)
+  store.remove(:edges, 3)
+  expect store.get(:edges, 3) is none and store.get(:edges, 4) is none
+  expect [7, 8, 9].map(value => store.insert(:edges, words_of(u32(value)))) == [3, 1, 4]
+  expect store.usage(:edges) == Usage { allocated: 4, live: 4 }
+}
+
+test "a full table refuses another record" {
+  var store = new_store()
+  store.change.header.usage[Int(Table.nodes)].allocated = record_file.max_records
+  expect store.insert(:nodes, words_of(1)) fails TableFull { table: :nodes }
+}
+
+test "a reader sees what was committed and synced, and repairs nothing" {
+  var store = new_store()
+  _ = store.insert(:nodes, words_of(7))
+  store.commit()
+  _ = store.insert(:nodes, words_of(8))
+  store.sync()
+  _ = take store
+
+  before = copy Fs.files
+  expect stored_values(:nodes) == [some(7)]
+  expect Fs.files == before and Fs.files["db/nodes"].is_empty()
+
+  _ = Store.open("db", :writable)
+  expect Fs.files["db/nodes"].size == 32
+  expect stored_values(:nodes) == [some(7)]
+}
+
+test "creating a store overwrites nothing" {
+  name = each("journal", "edges")
+  Fs.write_file("db/{name}", "mine")
+  expect create("db", Settings {}) fails AlreadyExists {}
+  expect Fs.files["db/{name}"] == "mine".bytes
+}
+
+test "a folder with no journal isn't a store" {
+  expect Store.open("db", :writable) fails NoStore {}
+}
+
+// Adds a record to each of two tables, and returns once that's durable.
+fn add_pair(edit saved: Int) {
+  var store = Store.open("db", :writable)
+  for table in [Table.nodes, Table.edges] { _ = store.insert(table, words_of(7)) }
+  store.commit()
+  store.sync()
+  saved += 1
+  store.checkpoint()
+}
+
+test "whatever fails, a transaction is whole, and a synced one is kept" {
+  create("db", Settings {})
+  var saved = 0
+  simulate(
+    () => for _ in 0..2 {
+      add_pair(edit saved) catch _ {}
+    }
+  )
+  add_pair(edit saved)
+  Disk.restart(Sim.below(4))
+
+  nodes = stored_values(:nodes)
+  expect nodes == stored_values(:edges) and nodes.all(value => value == 7)
+  expect saved <= nodes.size <= 3
+}
+
+test "a power cut at any moment leaves a transaction whole" {
+  create("db", Settings {})
+  var saved = 0
+  add_pair(edit saved)
+  Disk.power_loss_after = each(0..16)
+  add_pair(edit saved) catch _ {}
+  Disk.restart(each(0..8))
+  add_pair(edit saved)
+
+  nodes = stored_values(:nodes)
+  expect nodes == stored_values(:edges) and nodes.all(value => value == 7)
+  expect saved <= nodes.size <= 3
+}
