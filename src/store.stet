@@ -5,6 +5,7 @@
 // journal. So a journal with more than its first entry is one whose run didn't finish, and opening
 // the store replays it.
 import bytes { Bytes }
+import cli
 import io
 import ./journal { Journal }
 import ./record_file { Damaged, RecordCount, RecordFile, RecordNumber, Words }
@@ -23,6 +24,8 @@ pub data Settings {
   crowded_at: Positive = 50,  // regroup a node once it has N edge ends
   step_size: Positive = 16,   // move N edge ends in each step of a regrouping
 }
+
+pub Settings is cli.Cli { crowded_at as "--crowded-at N", step_size as "--step-size N" }
 
 // A record in use never has 0 as its first word. A free one does, and its second word links it to
 // the next free one.
@@ -45,8 +48,8 @@ pub type Access = read_only | writable
 // Tests make these small.
 pub data Tuning { max_clean_pages: Size = 1 << 16, checkpoint_bytes: Size = 64 << 20 }
 
-pub type NoStore {}
-pub type AlreadyExists {}
+pub data NoStore {}
+pub data AlreadyExists {}
 pub data TableFull { table: Table }
 
 pub type Store {

@@ -1,0 +1,36 @@
+// The commands, and what each one prints.
+import cli
+import ./graph { Graph }
+import ./records { NodeId }
+import ./store { Access, Settings }
+
+pub type Command =
+  | init(Settings)             // create an empty store
+  | add_node                   // add a node, and print its number
+  | delete_node(node: NodeId)  // delete a node
+  | counts(node: NodeId)       // print the edge counts that a node stores
+
+pub Command is cli.Cli
+
+pub fn Command.access(self) -> Access {
+  match self {
+    :init(_) | :add_node | :delete_node(_) => :writable
+    :counts(_) => :read_only
+  }
+}
+
+// Runs a command on an open graph, and adds its answer to `out`.
+pub fn execute(edit graph: Graph, command: Command, edit out: Text) {
+  match command {
+    :init(_) => fail store.AlreadyExists {}
+    :add_node => out.add("{graph.add_node()}\n")
+    :delete_node(id) => {
+      graph.delete_node(id)
+      out.add("deleted node {id}\n")
+    }
+    :counts(id) => {
+      node = graph.named_node(id)
+      out.add("node {id}: {node.counts[0]} out, {node.counts[1]} in\n")
+    }
+  }
+}
