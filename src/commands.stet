@@ -1,20 +1,23 @@
 // The commands, and what each one prints.
 import cli
 import ./graph { Graph }
-import ./records { NodeId }
+import ./records { EdgeId, NodeId }
 import ./store { Access, Settings }
+import ./type_names { TypeName }
 
 pub type Command =
-  | init(Settings)             // create an empty store
-  | add_node                   // add a node, and print its number
-  | delete_node(node: NodeId)  // delete a node
-  | counts(node: NodeId)       // print the edge counts that a node stores
+  | init(Settings)  // create an empty store
+  | add_node  // add a node, and print its number
+  | delete_node(node: NodeId)  // delete a node and its edges
+  | add_edge(source: NodeId, type: TypeName, target: NodeId)  // add an edge, and print its number
+  | delete_edge(edge: EdgeId)  // delete an edge
+  | counts(node: NodeId)  // print the edge counts that a node stores
 
 pub Command is cli.Cli
 
 pub fn Command.access(self) -> Access {
   match self {
-    :init(_) | :add_node | :delete_node(_) => :writable
+    :init(_) | :add_node | :delete_node(_) | :add_edge(_, _, _) | :delete_edge(_) => :writable
     :counts(_) => :read_only
   }
 }
@@ -25,8 +28,13 @@ pub fn execute(edit graph: Graph, command: Command, edit out: Text) {
     :init(_) => fail store.AlreadyExists {}
     :add_node => out.add("{graph.add_node()}\n")
     :delete_node(id) => {
-      graph.delete_node(id)
-      out.add("deleted node {id}\n")
+      edge_count = graph.delete_node(id)
+      out.add("deleted node {id} and {edge_count.with_noun("edge", "edges")}\n")
+    }
+    :add_edge(source, type_name, target) => out.add("{graph.add_edge(source, type_name, target)}\n")
+    :delete_edge(id) => {
+      graph.delete_edge(id)
+      out.add("deleted edge {id}\n")
     }
     :counts(id) => {
       node = graph.named_node(id)

@@ -1,23 +1,30 @@
 // A graph in a store. Each change is a transaction, and is durable once the store has been synced.
-import ./records { Node, NodeId }
-import ./store { Access, Store, Tuning }
+part chains
+
+import ./record_file { Damaged }
+import ./records { Direction, Edge, EdgeId, End, Link, Node, NodeId }
+import ./store { Access, Store, Table, Tuning }
+import ./type_names { TypeName, TypeNames }
 
 // A change or a question that's refused has changed nothing, so the Graph can still be used. After
 // any other failure it has to be dropped.
-pub type Refusal = no_node(NodeId)
+pub type Refusal = no_node(NodeId) | no_edge(EdgeId)
 
 pub Refusal is Shown {
   fn text(self) -> Text {
     match self {
       :no_node(id) => "there's no node {id}"
+      :no_edge(id) => "there's no edge {id}"
     }
   }
 }
 
-pub type Graph { store: Store }
+pub type Graph { store: Store, pub readonly types: TypeNames }
 
 pub fn Graph.open(folder: Path, access: Access, tuning: Tuning = Tuning {}) -> Graph {
-  Graph { store: Store.open(folder, access, tuning) }
+  var store = Store.open(folder, access, tuning)
+  types = TypeNames.load(edit store)
+  Graph { store, types }
 }
 
 pub fn Graph.sync(edit self) { @store.sync() }
@@ -29,13 +36,92 @@ pub fn Graph.add_node(edit self) -> NodeId {
   id
 }
 
-pub fn Graph.delete_node(edit self, id: NodeId) {
-  _ = @named_node(id)
+// Deletes a node together with its edges, and returns how many there were.
+pub fn Graph.delete_node(edit self, id: NodeId) -> Int {
+  var node = @named_node(id), edge_count = 0
+  while node.mixed is some(end) {
+    @remove_edge(end.edge)
+    edge_count += 1
+    node = @node(id)
+  }
+
   @store.remove(:nodes, Int(id))
+  @store.commit()
+  edge_count
+}
+
+pub fn Graph.add_edge(edit self, source: NodeId, type_name: TypeName, target: NodeId) -> EdgeId {
+  _ = @named_node(source)
+  _ = @named_node(target)
+
+  type_id = @types.find_or_add(edit @store, type_name)
+  edge = Edge { type_id, links: [Link { node: source }, Link { node: target }] }
+  id = EdgeId(@store.insert(:edges, edge.words()))
+  @attach(End { edge: id, direction: :outgoing }, edge)
+  @attach(End { edge: id, direction: :incoming }, edge)
+  @store.commit()
+  id
+}
+
+pub fn Graph.delete_edge(edit self, id: EdgeId) {
+  if @store.get(:edges, Int(id)) is none { fail Refusal.no_edge(id) }
+
+  @remove_edge(id)
   @store.commit()
 }
 
-// Reads a node that the user named.
-pub fn Graph.named_node(edit self, id: NodeId) -> Node {
-  Node.of_words(@store.get(:nodes, Int(id)) else fail Refusal.no_node(id))
+fn Graph.remove_edge(edit self, id: EdgeId) {
+  edge = @edge(id)
+  @detach(End { edge: id, direction: :outgoing }, edge)
+  @detach(End { edge: id, direction: :incoming }, edge)
+  @store.remove(:edges, Int(id))
 }
+
+// Puts one end of an edge on the right chain of its node, and counts it there.
+fn Graph.attach(edit self, end: End, edge: Edge) {
+  id = edge.link(end.direction).node
+  var node = @node(id)
+  @push_front(edit node.mixed, end)
+  node.count(end.direction) += 1
+  @put_node(id, node)
+}
+
+fn Graph.detach(edit self, end: End, edge: Edge) {
+  id = edge.link(end.direction).node
+  var node = @node(id)
+  @unlink(edit node.mixed, end)
+  count_down(edit node.count(end.direction), id)
+  @put_node(id, node)
+}
+
+fn count_down(edit count: u32, node: NodeId) {
+  if count == 0 {
+    fail Damaged { problem: "node {node} has more edges than it has counted" }
+  }
+
+  count -= 1
+}
+
+// Reads a node that the user named, which may well not exist.
+pub fn Graph.named_node(edit self, id: NodeId) -> Node {
+  words = @store.get(:nodes, Int(id)) else fail Refusal.no_node(id)
+  Node.of_words(words) else fail broken(:nodes, Int(id))
+}
+
+// These read a record that another one refers to, so it's damage if it isn't there.
+fn Graph.node(edit self, id: NodeId) -> Node {
+  words = @store.get(:nodes, Int(id)) else fail broken(:nodes, Int(id))
+  Node.of_words(words) else fail broken(:nodes, Int(id))
+}
+
+fn Graph.edge(edit self, id: EdgeId) -> Edge {
+  words = @store.get(:edges, Int(id)) else fail broken(:edges, Int(id))
+  Edge.of_words(words) else fail broken(:edges, Int(id))
+}
+
+fn broken(table: Table, number: Int) -> Damaged {
+  Damaged { problem: "{table.noun} {number} is missing or malformed" }
+}
+
+fn Graph.put_node(edit self, id: NodeId, node: Node) { @store.put(:nodes, Int(id), node.words()) }
+fn Graph.put_edge(edit self, id: EdgeId, edge: Edge) { @store.put(:edges, Int(id), edge.words()) }

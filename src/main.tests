@@ -1,5 +1,5 @@
 // These tests run the real main on a simulated machine.
-import server/scenarios { CommandResult, run_command }
+import server/scenarios { CommandResult, read_file_bytes, run_command }
 
 // Runs a scene on a machine that has an empty store in the folder db.
 fn with_store(settings: Str, scene: fn()) {
@@ -25,10 +25,46 @@ test "nodes are added and deleted, and a deleted node's number is used again" wi
     expect answer("add-node") == "1\n"
     expect answer("add-node") == "2\n"
     expect answer("counts 1") == "node 1: 0 out, 0 in\n"
-    expect answer("delete-node 1") == "deleted node 1\n"
+    expect answer("delete-node 1") == "deleted node 1 and 0 edges\n"
     expect run_command("db counts 1") == refused("there's no node 1")
     expect run_command("db delete-node 1") == refused("there's no node 1")
     expect answer("add-node") == "1\n"
+  })
+}
+
+// Node 1 has two parallel edges to node 2, a loop, and an edge from node 3.
+fn add_sample_graph() {
+  for _ in 0..3 { _ = answer("add-node") }
+  for index, edge in ["1 knows 2", "1 knows 2", "1 likes 1", "3 likes 1"] {
+    expect answer("add-edge {edge}") == "{index + 1}\n"
+  }
+}
+
+test "loops and parallel edges are counted as they come and go" with scenarios {
+  with_store("", () => {
+    add_sample_graph()
+    expect answer("counts 1") == "node 1: 3 out, 2 in\n"
+    expect answer("delete-edge 2") == "deleted edge 2\n"
+    expect answer("counts 2") == "node 2: 0 out, 1 in\n"
+    expect answer("delete-node 1") == "deleted node 1 and 3 edges\n"
+    expect answer("counts 2") == "node 2: 0 out, 0 in\n"
+    expect answer("counts 3") == "node 3: 0 out, 0 in\n"
+  })
+}
+
+fn store_files() -> List<List<u8>?> {
+  ["journal", "nodes", "edges", "groups", "types"].map(name => read_file_bytes("db/{name}"))
+}
+
+test "a refused command changes nothing" with scenarios {
+  with_store("", () => {
+    add_sample_graph()
+    before = store_files()
+    expect run_command("db add-edge 1 new 4") == refused("there's no node 4")
+    expect run_command("db add-edge 4 new 1") == refused("there's no node 4")
+    expect run_command("db delete-edge 5") == refused("there's no edge 5")
+    expect run_command("db add-edge 1 'two words' 2").exit_code == 2
+    expect store_files() == before
   })
 }
 
