@@ -25,6 +25,19 @@ fn Graph.unlink(edit self, edit first: End?, end: End) {
   }
 }
 
+// Visits each end on one of a node's chains. Each has to link back to the one before it, so even a
+// damaged chain can't lead around in a circle.
+fn Graph.walk<E>(edit self, node: NodeId, first: End?, visit: fn(End, Edge) fails E) {
+  var previous: End? = none, current = first
+  while current is some(end) {
+    edge = @edge(end.edge)
+    link = edge.link(end.direction)
+    if link.node != node or link.previous != previous { fail misplaced(end, node) }
+    visit(end, edge)
+    (previous, current) = (end, link.next)
+  }
+}
+
 fn Graph.change_link(edit self, end: End, change: fn(edit Link)) {
   var edge = @edge(end.edge)
   change(edit edge.link(end.direction))

@@ -1,6 +1,6 @@
 // The commands, and what each one prints.
 import cli
-import ./graph { Graph }
+import ./graph { Filter, Graph }
 import ./records { EdgeId, NodeId }
 import ./store { Access, Settings }
 import ./type_names { TypeName }
@@ -11,6 +11,7 @@ pub type Command =
   | delete_node(node: NodeId)  // delete a node and its edges
   | add_edge(source: NodeId, type: TypeName, target: NodeId)  // add an edge, and print its number
   | delete_edge(edge: EdgeId)  // delete an edge
+  | neighbors(node: NodeId, Filter)  // list a node's neighbors, and the records visited
   | counts(node: NodeId)  // print the edge counts that a node stores
 
 pub Command is cli.Cli
@@ -18,7 +19,7 @@ pub Command is cli.Cli
 pub fn Command.access(self) -> Access {
   match self {
     :init(_) | :add_node | :delete_node(_) | :add_edge(_, _, _) | :delete_edge(_) => :writable
-    :counts(_) => :read_only
+    :neighbors(_, _) | :counts(_) => :read_only
   }
 }
 
@@ -36,9 +37,27 @@ pub fn execute(edit graph: Graph, command: Command, edit out: Text) {
       graph.delete_edge(id)
       out.add("deleted edge {id}\n")
     }
+    :neighbors(id, filter) => print_neighbors(edit graph, id, filter, edit out)
     :counts(id) => {
       node = graph.named_node(id)
       out.add("node {id}: {node.counts[0]} out, {node.counts[1]} in\n")
     }
   }
+}
+
+fn print_neighbors(edit graph: Graph, id: NodeId, filter: Filter, edit out: Text) {
+  found = graph.neighbors(id, filter)
+  for neighbor in found.neighbors {
+    type_name = graph.types.name(neighbor.type_id)
+    out.add(
+      "{neighbor.end.direction.word} {type_name} node {neighbor.node} edge {neighbor.end.edge}\n"
+    )
+  }
+
+  out.add("visited {found.visited.size.with_noun("record", "records")}:")
+  for index, visit in found.visited {
+    out.add("{if index == 0 { "" } else { "," }} {visit.table.noun} {visit.number}")
+  }
+
+  out.add("\n")
 }

@@ -1,10 +1,11 @@
 // A graph in a store. Each change is a transaction, and is durable once the store has been synced.
-part chains
+part chains, neighbors
 
-import ./record_file { Damaged }
-import ./records { Direction, Edge, EdgeId, End, Link, Node, NodeId }
+import cli
+import ./record_file { Damaged, RecordNumber, Words }
+import ./records { Direction, Edge, EdgeId, End, Link, Node, NodeId, opposite }
 import ./store { Access, Store, Table, Tuning }
-import ./type_names { TypeName, TypeNames }
+import ./type_names { TypeId, TypeName, TypeNames }
 
 // A change or a question that's refused has changed nothing, so the Graph can still be used. After
 // any other failure it has to be dropped.
@@ -19,7 +20,11 @@ pub Refusal is Shown {
   }
 }
 
-pub type Graph { store: Store, pub readonly types: TypeNames }
+pub type Graph {
+  store: Store,
+  pub readonly types: TypeNames,
+  visited: List<Visit>? = none,  // The records that have been read, while `neighbors` is running.
+}
 
 pub fn Graph.open(folder: Path, access: Access, tuning: Tuning = Tuning {}) -> Graph {
   var store = Store.open(folder, access, tuning)
@@ -64,7 +69,7 @@ pub fn Graph.add_edge(edit self, source: NodeId, type_name: TypeName, target: No
 }
 
 pub fn Graph.delete_edge(edit self, id: EdgeId) {
-  if @store.get(:edges, Int(id)) is none { fail Refusal.no_edge(id) }
+  if @read(:edges, Int(id)) is none { fail Refusal.no_edge(id) }
 
   @remove_edge(id)
   @store.commit()
@@ -104,19 +109,25 @@ fn count_down(edit count: u32, node: NodeId) {
 
 // Reads a node that the user named, which may well not exist.
 pub fn Graph.named_node(edit self, id: NodeId) -> Node {
-  words = @store.get(:nodes, Int(id)) else fail Refusal.no_node(id)
+  words = @read(:nodes, Int(id)) else fail Refusal.no_node(id)
   Node.of_words(words) else fail broken(:nodes, Int(id))
 }
 
 // These read a record that another one refers to, so it's damage if it isn't there.
 fn Graph.node(edit self, id: NodeId) -> Node {
-  words = @store.get(:nodes, Int(id)) else fail broken(:nodes, Int(id))
+  words = @read(:nodes, Int(id)) else fail broken(:nodes, Int(id))
   Node.of_words(words) else fail broken(:nodes, Int(id))
 }
 
 fn Graph.edge(edit self, id: EdgeId) -> Edge {
-  words = @store.get(:edges, Int(id)) else fail broken(:edges, Int(id))
+  words = @read(:edges, Int(id)) else fail broken(:edges, Int(id))
   Edge.of_words(words) else fail broken(:edges, Int(id))
+}
+
+// Every read comes through here, so that the list of visits can't leave one out.
+fn Graph.read(edit self, table: Table, number: RecordNumber) -> Words? {
+  if edit @visited is some(visited) { visited.push(Visit { table, number }) }
+  @store.get(table, number)
 }
 
 fn broken(table: Table, number: Int) -> Damaged {

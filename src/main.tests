@@ -52,6 +52,20 @@ test "loops and parallel edges are counted as they come and go" with scenarios {
   })
 }
 
+test "neighbors are listed with the records visited" with scenarios {
+  with_store("", () => {
+    add_sample_graph()
+    visited = "visited 6 records: node 1, edge 4, edge 3, edge 3, edge 2, edge 1\n"
+    knows = "out knows node 2 edge 1\nout knows node 2 edge 2\n"
+    likes_in = "in likes node 1 edge 3\nin likes node 3 edge 4\n"
+    expect answer("neighbors 1") == "{knows}out likes node 1 edge 3\n{likes_in}{visited}"
+    expect answer("neighbors 1 --type knows") == knows + visited
+    expect answer("neighbors 1 --direction in") == likes_in + visited
+    expect answer("neighbors 1 --type hates") == "visited 1 record: node 1\n"
+    expect run_command("db neighbors 4") == refused("there's no node 4")
+  })
+}
+
 fn store_files() -> List<List<u8>?> {
   ["journal", "nodes", "edges", "groups", "types"].map(name => read_file_bytes("db/{name}"))
 }

@@ -1,0 +1,120 @@
+import system { FakeDisk }
+import ./store { Settings }
+
+with Fs, Disk, FileInfo, FileControl = FakeDisk.new()
+
+// The cache is as small as it can be, so that pages keep being dropped and read again.
+fn open_graph(access: Access) -> Graph { Graph.open("db", access, Tuning { max_clean_pages: 1 }) }
+
+fn new_graph(settings: Settings) -> Graph {
+  store.create("db", settings)
+  open_graph(:writable)
+}
+
+// The model is a plain list of edges, which every question searches from start to end.
+data ModelEdge { id: EdgeId, source: NodeId, type_name: Text, target: NodeId }
+data Model { nodes: List<NodeId> = [], edges: List<ModelEdge> = [] }
+
+fn Model.neighbors(self, node: NodeId, filter: Filter) -> List<(EdgeId, Direction, Text, NodeId)> {
+  var found = List<(EdgeId, Direction, Text, NodeId)>()
+  for edge in @edges.sorted_by(edge => edge.id) {
+    if filter.type_name is some(name) and name != edge.type_name { continue }
+    if edge.source == node and filter.direction != :incoming {
+      found.push((edge.id, :outgoing, edge.type_name, edge.target))
+    }
+
+    if edge.target == node and filter.direction != :outgoing {
+      found.push((edge.id, :incoming, edge.type_name, edge.source))
+    }
+  }
+
+  found
+}
+
+fn every_filter() -> List<Filter> {
+  names: List<TypeName?> = [none, "a", "b", "c"]
+  directions: List<Direction?> = [none, :outgoing, :incoming]
+  names.flat_map(type_name => directions.map(direction => Filter { type_name, direction }))
+}
+
+fn expect_agreement(edit graph: Graph, model: Model) {
+  for id in model.nodes {
+    node = graph.named_node(id)
+    expect node.count(:outgoing) == model.edges.count(edge => edge.source == id)
+    expect node.count(:incoming) == model.edges.count(edge => edge.target == id)
+
+    for filter in every_filter() {
+      found = graph.neighbors(id, filter)
+      listed = found.neighbors.map(
+        it => (it.end.edge, it.end.direction, Text(graph.types.name(it.type_id)), it.node)
+      )
+
+      expect listed == model.neighbors(id, filter)
+    }
+  }
+}
+
+// With so few nodes and types, loops and parallel edges are common.
+type Few = Int where 1 <= it <= 4
+type Kind = a | b | c
+
+type Step =
+  | add_node
+  | delete_node(Few)
+  | add_edges(source: Few, kind: Kind, target: Few, count: Few)
+  | delete_edge(pick: u8)
+  | reopen(after_checkpoint: Bool)
+
+fn take_step(edit graph: Graph, edit model: Model, step: Step) {
+  match step {
+    :add_node => {
+      id = graph.add_node()
+      expect not model.nodes.has(id)
+      model.nodes.push(id)
+    }
+    :delete_node(number) => {
+      id = NodeId(number)
+      if not model.nodes.has(id) {
+        expect graph.delete_node(id) fails Refusal.no_node(_)
+        return
+      }
+
+      count_before = model.edges.size
+      model.nodes.retain(node => node != id)
+      model.edges.retain(edge => edge.source != id and edge.target != id)
+      expect graph.delete_node(id) == count_before - model.edges.size
+    }
+    :add_edges(from, kind, to, count) => for _ in 0..count {
+      (source, target) = (NodeId(from), NodeId(to))
+      if not model.nodes.has(source) or not model.nodes.has(target) {
+        expect graph.add_edge(source, kind.name, target) fails Refusal.no_node(_)
+        return
+      }
+
+      id = graph.add_edge(source, kind.name, target)
+      expect not model.edges.any(edge => edge.id == id)
+      model.edges.push(ModelEdge { id, source, type_name: kind.name, target })
+    }
+    :delete_edge(pick) => if not model.edges.is_empty() {
+      id = model.edges.remove(Int(pick) % model.edges.size).id
+      graph.delete_edge(id)
+      expect graph.delete_edge(id) fails Refusal.no_edge(_)
+    }
+    :reopen(_) => {}
+  }
+}
+
+test "a graph agrees with a plain list of edges" (steps: List<Step>) {
+  var graph = new_graph(Settings {}), model = Model {}
+  for _ in 0..3 { take_step(edit graph, edit model, :add_node) }
+  for step in steps {
+    take_step(edit graph, edit model, step)
+    if step is :reopen(after_checkpoint) {
+      if after_checkpoint { graph.checkpoint() } else { graph.sync() }
+      _ = take graph
+      graph = open_graph(:writable)
+    }
+
+    expect_agreement(edit graph, model)
+  }
+}

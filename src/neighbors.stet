@@ -1,0 +1,55 @@
+// Finding a node's neighbors by following its chains.
+part of graph
+
+// A field that's none allows anything.
+pub data Filter {
+  type_name: TypeName? = none,   // only edges of this type
+  direction: Direction? = none,  // only edges in this direction
+}
+
+pub Filter is cli.Cli { type_name as "--type TYPE", direction as "--direction" }
+
+// One end of an edge, and the node at its other end.
+pub data Neighbor { end: End, type_id: TypeId, node: NodeId }
+
+pub data Visit { table: Table, number: Int }
+
+// The neighbors are in order of their edges' numbers, and the visits in the order they were made.
+pub data Neighborhood { neighbors: List<Neighbor>, visited: List<Visit> }
+
+pub fn Graph.neighbors(edit self, id: NodeId, filter: Filter) -> Neighborhood {
+  @visited = List<Visit>()
+  var neighbors = @find_neighbors(id, filter) catch Refusal(refusal) {
+    @visited = none
+    fail refusal
+  }
+
+  neighbors.sort_by_int(neighbor => 2 * Int(neighbor.end.edge) + Int(neighbor.end.direction))
+  Neighborhood { neighbors, visited: @visited.take() else panic("the list was set above") }
+}
+
+fn Graph.find_neighbors(edit self, id: NodeId, filter: Filter) -> List<Neighbor> {
+  node = @named_node(id)
+
+  // No edge has a type that has never been named.
+  wanted_type: TypeId? = if filter.type_name is some(name) {
+    @types.find(name) else return []
+  } else {
+    none
+  }
+
+  var found = List<Neighbor>()
+  @walk(id, node.mixed, (end, edge) => {
+    if allows(wanted_type, edge.type_id) and allows(filter.direction, end.direction) {
+      found.push(neighbor_at(end, edge))
+    }
+  })
+
+  found
+}
+
+fn allows<T: Equal>(wanted: T?, value: T) -> Bool { wanted is not some(only) or only == value }
+
+fn neighbor_at(end: End, edge: Edge) -> Neighbor {
+  Neighbor { end, type_id: edge.type_id, node: edge.link(opposite(end.direction)).node }
+}
