@@ -13,13 +13,14 @@ pub type Command =
   | delete_edge(edge: EdgeId)  // delete an edge
   | neighbors(node: NodeId, Filter)  // list a node's neighbors, and the records visited
   | counts(node: NodeId)  // print the edge counts that a node stores
+  | check  // check every record, link and count
 
 pub Command is cli.Cli
 
 pub fn Command.access(self) -> Access {
   match self {
     :init(_) | :add_node | :delete_node(_) | :add_edge(_, _, _) | :delete_edge(_) => :writable
-    :neighbors(_, _) | :counts(_) => :read_only
+    :neighbors(_, _) | :counts(_) | :check => :read_only
   }
 }
 
@@ -41,6 +42,11 @@ pub fn execute(edit graph: Graph, command: Command, edit out: Text) {
     :counts(id) => {
       node = graph.named_node(id)
       out.add("node {id}: {node.counts[0]} out, {node.counts[1]} in\n")
+    }
+    :check => {
+      totals = graph.audit()
+      out.add("ok: {totals.nodes.with_noun("node", "nodes")}, ")
+      out.add("{totals.edges.with_noun("edge", "edges")}\n")
     }
   }
 }

@@ -1,6 +1,7 @@
 // A graph in a store. Each change is a transaction, and is durable once the store has been synced.
-part chains, neighbors
+part audit, chains, neighbors
 
+import bitset { BitSet }
 import cli
 import ./record_file { Damaged, RecordNumber, Words }
 import ./records { Direction, Edge, EdgeId, End, Link, Node, NodeId, opposite }

@@ -38,6 +38,9 @@ fn every_filter() -> List<Filter> {
 }
 
 fn expect_agreement(edit graph: Graph, model: Model) {
+  totals = graph.audit()
+  expect totals.nodes == model.nodes.size and totals.edges == model.edges.size
+
   for id in model.nodes {
     node = graph.named_node(id)
     expect node.count(:outgoing) == model.edges.count(edge => edge.source == id)
@@ -117,4 +120,43 @@ test "a graph agrees with a plain list of edges" (steps: List<Step>) {
 
     expect_agreement(edit graph, model)
   }
+}
+
+// Has a loop, parallel edges, two types, and a free node and edge.
+fn sample_graph(settings: Settings) -> Graph {
+  var graph = new_graph(settings)
+  [one, two, three] = List.filled_by(3, _ => graph.add_node()) else panic("there are three")
+  _ = graph.add_edge(one, "a", two)
+  _ = graph.add_edge(one, "a", two)
+  _ = graph.add_edge(one, "b", one)
+  _ = graph.add_edge(two, "b", one)
+  _ = graph.add_edge(three, "a", one)
+  _ = graph.delete_node(three)
+  graph
+}
+
+// These changes have good checksums, as a bug's would.
+test "the audit notices a change to any link or count" {
+  var graph = sample_graph(Settings {})
+  (table, number, index) =
+    each((Table.nodes, each(1, 2), each(1..4)), (Table.edges, each(1..=4), each(1..7)))
+
+  var words = graph.store.get(table, number) else panic("the sample has it")
+  value = u32(each(0..12))
+  if words[index] == value { return }
+  words[index] = value
+  graph.store.put(table, number, words)
+  expect graph.audit() fails Damaged { .. }
+}
+
+test "the audit notices an edge that's linked at only one end" {
+  var graph = sample_graph(Settings {})
+  graph.detach(End { edge: 1, direction: each(Direction.all) }, graph.edge(1))
+  expect graph.audit() fails Damaged { problem: "edge 1 can't be reached from one of its ends" }
+}
+
+test "the audit notices a record that was freed twice" {
+  var graph = sample_graph(Settings {})
+  graph.store.remove(:edges, 5)
+  expect graph.audit() fails Damaged { problem: "the free list of the edges file is wrong" }
 }

@@ -1,5 +1,5 @@
 // These tests run the real main on a simulated machine.
-import server/scenarios { CommandResult, read_file_bytes, run_command }
+import server/scenarios { CommandResult, read_file_bytes, run_command, write_file }
 
 // Runs a scene on a machine that has an empty store in the folder db.
 fn with_store(settings: Str, scene: fn()) {
@@ -79,6 +79,26 @@ test "a refused command changes nothing" with scenarios {
     expect run_command("db delete-edge 5") == refused("there's no edge 5")
     expect run_command("db add-edge 1 'two words' 2").exit_code == 2
     expect store_files() == before
+  })
+}
+
+test "damage to any file is reported" with scenarios {
+  path = "db/{each("journal", "nodes", "edges", "types")}"
+  is_cut = each(true, false)
+  with_store("", () => {
+    add_sample_graph()
+    expect answer("check") == "ok: 3 nodes, 4 edges\n"
+
+    var contents = read_file_bytes(path) else panic("init made it")
+    if is_cut { _ = contents.pop() } else { contents[30] ^= 1 }
+    write_file(path, contents)
+    for command in ["check", "neighbors 1", "delete-node 1"] {
+      outcome = run_command("db {command}")
+      expect outcome.exit_code == 4 and outcome.stdout == ""
+      expect outcome.stderr.starts_with("edges: the store is damaged: ")
+    }
+
+    expect read_file_bytes(path) == contents
   })
 }
 

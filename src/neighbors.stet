@@ -24,7 +24,7 @@ pub fn Graph.neighbors(edit self, id: NodeId, filter: Filter) -> Neighborhood {
     fail refusal
   }
 
-  neighbors.sort_by_int(neighbor => 2 * Int(neighbor.end.edge) + Int(neighbor.end.direction))
+  neighbors.sort_by_int(neighbor => neighbor.end.rank())
   Neighborhood { neighbors, visited: @visited.take() else panic("the list was set above") }
 }
 

@@ -35,13 +35,16 @@ pub data Node {
   counts: [u32; 2] = [0, 0],
 }
 
+// Numbers the ends, by edge and then by direction.
+pub fn End.rank(self) -> Size { 2 * Int(@edge) + Int(@direction) }
+
 pub fn Edge.link(self, direction: Direction) -> edit Link { @links[Int(direction)] }
 pub fn Node.count(self, direction: Direction) -> edit u32 { @counts[Int(direction)] }
 
 pub fn Node.words(self) -> Words { [1, end_word(@mixed), @counts[0], @counts[1], 0, 0, 0] }
 
 pub fn Node.of_words(words: Words) -> Node? {
-  Node { mixed: end_of(words[1]), counts: [words[2], words[3]] }
+  Node { mixed: try end_of(words[1]), counts: [words[2], words[3]] }
 }
 
 pub fn Edge.words(self) -> Words {
@@ -58,30 +61,24 @@ pub fn Edge.words(self) -> Words {
 }
 
 pub fn Edge.of_words(words: Words) -> Edge? {
-  source = Link {
-    node: try NodeId.of(words[1]),
-    previous: end_of(words[2]),
-    next: end_of(words[3]),
-  }
-
-  target = Link {
-    node: try NodeId.of(words[4]),
-    previous: end_of(words[5]),
-    next: end_of(words[6]),
-  }
-
+  source = try link_of(words[1], words[2], words[3])
+  target = try link_of(words[4], words[5], words[6])
   Edge { type_id: try TypeId.of(words[0]), links: [source, target] }
 }
 
-fn end_word(end: End?) -> u32 {
-  if end is some(it) { u32(2 * Int(it.edge) + Int(it.direction)) } else { 0 }
+fn link_of(node: u32, previous: u32, next: u32) -> Link? {
+  Link { node: try NodeId.of(node), previous: try end_of(previous), next: try end_of(next) }
 }
 
-fn end_of(word: u32) -> End? {
-  End {
-    edge: try EdgeId.of(word / 2),
-    direction: if word % 2 == 0 { :outgoing } else { :incoming },
-  }
+fn end_word(end: End?) -> u32 {
+  if end is some(it) { u32(it.rank()) } else { 0 }
+}
+
+// The outer optional is none for a word that `end_word` never gives.
+fn end_of(word: u32) -> End?? {
+  if word == 0 { return some(none) }
+  direction: Direction = if word % 2 == 0 { :outgoing } else { :incoming }
+  some(some(End { edge: try EdgeId.of(word / 2), direction }))
 }
 
 // Every record reads back as it was written, and none is taken for a free one.
