@@ -41,12 +41,13 @@ pub fn execute(edit graph: Graph, command: Command, edit out: Text) {
     :neighbors(id, filter) => print_neighbors(edit graph, id, filter, edit out)
     :counts(id) => {
       node = graph.named_node(id)
-      out.add("node {id}: {node.counts[0]} out, {node.counts[1]} in\n")
+      out.add("node {id}: {node.counts[0]} out, {node.counts[1]} in, {node.layout().name}\n")
     }
     :check => {
       totals = graph.audit()
       out.add("ok: {totals.nodes.with_noun("node", "nodes")}, ")
-      out.add("{totals.edges.with_noun("edge", "edges")}\n")
+      out.add("{totals.edges.with_noun("edge", "edges")}, ")
+      out.add("{totals.groups.with_noun("group", "groups")}\n")
     }
   }
 }

@@ -1,10 +1,12 @@
 // A graph in a store. Each change is a transaction, and is durable once the store has been synced.
-part audit, chains, neighbors
+part audit, chains, groups, neighbors, regroup
 
 import bitset { BitSet }
 import cli
 import ./record_file { Damaged, RecordNumber, Words }
-import ./records { Direction, Edge, EdgeId, End, Link, Node, NodeId, opposite }
+import ./records {
+  Direction, Edge, EdgeId, End, Group, GroupId, Layout, Link, Node, NodeId, opposite,
+}
 import ./store { Access, Store, Table, Tuning }
 import ./type_names { TypeId, TypeName, TypeNames }
 
@@ -30,7 +32,9 @@ pub type Graph {
 pub fn Graph.open(folder: Path, access: Access, tuning: Tuning = Tuning {}) -> Graph {
   var store = Store.open(folder, access, tuning)
   types = TypeNames.load(edit store)
-  Graph { store, types }
+  var graph = Graph { store, types }
+  if access is :writable { graph.finish_regrouping() }
+  graph
 }
 
 pub fn Graph.sync(edit self) { @store.sync() }
@@ -45,7 +49,7 @@ pub fn Graph.add_node(edit self) -> NodeId {
 // Deletes a node together with its edges, and returns how many there were.
 pub fn Graph.delete_node(edit self, id: NodeId) -> Int {
   var node = @named_node(id), edge_count = 0
-  while node.mixed is some(end) {
+  while @first_end(id, node) is some(end) {
     @remove_edge(end.edge)
     edge_count += 1
     node = @node(id)
@@ -56,6 +60,13 @@ pub fn Graph.delete_node(edit self, id: NodeId) -> Int {
   edge_count
 }
 
+fn Graph.first_end(edit self, id: NodeId, node: Node) -> End? {
+  if not node.is_crowded { return node.mixed }
+  group = (try @next_group(id, node, none)).group
+  group.chain(:outgoing).first else group.chain(:incoming).first
+}
+
+// Also regroups either node, if this edge crowds it.
 pub fn Graph.add_edge(edit self, source: NodeId, type_name: TypeName, target: NodeId) -> EdgeId {
   _ = @named_node(source)
   _ = @named_node(target)
@@ -65,7 +76,11 @@ pub fn Graph.add_edge(edit self, source: NodeId, type_name: TypeName, target: No
   id = EdgeId(@store.insert(:edges, edge.words()))
   @attach(End { edge: id, direction: :outgoing }, edge)
   @attach(End { edge: id, direction: :incoming }, edge)
+  @mark_if_crowded(source)
+  @mark_if_crowded(target)
   @store.commit()
+
+  @finish_regrouping()
   id
 }
 
@@ -87,7 +102,12 @@ fn Graph.remove_edge(edit self, id: EdgeId) {
 fn Graph.attach(edit self, end: End, edge: Edge) {
   id = edge.link(end.direction).node
   var node = @node(id)
-  @push_front(edit node.mixed, end)
+  match node.layout() {
+    :mixed => @push_front(edit node.mixed, end)
+    :regrouped => @join_group(id, edit node, end, edge.type_id)
+    :regrouping => fail not_regrouping(id)
+  }
+
   node.count(end.direction) += 1
   @put_node(id, node)
 }
@@ -95,7 +115,12 @@ fn Graph.attach(edit self, end: End, edge: Edge) {
 fn Graph.detach(edit self, end: End, edge: Edge) {
   id = edge.link(end.direction).node
   var node = @node(id)
-  @unlink(edit node.mixed, end)
+  match node.layout() {
+    :mixed => @unlink(edit node.mixed, end)
+    :regrouped => @leave_group(id, edit node, end, edge.type_id)
+    :regrouping => fail not_regrouping(id)
+  }
+
   count_down(edit node.count(end.direction), id)
   @put_node(id, node)
 }
@@ -125,6 +150,11 @@ fn Graph.edge(edit self, id: EdgeId) -> Edge {
   Edge.of_words(words) else fail broken(:edges, Int(id))
 }
 
+fn Graph.group(edit self, id: GroupId) -> Group {
+  words = @read(:groups, Int(id)) else fail broken(:groups, Int(id))
+  Group.of_words(words) else fail broken(:groups, Int(id))
+}
+
 // Every read comes through here, so that the list of visits can't leave one out.
 fn Graph.read(edit self, table: Table, number: RecordNumber) -> Words? {
   if edit @visited is some(visited) { visited.push(Visit { table, number }) }
@@ -137,3 +167,7 @@ fn broken(table: Table, number: Int) -> Damaged {
 
 fn Graph.put_node(edit self, id: NodeId, node: Node) { @store.put(:nodes, Int(id), node.words()) }
 fn Graph.put_edge(edit self, id: EdgeId, edge: Edge) { @store.put(:edges, Int(id), edge.words()) }
+
+fn Graph.put_group(edit self, id: GroupId, group: Group) {
+  @store.put(:groups, Int(id), group.words())
+}

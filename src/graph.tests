@@ -13,7 +13,7 @@ fn new_graph(settings: Settings) -> Graph {
 
 // The model is a plain list of edges, which every question searches from start to end.
 data ModelEdge { id: EdgeId, source: NodeId, type_name: Text, target: NodeId }
-data Model { nodes: List<NodeId> = [], edges: List<ModelEdge> = [] }
+data Model { nodes: List<NodeId> = [], edges: List<ModelEdge> = [], crowded: Set<NodeId> = Set() }
 
 fn Model.neighbors(self, node: NodeId, filter: Filter) -> List<(EdgeId, Direction, Text, NodeId)> {
   var found = List<(EdgeId, Direction, Text, NodeId)>()
@@ -45,6 +45,7 @@ fn expect_agreement(edit graph: Graph, model: Model) {
     node = graph.named_node(id)
     expect node.count(:outgoing) == model.edges.count(edge => edge.source == id)
     expect node.count(:incoming) == model.edges.count(edge => edge.target == id)
+    expect node.is_crowded == model.crowded.has(id)
 
     for filter in every_filter() {
       found = graph.neighbors(id, filter)
@@ -53,12 +54,19 @@ fn expect_agreement(edit graph: Graph, model: Model) {
       )
 
       expect listed == model.neighbors(id, filter)
+
+      // A regrouped node reads the edges that it lists, and no others.
+      if node.layout() is :regrouped {
+        walked = found.visited.filter(visit => visit.table is :edges).map(visit => visit.number)
+        expect walked.sorted() == listed.map(it => Int(it.0))
+      }
     }
   }
 }
 
 // With so few nodes and types, loops and parallel edges are common.
 type Few = Int where 1 <= it <= 4
+type Threshold = Int where 1 <= it <= 12
 type Kind = a | b | c
 
 type Step =
@@ -83,6 +91,7 @@ fn take_step(edit graph: Graph, edit model: Model, step: Step) {
       }
 
       count_before = model.edges.size
+      _ = model.crowded.swap_remove(id)
       model.nodes.retain(node => node != id)
       model.edges.retain(edge => edge.source != id and edge.target != id)
       expect graph.delete_node(id) == count_before - model.edges.size
@@ -97,6 +106,12 @@ fn take_step(edit graph: Graph, edit model: Model, step: Step) {
       id = graph.add_edge(source, kind.name, target)
       expect not model.edges.any(edge => edge.id == id)
       model.edges.push(ModelEdge { id, source, type_name: kind.name, target })
+      for node in [source, target] {
+        if model.neighbors(node, Filter {}).size >= graph.store.settings().crowded_at {
+          model.crowded.add(node)
+          expect graph.named_node(node).layout() is :regrouped
+        }
+      }
     }
     :delete_edge(pick) => if not model.edges.is_empty() {
       id = model.edges.remove(Int(pick) % model.edges.size).id
@@ -107,8 +122,12 @@ fn take_step(edit graph: Graph, edit model: Model, step: Step) {
   }
 }
 
-test "a graph agrees with a plain list of edges" (steps: List<Step>) {
-  var graph = new_graph(Settings {}), model = Model {}
+test "a graph agrees with a plain list of edges" (
+  steps: List<Step>,
+  crowded_at: Threshold,
+  step_size: Few,
+) {
+  var graph = new_graph(Settings { crowded_at, step_size }), model = Model {}
   for _ in 0..3 { take_step(edit graph, edit model, :add_node) }
   for step in steps {
     take_step(edit graph, edit model, step)
@@ -122,9 +141,9 @@ test "a graph agrees with a plain list of edges" (steps: List<Step>) {
   }
 }
 
-// Has a loop, parallel edges, two types, and a free node and edge.
-fn sample_graph(settings: Settings) -> Graph {
-  var graph = new_graph(settings)
+// Node 1 is regrouped, and node 2 isn't. There's a loop, parallel edges, and a free node and edge.
+fn sample_graph() -> Graph {
+  var graph = new_graph(Settings { crowded_at: 5 })
   [one, two, three] = List.filled_by(3, _ => graph.add_node()) else panic("there are three")
   _ = graph.add_edge(one, "a", two)
   _ = graph.add_edge(one, "a", two)
@@ -137,9 +156,12 @@ fn sample_graph(settings: Settings) -> Graph {
 
 // These changes have good checksums, as a bug's would.
 test "the audit notices a change to any link or count" {
-  var graph = sample_graph(Settings {})
-  (table, number, index) =
-    each((Table.nodes, each(1, 2), each(1..4)), (Table.edges, each(1..=4), each(1..7)))
+  var graph = sample_graph()
+  (table, number, index) = each(
+    (Table.nodes, each(1, 2), each(1..5)),
+    (Table.groups, each(1, 2), each(1..7)),
+    (Table.edges, each(1..=4), each(1..7)),
+  )
 
   var words = graph.store.get(table, number) else panic("the sample has it")
   value = u32(each(0..12))
@@ -150,13 +172,13 @@ test "the audit notices a change to any link or count" {
 }
 
 test "the audit notices an edge that's linked at only one end" {
-  var graph = sample_graph(Settings {})
+  var graph = sample_graph()
   graph.detach(End { edge: 1, direction: each(Direction.all) }, graph.edge(1))
   expect graph.audit() fails Damaged { problem: "edge 1 can't be reached from one of its ends" }
 }
 
 test "the audit notices a record that was freed twice" {
-  var graph = sample_graph(Settings {})
+  var graph = sample_graph()
   graph.store.remove(:edges, 5)
   expect graph.audit() fails Damaged { problem: "the free list of the edges file is wrong" }
 }

@@ -24,7 +24,7 @@ test "nodes are added and deleted, and a deleted node's number is used again" wi
   with_store("", () => {
     expect answer("add-node") == "1\n"
     expect answer("add-node") == "2\n"
-    expect answer("counts 1") == "node 1: 0 out, 0 in\n"
+    expect answer("counts 1") == "node 1: 0 out, 0 in, mixed\n"
     expect answer("delete-node 1") == "deleted node 1 and 0 edges\n"
     expect run_command("db counts 1") == refused("there's no node 1")
     expect run_command("db delete-node 1") == refused("there's no node 1")
@@ -43,12 +43,12 @@ fn add_sample_graph() {
 test "loops and parallel edges are counted as they come and go" with scenarios {
   with_store("", () => {
     add_sample_graph()
-    expect answer("counts 1") == "node 1: 3 out, 2 in\n"
+    expect answer("counts 1") == "node 1: 3 out, 2 in, mixed\n"
     expect answer("delete-edge 2") == "deleted edge 2\n"
-    expect answer("counts 2") == "node 2: 0 out, 1 in\n"
+    expect answer("counts 2") == "node 2: 0 out, 1 in, mixed\n"
     expect answer("delete-node 1") == "deleted node 1 and 3 edges\n"
-    expect answer("counts 2") == "node 2: 0 out, 0 in\n"
-    expect answer("counts 3") == "node 3: 0 out, 0 in\n"
+    expect answer("counts 2") == "node 2: 0 out, 0 in, mixed\n"
+    expect answer("counts 3") == "node 3: 0 out, 0 in, mixed\n"
   })
 }
 
@@ -63,6 +63,30 @@ test "neighbors are listed with the records visited" with scenarios {
     expect answer("neighbors 1 --direction in") == likes_in + visited
     expect answer("neighbors 1 --type hates") == "visited 1 record: node 1\n"
     expect run_command("db neighbors 4") == refused("there's no node 4")
+  })
+}
+
+test "a crowded node is regrouped, and a question then walks only the chains it needs"
+    with scenarios {
+  with_store("--crowded-at 5", () => {
+    add_sample_graph()
+    expect answer("counts 1") == "node 1: 3 out, 2 in, regrouped\n"
+    expect answer("counts 2") == "node 2: 0 out, 2 in, mixed\n"
+    expect answer("neighbors 1 --type knows") == """
+      out knows node 2 edge 1
+      out knows node 2 edge 2
+      visited 4 records: node 1, group 2, edge 1, edge 2
+
+      """
+    expect answer("neighbors 1 --type likes --direction out") == """
+      out likes node 1 edge 3
+      visited 4 records: node 1, group 2, group 1, edge 3
+
+      """
+
+    for edge in 1..=4 { _ = answer("delete-edge {edge}") }
+    expect answer("counts 1") == "node 1: 0 out, 0 in, regrouped\n"
+    expect answer("check") == "ok: 3 nodes, 0 edges, 0 groups\n"
   })
 }
 
@@ -83,11 +107,11 @@ test "a refused command changes nothing" with scenarios {
 }
 
 test "damage to any file is reported" with scenarios {
-  path = "db/{each("journal", "nodes", "edges", "types")}"
+  path = "db/{each("journal", "nodes", "edges", "groups", "types")}"
   is_cut = each(true, false)
-  with_store("", () => {
+  with_store("--crowded-at 5", () => {
     add_sample_graph()
-    expect answer("check") == "ok: 3 nodes, 4 edges\n"
+    expect answer("check") == "ok: 3 nodes, 4 edges, 2 groups\n"
 
     var contents = read_file_bytes(path) else panic("init made it")
     if is_cut { _ = contents.pop() } else { contents[30] ^= 1 }

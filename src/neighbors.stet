@@ -38,6 +38,7 @@ fn Graph.find_neighbors(edit self, id: NodeId, filter: Filter) -> List<Neighbor>
     none
   }
 
+  // Once the node is regrouped, its mixed chain is empty.
   var found = List<Neighbor>()
   @walk(id, node.mixed, (end, edge) => {
     if allows(wanted_type, edge.type_id) and allows(filter.direction, end.direction) {
@@ -45,7 +46,20 @@ fn Graph.find_neighbors(edit self, id: NodeId, filter: Filter) -> List<Neighbor>
     }
   })
 
+  for placed in @groups_of_type(id, node, wanted_type) {
+    for direction in Direction.all {
+      if allows(filter.direction, direction) {
+        @walk_group(placed.group, direction, (end, edge) => found.push(neighbor_at(end, edge)))
+      }
+    }
+  }
+
   found
+}
+
+fn Graph.groups_of_type(edit self, id: NodeId, node: Node, wanted: TypeId?) -> List<PlacedGroup> {
+  type_id = wanted else return @all_groups(id, node)
+  if @find_group(id, node, type_id).found is some(placed) { [placed] } else { [] }
 }
 
 fn allows<T: Equal>(wanted: T?, value: T) -> Bool { wanted is not some(only) or only == value }

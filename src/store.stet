@@ -36,7 +36,11 @@ pub data Usage {
 }
 
 // All that's stored outside the tables. Each journal entry has the whole of it.
-pub data Header { settings: Settings, usage: [Usage; 4] = [Usage {}; 4] }
+pub data Header {
+  settings: Settings,
+  usage: [Usage; 4] = [Usage {}; 4],
+  regrouping: List<RecordNumber> = [],  // The nodes whose regrouping has begun and not finished.
+}
 
 data Write { table: Table, number: RecordNumber, words: Words }
 data Entry { header: Header, writes: List<Write> = [] }
@@ -119,6 +123,7 @@ fn open_tables(folder: Path, access: Access, header: Header, tuning: Tuning) -> 
 }
 
 pub fn Store.settings(self) -> Settings { @change.header.settings }
+pub fn Store.regrouping(self) -> edit List<RecordNumber> { @change.header.regrouping }
 pub fn Store.usage(self, table: Table) -> Usage { @change.header.usage[Int(table)] }
 
 // Returns none if the record is free, or has never been used.

@@ -4,4 +4,4 @@ set -eu
 
 "$PROGRAM" db init
 test "$("$PROGRAM" db add-node)" = 1
-test "$("$PROGRAM" db counts 1)" = "node 1: 0 out, 0 in"
+test "$("$PROGRAM" db counts 1)" = "node 1: 0 out, 0 in, mixed"
