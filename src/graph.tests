@@ -141,6 +141,52 @@ test "a graph agrees with a plain list of edges" (
   }
 }
 
+// The last edge crowds both of its nodes, and the journal is then cut short at every fifth byte.
+test "a regrouping that stops anywhere can be read, and the next writer finishes it" {
+  set_time_limit(120s)
+  var graph = new_graph(Settings { crowded_at: 5, step_size: 2 }), before = Model {}
+  steps: List<Step> = [
+    :add_node,
+    :add_node,
+    :add_edges(1, :a, 2, 2),
+    :add_edges(1, :b, 1, 1),
+    :add_edges(2, :c, 2, 1),
+  ]
+
+  for step in steps { take_step(edit graph, edit before, step) }
+  graph.checkpoint()
+  start = Fs.files["db/journal"].size
+
+  var after = copy before
+  take_step(edit graph, edit after, :add_edges(2, :b, 1, 1))
+  graph.sync()
+  _ = take graph
+
+  files = copy Fs.files
+  var layouts_seen = List<(Layout, Layout)>()
+  for size in start..files["db/journal"].size + 5 by 5 {
+    Fs.files = files
+    Fs.files["db/journal"].truncate(size)
+
+    var reader = open_graph(:read_only)
+    model = if reader.audit().edges == after.edges.size { after } else { before }
+    expect_agreement(edit reader, model)
+    layouts_seen.push_unique((reader.named_node(1).layout(), reader.named_node(2).layout()))
+    _ = take reader
+
+    var writer = open_graph(:writable)
+    expect_agreement(edit writer, model)
+    expect model.crowded.all(id => writer.named_node(id).layout() is :regrouped)
+  }
+
+  expect layouts_seen == [
+    (:mixed, :mixed),
+    (:regrouping, :regrouping),
+    (:regrouped, :regrouping),
+    (:regrouped, :regrouped),
+  ]
+}
+
 // Node 1 is regrouped, and node 2 isn't. There's a loop, parallel edges, and a free node and edge.
 fn sample_graph() -> Graph {
   var graph = new_graph(Settings { crowded_at: 5 })

@@ -14,7 +14,7 @@ const checksum_bytes = 4
 
 pub type Journal {
   path: Path,
-  file: io.File? = none,  // It's opened by the first `sync`.
+  file: io.Appender? = none,  // It's opened by the first `sync`.
   pub readonly synced_size: Size,
   unsynced: List<u8> = [],
   last_checksum: u32,
@@ -30,26 +30,35 @@ pub fn Journal.create(path: Path, first_entry: [u8]) -> Journal {
 }
 
 // Passes each whole entry to `replay`, in order. There's always at least one. Also returns whether
-// the file ends with the last of them, and only if it does may more be added.
-pub fn Journal.open<E>(path: Path, replay: fn([u8]) fails E) -> (Journal, Bool) {
+// there was anything after that one.
+//
+// If so, their writer may have been killed before its sync, so this makes them durable before
+// anyone relies on them. For a writer it saves a new copy, which drops a torn end and, unlike a
+// second sync, mends a sync that failed.
+pub fn Journal.open<E>(path: Path, will_write: Bool, replay: fn([u8]) fails E) -> (Journal, Bool) {
   contents = io.read(path)
   if contents.size < head_bytes or not contents.starts_with(magic) {
     fail Damaged { problem: "the journal isn't in a format that this program knows" }
   }
 
-  var at = head_bytes, last_checksum = contents.load_le32(magic.size)
-  while first_entry(contents[at..], last_checksum) is some((entry, checksum)) {
+  // The first entry was saved together with the file, so no crash can have torn it.
+  (first, first_checksum) = read_entry(contents[head_bytes..], contents.load_le32(magic.size))
+    else fail Damaged { problem: "the journal's first entry has a bad checksum" }
+
+  replay(first)
+  var at = head_bytes + framed_size(first), last_checksum = first_checksum
+  has_more = at < contents.size
+  while read_entry(contents[at..], last_checksum) is some((entry, checksum)) {
     replay(entry)
-    at += size_bytes + entry.size + checksum_bytes
+    at += framed_size(entry)
     last_checksum = checksum
   }
 
-  // The first entry was saved together with the file, so no crash can have torn it.
-  if at == head_bytes {
-    fail Damaged { problem: "the journal's first entry has a bad checksum" }
+  if has_more {
+    if will_write { io.save(path, contents[..at]) } else { io.sync(path) }
   }
 
-  (Journal { path, synced_size: at, last_checksum }, at == contents.size)
+  (Journal { path, synced_size: at, last_checksum }, has_more)
 }
 
 // Adds an entry in memory. It isn't written until `sync`.
@@ -57,25 +66,20 @@ pub fn Journal.add(edit self, entry: [u8]) {
   @last_checksum = append_entry(edit @unsynced, @last_checksum, entry)
 }
 
-// Makes the added entries durable. After a failure the file may hold any prefix of them, and this
-// value mustn't be used again.
+// Makes the added entries durable. A failure cuts them off again if the disk allows, and then this
+// value mustn't be used any more.
 pub fn Journal.sync(edit self) {
   if @unsynced.is_empty() { return }
 
-  file = @file.take() else io.open_to_write(@path)
-  file.write_at(@synced_size, @unsynced)
+  var file = @file.take() else io.open_appender(@path)
+  file.add(@unsynced)
   file.sync()
   @file = file
   @synced_size += @unsynced.size
   @unsynced.clear()
 }
 
-// Makes the entries that `open` found durable, and drops a torn end. It saves a new copy of the
-// file, since the run that wrote them may have had a failed sync, which a second sync doesn't mend.
-pub fn Journal.secure(edit self) {
-  io.save(@path, io.read(@path)[..@synced_size])
-  @file = none
-}
+fn framed_size(entry: [u8]) -> Int { size_bytes + entry.size + checksum_bytes }
 
 // Returns the new entry's checksum.
 fn append_entry(edit out: List<u8>, previous_checksum: u32, entry: [u8]) -> u32 {
@@ -88,7 +92,7 @@ fn append_entry(edit out: List<u8>, previous_checksum: u32, entry: [u8]) -> u32 
 }
 
 // Returns the entry at the start of `bytes` and its checksum, or none if it's incomplete.
-fn first_entry(bytes: [u8], previous_checksum: u32) -> ([u8], u32)? {
+fn read_entry(bytes: [u8], previous_checksum: u32) -> ([u8], u32)? {
   size = try Size.of(try bytes.le_i64(0))
   end = size_bytes + size
   checksum = try bytes.le32(end)

@@ -8,36 +8,35 @@ fn write_journal(first: Str, later: [Text]) {
   journal.sync()
 }
 
-// Returns the entries, and whether the file ends with the last one.
-fn read_journal() -> (List<Text>, Bool) {
+fn read_journal() -> List<Text> {
   var entries = List<Text>()
-  (_, is_whole) = Journal.open("journal", entry => entries.push(entry.utf8_lossy()))
-  (entries, is_whole)
+  _ = Journal.open("journal", will_write: false, entry => entries.push(entry.utf8_lossy()))
+  entries
 }
 
 test "entries read back in order" (first: Text, later: List<Text>) {
   write_journal(first, later)
-  expect read_journal() == ([first] + later, true)
+  expect read_journal() == [first] + later
 }
 
 test "an entry isn't written until the sync" {
   var journal = Journal.create("journal", "a")
   journal.add("b")
-  expect read_journal() == (["a"], true)
+  expect read_journal() == ["a"]
 }
 
 test "a journal that's cut anywhere in its last entry keeps the others" {
   write_journal("a", ["b", "ccc"])
   size = Fs.files["journal"].size - each(1..15)
   Fs.files["journal"].truncate(size)
-  expect read_journal() == (["a", "b"], false)
+  expect read_journal() == ["a", "b"]
 }
 
 test "nothing after a torn entry counts" {
   write_journal("a", ["b", "c"])
   at = head_bytes + 13 + each(0..13)
   Fs.files["journal"][at] ^= 0x80
-  expect read_journal() == (["a"], false)
+  expect read_journal() == ["a"]
 }
 
 test "zeros and an older journal's entries don't count" {
@@ -47,7 +46,7 @@ test "zeros and an older journal's entries don't count" {
   size = Fs.files["journal"].size
   tail = if each(true, false) { copy older[size..] } else { List.filled(64, u8(0)) }
   Fs.files["journal"].extend(tail)
-  expect read_journal() == (["a"], false)
+  expect read_journal() == ["a"]
 }
 
 test "damage to the head or the first entry is reported" {
@@ -57,11 +56,29 @@ test "damage to the head or the first entry is reported" {
   expect read_journal() fails Damaged { .. }
 }
 
-test "securing a journal drops its torn end, and survives a power cut" {
+test "opening to write drops a torn end, and makes the rest durable" {
   write_journal("a", ["b"])
   Fs.files["journal"].extend("torn")
-  var (journal, _) = Journal.open("journal", _ => {})
-  journal.secure()
+  size = Fs.files["journal"].size - 4
+  (_, has_more) = Journal.open("journal", will_write: true, _ => {})
   Disk.restart(0)
-  expect read_journal() == (["a", "b"], true)
+  expect has_more and Fs.files["journal"].size == size
+  expect read_journal() == ["a", "b"]
+}
+
+test "only a journal with nothing after its first entry counts as finished" {
+  write_journal("a", [])
+  expect not Journal.open("journal", will_write: false, _ => {}).1
+  Fs.files["journal"].push(0)
+  expect Journal.open("journal", will_write: false, _ => {}).1
+}
+
+test "entries whose sync failed aren't left for a later run to see" {
+  var journal = Journal.create("journal", "a")
+  journal.add("b")
+  journal.sync()
+  journal.add("c")
+  Fs.failing_syncs = 1
+  expect journal.sync() fails io.Error { .. }
+  expect read_journal() == ["a", "b"]
 }

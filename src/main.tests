@@ -1,5 +1,8 @@
 // These tests run the real main on a simulated machine.
-import server/scenarios { CommandResult, read_file_bytes, run_command, write_file }
+import server/scenarios {
+  CommandResult, check_all_or_nothing, check_concurrent, power_loss, read_file_bytes, run_command,
+  write_file,
+}
 
 // Runs a scene on a machine that has an empty store in the folder db.
 fn with_store(settings: Str, scene: fn()) {
@@ -139,5 +142,67 @@ test "a mistaken command line exits with 2" with scenarios {
     for command in ["", "grow", "counts 0", "counts 2147483648", "counts x", "init --step-size 0"] {
       expect run_command("db {command}").exit_code == 2
     }
+  })
+}
+
+const state_commands: List<Text> = ["db check", "db counts 1", "db neighbors 1", "db neighbors 2"]
+
+test "whatever fails, a change is made completely or not at all" with scenarios {
+  set_time_limit(120s)
+  command = each("add-node", "add-edge 2 hates 1", "delete-edge 3", "delete-node 1")
+  with_store("--crowded-at 5", () => {
+    add_sample_graph()
+
+    // Each journal has a random salt, so no two are the same.
+    check_all_or_nothing("db {command}", reads: state_commands, ignored_files: ["db/journal"])
+  })
+}
+
+test "whatever fails, init makes a whole store or none" with scenarios {
+  scenarios.run(main, autostart: false, () => {
+    check_all_or_nothing("db init", reads: ["db check"], ignored_files: ["db/journal"])
+  })
+}
+
+// The lines of a node's neighbors, without the records visited.
+fn neighbor_lines(node: Int) -> List<Text> {
+  answer("neighbors {node}")
+    .lines()
+    .filter(line => not line.starts_with("visited"))
+    .map(x => Text(x))
+}
+
+test "whatever fails while a node is regrouped, its edges stay at both ends" with scenarios {
+  with_store("--crowded-at 6 --step-size 2", () => {
+    add_sample_graph()
+    before = neighbor_lines(1)
+    outcome = simulate(() => run_command("db add-edge 1 hates 3"))
+
+    is_added = neighbor_lines(3).has("in hates node 1 edge 5")
+    expect is_added or (outcome.exit_code != 0 and outcome.stdout == "")
+    expected = if is_added { before + ["out hates node 3 edge 5"] } else { before }
+    expect neighbor_lines(1) == expected and answer("check").starts_with("ok")
+
+    _ = answer("add-node")
+    power_loss()
+    expect neighbor_lines(1) == expected and answer("check").starts_with("ok")
+    expect answer("counts 1").ends_with(if is_added { "regrouped\n" } else { "mixed\n" })
+  })
+}
+
+table Concurrent | arguments: Str {
+  add_edge       | "db add-edge 1 hates 2"
+  delete_edge    | "db delete-edge 1"
+  delete_node    | "db delete-node 2"
+  read           | "db neighbors 1"
+}
+
+test "two commands at once act as if one ran after the other" (
+  first: Concurrent,
+  second: Concurrent,
+) with scenarios {
+  with_store("--crowded-at 6", () => {
+    add_sample_graph()
+    check_concurrent(first.arguments, second.arguments, reads: state_commands)
   })
 }

@@ -90,23 +90,18 @@ pub fn Store.open(folder: Path, access: Access, tuning: Tuning = Tuning {}) -> S
   if not io.exists(journal_path(folder)) { fail NoStore {} }
 
   lock = io.lock("{folder}/", shared: access is :read_only)
-  var files = List<RecordFile>(), header = Header { settings: Settings {} }, entry_count = 0
-  (journal, is_whole) = Journal.open(journal_path(folder), encoded => {
+  var files = List<RecordFile>(), header = Header { settings: Settings {} }
+  (journal, was_interrupted) = Journal.open(journal_path(folder), access is :writable, encoded => {
     entry = bytes.try_decode<Entry>(encoded)
       else fail Damaged { problem: "the journal has an entry that can't be read" }
 
-    if entry_count == 0 { files = open_tables(folder, access, entry.header, tuning) }
+    if files.is_empty() { files = open_tables(folder, access, entry.header, tuning) }
     for write in entry.writes { files[Int(write.table)].put(write.number, write.words) }
     header = entry.header
-    entry_count += 1
   })
 
   var store = Store { _lock: lock, folder, tuning, journal, files, change: Entry { header } }
-  if access is :writable and (entry_count > 1 or not is_whole) {
-    store.journal.secure()
-    store.checkpoint()
-  }
-
+  if access is :writable and was_interrupted { store.checkpoint() }
   store
 }
 
