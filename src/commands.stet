@@ -14,12 +14,14 @@ pub type Command =
   | neighbors(node: NodeId, Filter)  // list a node's neighbors, and the records visited
   | counts(node: NodeId)  // print the edge counts that a node stores
   | check  // check every record, link and count
+  | batch  // run a command from each line of standard input
 
 pub Command is cli.Cli
 
 pub fn Command.access(self) -> Access {
   match self {
-    :init(_) | :add_node | :delete_node(_) | :add_edge(_, _, _) | :delete_edge(_) => :writable
+    :init(_) | :batch | :add_node | :delete_node(_) | :add_edge(_, _, _) | :delete_edge(_) =>
+      :writable
     :neighbors(_, _) | :counts(_) | :check => :read_only
   }
 }
@@ -27,7 +29,7 @@ pub fn Command.access(self) -> Access {
 // Runs a command on an open graph, and adds its answer to `out`.
 pub fn execute(edit graph: Graph, command: Command, edit out: Text) {
   match command {
-    :init(_) => fail store.AlreadyExists {}
+    :init(_) | :batch => panic("the callers handle the commands that open a store")
     :add_node => out.add("{graph.add_node()}\n")
     :delete_node(id) => {
       edge_count = graph.delete_node(id)

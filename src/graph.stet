@@ -38,6 +38,7 @@ pub fn Graph.open(folder: Path, access: Access, tuning: Tuning = Tuning {}) -> G
 }
 
 pub fn Graph.sync(edit self) { @store.sync() }
+pub fn Graph.is_checkpoint_due(self) -> Bool { @store.is_checkpoint_due() }
 pub fn Graph.checkpoint(edit self) { @store.checkpoint() }
 
 pub fn Graph.add_node(edit self) -> NodeId {

@@ -3,8 +3,9 @@ import cli
 import io
 import system
 import ./commands { Command }
-import ./graph { Graph, Refusal }
+import ./graph { Refusal }
 import ./record_file { Damaged }
+import ./session
 import ./store
 
 // Keeps a graph in the folder STORE, with each edge linked into a list at both of its ends.
@@ -12,10 +13,13 @@ data Options { store: cli.File, command: Command }
 
 Options is cli.Cli { store as "STORE", command as "COMMAND" }
 
-table Exit | code: u8 {
-  refused  | 1
-  io_error | 3
-  damaged  | 4
+table Exit    | code: u8 {
+  refused     | 1
+  usage       | 2
+  io_error    | 3
+  damaged     | 4
+  output_lost | 5
+  closed_pipe | 141
 }
 
 fn main() -> u8 {
@@ -23,6 +27,15 @@ fn main() -> u8 {
   run(options.store.path(), options.command) catch e {
     return match e {
       Refusal(refusal) => report(:refused, "{refusal}")
+      session.Stopped(stop) => match stop.reason {
+        :refused(refusal) => report(:refused, "line {stop.line_number}: {refusal}")
+        :unreadable(why) => report(:usage, "line {stop.line_number}: {why}")
+      }
+      session.OutputLost(lost) => if lost.error.reason is :closed {
+        Exit.closed_pipe.code
+      } else {
+        report(:output_lost, "the work was done, but its answer was lost: {lost.error}")
+      }
       store.NoStore(_) => report(:refused, "there's no store in that folder. Make one with init")
       store.AlreadyExists(_) => report(:refused, "that folder already has a store's files")
       store.TableFull(full) => report(:io_error, "the {full.table.name} file can't hold any more")
@@ -37,28 +50,8 @@ fn main() -> u8 {
 fn run(folder: Path, command: Command) {
   match command {
     :init(settings) => store.create(folder, settings)
-
-    // The answer is printed after the store is unlocked, so that a slow reader holds nobody up.
-    else => io.write_stdout(run_one(folder, command))
-  }
-}
-
-// Returns the command's answer once its change is durable.
-fn run_one(folder: Path, command: Command) -> Text {
-  var graph = Graph.open(folder, command.access()), answer = ""
-  commands.execute(edit graph, command, edit answer)
-  if command.access() is :writable {
-    graph.sync()
-    close(graph)
-  }
-
-  answer
-}
-
-// The journal already has every change, so a failure here loses nothing.
-fn close(take graph: Graph) {
-  graph.checkpoint() catch e {
-    Log.line("edges: saved, but only in the journal for now: {e}")
+    :batch => session.run_batch(folder)
+    else => session.run_one(folder, command)
   }
 }
 

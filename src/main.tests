@@ -1,7 +1,7 @@
 // These tests run the real main on a simulated machine.
 import server/scenarios {
   CommandResult, check_all_or_nothing, check_concurrent, power_loss, read_file_bytes, run_command,
-  write_file,
+  start_command, wait, write_file,
 }
 
 // Runs a scene on a machine that has an empty store in the folder db.
@@ -204,5 +204,78 @@ test "two commands at once act as if one ran after the other" (
   with_store("--crowded-at 6", () => {
     add_sample_graph()
     check_concurrent(first.arguments, second.arguments, reads: state_commands)
+  })
+}
+
+test "a batch answers each line, and later lines see the earlier ones" with scenarios {
+  with_store("", () => {
+    input = "add-node\n\n  add-edge 1 is 1\r\nneighbors 1 --direction in\ndelete-edge 1"
+    expect run_command("db batch", input).stdout == """
+      1
+      1
+      in is node 1 edge 1
+      visited 3 records: node 1, edge 1, edge 1
+      deleted edge 1
+
+      """
+    expect answer("batch") == ""
+    expect answer("check") == "ok: 1 node, 0 edges, 0 groups\n"
+  })
+}
+
+test "a batch stops at a bad line, and keeps the lines before it" with scenarios {
+  (line, exit_code) = each(
+    (copy "delete-edge 1".bytes, 1),
+    (copy "add-edge 1".bytes, 2),
+    (copy "init".bytes, 2),
+    (copy "batch".bytes, 2),
+    (copy "--help".bytes, 2),
+    (List.filled(1, u8(0xff)), 2),
+  )
+
+  with_store("", () => {
+    outcome = run_command("db batch", concat(["add-node\n", line, "\nadd-node\n"]))
+    expect outcome.exit_code == exit_code and outcome.stdout == "1\n"
+    expect outcome.stderr.starts_with("edges: line 2: ")
+    expect answer("check") == "ok: 1 node, 0 edges, 0 groups\n"
+  })
+}
+
+test "a batch takes no lock until it has input, and answers before it waits for more"
+    with scenarios {
+  with_store("", () => {
+    process = start_command("db batch")
+    wait(1s)
+    expect answer("add-node") == "1\n"
+
+    process.type_text("add-node\nadd-")
+    wait(1s)
+    expect process.stdout() == "2\n"
+    power_loss()
+    expect answer("check") == "ok: 2 nodes, 0 edges, 0 groups\n"
+  })
+}
+
+test "whatever fails, a batch keeps a prefix of its lines, with all that it answered"
+    with scenarios {
+  with_store("--crowded-at 3 --step-size 1", () => {
+    _ = answer("add-node")
+    outcome = simulate(() => run_command("db batch", "add-edge 1 is 1\n".repeat(3)))
+    power_loss()
+
+    expect answer("check").starts_with("ok")
+    lines = neighbor_lines(1)
+    kept = lines.size / 2
+    expect outcome.stdout.count("\n") <= kept and (outcome.exit_code != 0 or kept == 3)
+    expect lines
+      == List.filled_by(2 * kept, i => "{["out", "in"][i % 2]} is node 1 edge {i / 2 + 1}")
+  })
+}
+
+test "a reader that goes away ends the tool quietly" with scenarios {
+  with_store("", () => {
+    process = start_command("db check")
+    process.close_output()
+    expect process.wait_for_exit(1m) == 141 and process.stderr() == ""
   })
 }

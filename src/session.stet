@@ -1,0 +1,89 @@
+// Running commands on a store, so that no answer is printed before its change is durable.
+import cli
+import io
+import ./commands { Command }
+import ./graph { Graph, Refusal }
+import ./store { Tuning }
+
+// A batch prints its answers once it has this much of them, even if more input is ready.
+const max_held_bytes = 1 << 20
+
+// What was asked for has been done, but the answer couldn't be printed.
+pub data OutputLost { error: io.Error }
+
+// A batch stopped at this line. The lines before it have been saved and answered.
+pub data Stopped { line_number: Int, reason: StopReason }
+pub type StopReason = unreadable(Text) | refused(Refusal)
+
+pub fn run_one(folder: Path, command: Command) {
+  var graph = Graph.open(folder, command.access()), answer = ""
+  commands.execute(edit graph, command, edit answer)
+  if command.access() is :writable {
+    graph.sync()
+    close(graph)
+  } else {
+    _ = take graph
+  }
+
+  // The store is unlocked by now, so a slow reader holds nobody up.
+  print(answer)
+}
+
+// Runs a command from each line of standard input. All the lines that are ready share one sync.
+pub fn run_batch(folder: Path, tuning: Tuning = Tuning {}) {
+  // The input may come from another command on this store, which has to get its turn first.
+  var input = io.stdin()
+  _ = input.fill(1)
+
+  var graph = Graph.open(folder, :writable, tuning), answers = "", line_number = 0
+  var stopped: Stopped? = none
+  while stopped is none and input.read_line() is some(line) {
+    line_number += 1
+    run_line(edit graph, line, edit answers) catch StopReason(reason) {
+      stopped = Stopped { line_number, reason }
+    }
+
+    if answers.size >= max_held_bytes or not input.buffered().has('\n') {
+      confirm(edit graph, edit answers)
+      if graph.is_checkpoint_due() { graph.checkpoint() }
+    }
+  }
+
+  confirm(edit graph, edit answers)
+  close(graph)
+  if stopped is some(failure) { fail failure }
+}
+
+fn run_line(edit graph: Graph, line: [u8], edit answers: Text) {
+  text = line.utf8() else fail StopReason.unreadable("it isn't UTF-8")
+  if text.is_blank() { return }
+
+  command = cli.parse<Command>("edges", text.words().list()) catch e {
+    fail StopReason.unreadable("{e}")
+  }
+
+  if command is :init(_) | :batch {
+    fail StopReason.unreadable("that command can't be in a batch")
+  }
+
+  commands.execute(edit graph, command, edit answers) catch Refusal(refusal) {
+    fail StopReason.refused(refusal)
+  }
+}
+
+fn confirm(edit graph: Graph, edit answers: Text) {
+  graph.sync()
+  print(answers)
+  answers.clear()
+}
+
+// The journal already has every change, so a failure here loses nothing.
+fn close(take graph: Graph) {
+  graph.checkpoint() catch e {
+    Log.line("edges: saved, but only in the journal for now: {e}")
+  }
+}
+
+fn print(text: Str) {
+  io.write_stdout(text) catch error { fail OutputLost { error } }
+}
