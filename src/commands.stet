@@ -18,6 +18,25 @@ pub type Command =
 
 pub Command is cli.Cli
 
+// Reads a line of a batch just as the command line would be read.
+pub fn parse(words: [Str]) -> Command {
+  parse_plain_change(words) else cli.parse<Command>("edges", words)
+}
+
+// The general parser takes longer than adding an edge does, so the lines of a bulk load skip it.
+fn parse_plain_change(words: [Str]) -> Command? {
+  match words {
+    ["add-node"] => :add_node
+    ["add-edge", source, type_name, target] if not type_name.starts_with("-") => :add_edge(
+      try NodeId.of(try source.parse_digits(10)),
+      try TypeName.of(type_name),
+      try NodeId.of(try target.parse_digits(10)),
+    )
+    ["delete-edge", edge] => :delete_edge(try EdgeId.of(try edge.parse_digits(10)))
+    else => none
+  }
+}
+
 pub fn Command.access(self) -> Access {
   match self {
     :init(_) | :batch | :add_node | :delete_node(_) | :add_edge(_, _, _) | :delete_edge(_) =>

@@ -1,5 +1,4 @@
 // Running commands on a store, so that no answer is printed before its change is durable.
-import cli
 import io
 import ./commands { Command }
 import ./graph { Graph, Refusal }
@@ -58,9 +57,7 @@ fn run_line(edit graph: Graph, line: [u8], edit answers: Text) {
   text = line.utf8() else fail StopReason.unreadable("it isn't UTF-8")
   if text.is_blank() { return }
 
-  command = cli.parse<Command>("edges", text.words().list()) catch e {
-    fail StopReason.unreadable("{e}")
-  }
+  command = commands.parse(text.words().list()) catch e { fail StopReason.unreadable("{e}") }
 
   if command is :init(_) | :batch {
     fail StopReason.unreadable("that command can't be in a batch")

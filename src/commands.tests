@@ -1,0 +1,18 @@
+test "the quick parser agrees with the general one" {
+  operands = ["1", "007", "0", "+1", "-1", "2147483647", "2147483648", "is", "-h", "--", "help"]
+  var lines: List<List<Str>> = [["add-node"]]
+  for a in operands {
+    lines.push(["delete-edge", a])
+    for b in operands {
+      lines.append([["add-edge", a, b, "2"], ["add-edge", "2", b, a]])
+    }
+  }
+
+  for words in lines {
+    if parse_plain_change(words) is some(command) {
+      expect cli.parse<Command>("edges", words) == command
+    }
+  }
+}
+
+expect parse_plain_change(["add-edge", "1", "is", "2"]) == :add_edge(1, "is", 2)
