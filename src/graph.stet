@@ -49,22 +49,26 @@ pub fn Graph.add_node(edit self) -> NodeId {
 
 // Deletes a node together with its edges, and returns how many there were.
 pub fn Graph.delete_node(edit self, id: NodeId) -> Int {
-  var node = @named_node(id), edge_count = 0
-  while @first_end(id, node) is some(end) {
-    @remove_edge(end.edge)
+  node = @named_node(id)
+
+  // The node's own chains go with it, so only the far ends have to be unlinked.
+  var edge_count = 0
+  for neighbor in @find_neighbors(id, Filter {}) {
+    end = neighbor.end
+    if neighbor.node != id {
+      @detach(End { edge: end.edge, direction: opposite(end.direction) }, @edge(end.edge))
+    } else if end.direction is :incoming {
+      continue  // A loop is listed twice.
+    }
+
+    @store.remove(:edges, Int(end.edge))
     edge_count += 1
-    node = @node(id)
   }
 
+  for placed in @all_groups(id, node) { @store.remove(:groups, Int(placed.id)) }
   @store.remove(:nodes, Int(id))
   @store.commit()
   edge_count
-}
-
-fn Graph.first_end(edit self, id: NodeId, node: Node) -> End? {
-  if not node.is_crowded { return node.mixed }
-  group = (try @next_group(id, node, none)).group
-  group.chain(:outgoing).first else group.chain(:incoming).first
 }
 
 // Also regroups either node, if this edge crowds it.
@@ -88,15 +92,11 @@ pub fn Graph.add_edge(edit self, source: NodeId, type_name: TypeName, target: No
 pub fn Graph.delete_edge(edit self, id: EdgeId) {
   if @read(:edges, Int(id)) is none { fail Refusal.no_edge(id) }
 
-  @remove_edge(id)
-  @store.commit()
-}
-
-fn Graph.remove_edge(edit self, id: EdgeId) {
   edge = @edge(id)
   @detach(End { edge: id, direction: :outgoing }, edge)
   @detach(End { edge: id, direction: :incoming }, edge)
   @store.remove(:edges, Int(id))
+  @store.commit()
 }
 
 // Puts one end of an edge on the right chain of its node, and counts it there.
