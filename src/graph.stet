@@ -49,6 +49,9 @@ pub fn Graph.add_node(edit self) -> NodeId {
 
 // Deletes a node together with its edges, and returns how many there were.
 pub fn Graph.delete_node(edit self, id: NodeId) -> Int {
+  claim if fails Refusal { Store.write never called }
+  claim Store.commit.calls.size <= 1
+
   node = @named_node(id)
 
   // The node's own chains go with it, so only the far ends have to be unlinked.
@@ -73,6 +76,14 @@ pub fn Graph.delete_node(edit self, id: NodeId) -> Int {
 
 // Also regroups either node, if this edge crowds it.
 pub fn Graph.add_edge(edit self, source: NodeId, type_name: TypeName, target: NodeId) -> EdgeId {
+  claim if fails Refusal { Store.write never called }
+
+  // Nothing is committed while the edge is at only one of its ends.
+  claim before Store.commit(_) {
+    (any Graph.attach(_, end, _) returned _ { end.direction is :outgoing })
+      and any Graph.attach(_, end, _) returned _ { end.direction is :incoming }
+  }
+
   _ = @named_node(source)
   _ = @named_node(target)
 
@@ -90,6 +101,12 @@ pub fn Graph.add_edge(edit self, source: NodeId, type_name: TypeName, target: No
 }
 
 pub fn Graph.delete_edge(edit self, id: EdgeId) {
+  claim if fails Refusal { Store.write never called }
+  claim before Store.commit(_) {
+    Graph.detach(end: End { edge: id, direction: :outgoing }) returned _
+      and Graph.detach(end: End { edge: id, direction: :incoming }) returned _
+  }
+
   if @read(:edges, Int(id)) is none { fail Refusal.no_edge(id) }
 
   edge = @edge(id)

@@ -69,6 +69,12 @@ pub fn Journal.add(edit self, entry: [u8]) {
 // Makes the added entries durable. A failure cuts them off again if the disk allows, and then this
 // value mustn't be used any more.
 pub fn Journal.sync(edit self) {
+  claim before io.Appender.sync(_) {
+    last io.Appender.add(_, added) returned _ and added == old @unsynced
+  }
+
+  claim if succeeds and old @unsynced.size > 0 { io.Appender.sync returned _ }
+
   if @unsynced.is_empty() { return }
 
   var file = @file.take() else io.open_appender(@path)

@@ -22,6 +22,9 @@ table Exit    | code: u8 {
   closed_pipe | 141
 }
 
+// Changed pages are written only by a checkpoint, which syncs the journal first.
+claim never uses record_file.RecordFile.flush except [store.Store.checkpoint]
+
 fn main() -> u8 {
   options = cli.read<Options>("edges") catch e { return cli.report(e) }
   run(options.store.path(), options.command) catch e {

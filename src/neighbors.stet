@@ -29,6 +29,12 @@ pub fn Graph.neighbors(edit self, id: NodeId, filter: Filter) -> Neighborhood {
 }
 
 fn Graph.find_neighbors(edit self, id: NodeId, filter: Filter) -> List<Neighbor> {
+  // It enters only the groups' chains that have the type and the direction that were asked for.
+  claim before Graph.walk_group(_, group, direction, _) {
+    (filter.type_name is not some(name) or (old @types).find(name) == group.type_id)
+      and (filter.direction is none or filter.direction == direction)
+  }
+
   node = @named_node(id)
 
   // No edge has a type that has never been named.

@@ -69,6 +69,9 @@ pub fn RecordFile.put(edit self, number: RecordNumber, words: Words) {
 
 // Writes the changed pages to the file, and makes them durable.
 pub fn RecordFile.flush(edit self) {
+  claim if succeeds and old @dirty_page_count > 0 { io.File.sync returned _ }
+  claim before io.File.write_at(_, _, _) { io.File.sync never called }
+
   if @dirty_page_count == 0 { return }
 
   // If an earlier run added blocks and then failed to sync them, writing over them may not be
@@ -132,3 +135,5 @@ pub fn decode(number: RecordNumber, record: [u8]) -> Words? {
   for index in 0..7 { words[index] = record.load_le32(4 * index) }
   words
 }
+
+claim every number: RecordNumber, words: Words { decode(number, encode(number, words)) == words }

@@ -2,7 +2,7 @@
 import io
 import ./commands { Command }
 import ./graph { Graph, Refusal }
-import ./store { Tuning }
+import ./store { Store, Tuning }
 
 // A batch prints its answers once it has this much of them, even if more input is ready.
 const max_held_bytes = 1 << 20
@@ -15,6 +15,8 @@ pub data Stopped { line_number: Int, reason: StopReason }
 pub type StopReason = unreadable(Text) | refused(Refusal)
 
 pub fn run_one(folder: Path, command: Command) {
+  claim before print(_) { command.access() is :read_only or Store.sync returned _ }
+
   var graph = Graph.open(folder, command.access()), answer = ""
   commands.execute(edit graph, command, edit answer)
   if command.access() is :writable {
@@ -30,6 +32,8 @@ pub fn run_one(folder: Path, command: Command) {
 
 // Runs a command from each line of standard input. All the lines that are ready share one sync.
 pub fn run_batch(folder: Path, tuning: Tuning = Tuning {}) {
+  claim never uses print except [confirm]
+
   // The input may come from another command on this store, which has to get its turn first.
   var input = io.stdin()
   _ = input.fill(1)
@@ -69,6 +73,8 @@ fn run_line(edit graph: Graph, line: [u8], edit answers: Text) {
 }
 
 fn confirm(edit graph: Graph, edit answers: Text) {
+  claim before print(_) { Store.sync returned _ }
+
   graph.sync()
   print(answers)
   answers.clear()

@@ -184,13 +184,23 @@ pub fn Store.commit(edit self) {
 }
 
 // Makes the committed transactions durable.
-pub fn Store.sync(edit self) { @journal.sync() }
+pub fn Store.sync(edit self) {
+  claim if succeeds { Journal.sync returned _ }
+
+  @journal.sync()
+}
 
 pub fn Store.is_checkpoint_due(self) -> Bool { @journal.synced_size >= @tuning.checkpoint_bytes }
 
 // Brings the tables' files up to date, and empties the journal.
 pub fn Store.checkpoint(edit self) {
   require @change.writes.is_empty()
+
+  // The journal is synced before any table's file changes, and is kept until all have been flushed.
+  claim before RecordFile.flush(_) { Journal.sync returned _ }
+  claim before Journal.create(_, _) {
+    RecordFile.flush.calls.size == old @files.size and RecordFile.flush never failed
+  }
 
   @journal.sync()
   for edit file in @files { file.flush() }
