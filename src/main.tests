@@ -272,6 +272,28 @@ test "whatever fails, a batch keeps a prefix of its lines, with all that it answ
   })
 }
 
+// Runs a batch that makes a checkpoint after every sync.
+fn eager_batch(_name: Str) -> u8 {
+  session.run_batch("db", store.Tuning { checkpoint_pages: 1 }) catch _ { return 1 }
+  0
+}
+
+test "whatever fails, a batch that goes on after a checkpoint keeps what it answered"
+    with scenarios {
+  // The blanks are more than one read takes in, so the two edges are synced separately.
+  input = "add-edge 1 is 1\n{" ".repeat(5000)}add-edge 1 has 1\n"
+  scenarios.run(main, autostart: false, other_programs: eager_batch, () => {
+    _ = answer("init --crowded-at 3")
+    _ = answer("add-node")
+    outcome = simulate(() => run_command("", input, program: "eager"))
+    power_loss()
+
+    expect answer("check").starts_with("ok")
+    kept = neighbor_lines(1).size / 2
+    expect outcome.stdout.count("\n") <= kept and (outcome.exit_code != 0 or kept == 2)
+  })
+}
+
 test "a reader that goes away ends the tool quietly" with scenarios {
   with_store("", () => {
     process = start_command("db check")

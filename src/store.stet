@@ -50,7 +50,13 @@ Entry is Bytes { is_saved = true }
 pub type Access = read_only | writable
 
 // Tests make these small.
-pub data Tuning { max_clean_pages: Size = 1 << 16, checkpoint_bytes: Size = 64 << 20 }
+pub data Tuning {
+  max_clean_pages: Size = 1 << 16,  // for each table
+
+  // A checkpoint is due once either of these is reached.
+  checkpoint_bytes: Size = 64 << 20,
+  checkpoint_pages: Size = 1 << 17,
+}
 
 pub data NoStore {}
 pub data AlreadyExists {}
@@ -190,7 +196,10 @@ pub fn Store.sync(edit self) {
   @journal.sync()
 }
 
-pub fn Store.is_checkpoint_due(self) -> Bool { @journal.synced_size >= @tuning.checkpoint_bytes }
+pub fn Store.is_checkpoint_due(self) -> Bool {
+  @journal.synced_size >= @tuning.checkpoint_bytes
+    or @files.sum(file => file.dirty_page_count) >= @tuning.checkpoint_pages
+}
 
 // Brings the tables' files up to date, and empties the journal.
 pub fn Store.checkpoint(edit self) {

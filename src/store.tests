@@ -49,6 +49,19 @@ test "a reader sees what was committed and synced, and repairs nothing" {
   expect stored_values(:nodes) == [some(7)]
 }
 
+test "a checkpoint is due when the journal or the changed pages reach their limit" {
+  create("db", Settings {})
+  tuning = each(Tuning { checkpoint_bytes: 100 }, Tuning { checkpoint_pages: 2 })
+  var store = Store.open("db", :writable, tuning)
+  expect not store.is_checkpoint_due()
+  for table in [Table.nodes, Table.edges] { _ = store.insert(table, words_of(7)) }
+  store.commit()
+  store.sync()
+  expect store.is_checkpoint_due()
+  store.checkpoint()
+  expect not store.is_checkpoint_due()
+}
+
 test "creating a store overwrites nothing" {
   name = each("journal", "edges")
   Fs.write_file("db/{name}", "mine")
