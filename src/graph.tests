@@ -1,3 +1,4 @@
+import random
 import system { FakeDisk }
 import ./store { Settings }
 
@@ -139,6 +140,31 @@ test "a graph agrees with a plain list of edges" (
 
     expect_agreement(edit graph, model)
   }
+}
+
+// Generated lists of steps are short, so this one grows chains across several pages.
+test "a long run agrees with the plain list too" {
+  set_time_limit(120s)
+  var graph = new_graph(Settings {}), model = Model {}, rng = random.new(each(1, 2))
+  for _ in 0..4 { take_step(edit graph, edit model, :add_node) }
+  for turn in 1..=600 {
+    [source, target, count] = List.filled_by(3, _ => 1 + rng.below(4)) else panic("there are three")
+    step: Step = if rng.below(2) == 0 {
+      :add_edges(source, Kind.all[rng.below(3)], target, count)
+    } else {
+      :delete_edge(u8(rng.below(256)))
+    }
+
+    take_step(edit graph, edit model, step)
+    if turn % 150 == 0 {
+      take_step(edit graph, edit model, :delete_node(source))
+      take_step(edit graph, edit model, :add_node)
+      graph.checkpoint()
+      expect_agreement(edit graph, model)
+    }
+  }
+
+  expect graph.store.usage(:edges).allocated > 128
 }
 
 // The last edge crowds both of its nodes, and the journal is then cut short at every fifth byte.
