@@ -16,3 +16,15 @@ The spec leaves these open. Each has the answer that the program gives today.
 5. A change that I was told about is never lost, and one that was refused changes nothing.
 6. A damaged record is reported, and never given to me as an answer.
 7. Commands that run at the same time act as if they had taken turns.
+
+## Other rules
+- Neighbors are listed by edge number, and visits in the order they were made. A loop's record is visited once for each end that's walked. Type names are loaded when the store is opened, and aren't listed as visits.
+- Asking for a type that no edge has ever had isn't an error, and finds nothing.
+- Type names are compared byte for byte, and are kept after their last edge is deleted. One that starts with a dash has to come after `--`, or be written as `--type=-x`.
+- A store holds up to 2,147,483,647 records in each file. An addition past that exits with 3.
+- `init` refuses a folder that has a journal, or a record file with anything in it.
+- Readers share a store, and a writer has it alone. A command waits for its turn for as long as that takes.
+- A batch holds the store from its first input until its last, so its output mustn't be piped to another command on the same store. It answers all the lines that it has read before it waits for more.
+- A batch isn't one transaction. It skips blank lines, and stops at the first line that's mistaken or refused, keeping the lines before it. A crash keeps the lines up to some point, including all that were answered.
+- If a change reaches the journal but the record files can't then be updated, the command warns and still succeeds. A batch with more input to run stops with 3 instead.
+- A closed output pipe ends a command quietly, with 141.
