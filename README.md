@@ -74,11 +74,11 @@ a type at a regrouped node walks its groups, so that slows down if one node has 
 ## What's proved, and what's tested
 
 Proved:
-- Every node, edge and group reads back from its record as it was written.
+- Every node, edge and group decodes from its 32 bytes to what was encoded.
 - Adding an edge commits nothing until the code that links an end has run for both directions, and
   deleting one commits nothing until the code that unlinks has. Deleting a node commits at most once.
 - A change that's refused for a missing node or edge writes no record.
-- A question enters only the groups' chains of the type and direction that it asks for.
+- From a node's groups, a question picks only chains of the type and direction that it asks for.
 - No answer to a change is printed before the journal is synced.
 - Changed pages are written only by a checkpoint, which syncs the journal first, and replaces it only
   after every record file has been flushed.
@@ -89,6 +89,7 @@ Only tested:
   type. The tests compare the store with a plain list of edges.
 - Recovery. The tests simulate kills, power cuts and failing disks, cut the journal short throughout a
   regrouping, and kill the real program.
+- The page cache, the free lists and the journal's format.
 - That commands which run at the same time take turns.
 
 Checked at run time: each record's checksum when it's read, and each end's node, back link and, in a

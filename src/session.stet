@@ -15,7 +15,9 @@ pub data Stopped { line_number: Int, reason: StopReason }
 pub type StopReason = unreadable(Text) | refused(Refusal)
 
 pub fn run_one(folder: Path, command: Command) {
-  claim before print(_) { command.access() is :read_only or Store.sync returned _ }
+  // If anything is committed, it's before a sync, and that's before the answer.
+  claim before Store.commit(_) { Store.sync never called }
+  claim before print(_) { Store.commit never called or Store.sync returned _ }
 
   var graph = Graph.open(folder, command.access()), answer = ""
   commands.execute(edit graph, command, edit answer)
@@ -73,7 +75,7 @@ fn run_line(edit graph: Graph, line: [u8], edit answers: Text) {
 }
 
 fn confirm(edit graph: Graph, edit answers: Text) {
-  claim before print(_) { Store.sync returned _ }
+  claim before print(_) { Store.sync returned _ and Store.commit never called }
 
   graph.sync()
   print(answers)
