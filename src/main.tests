@@ -201,6 +201,7 @@ test "two commands at once act as if one ran after the other" (
   first: Concurrent,
   second: Concurrent,
 ) with scenarios {
+  set_time_limit(120s)
   with_store("--crowded-at 6", () => {
     add_sample_graph()
     check_concurrent(first.arguments, second.arguments, reads: state_commands)
