@@ -66,6 +66,8 @@ has a list of groups, one for each type, and each group has an outgoing and an i
 Each change is one entry in `journal`, and so is each step of a regrouping. The record files are
 written only from a synced journal (src/store.stet). After a crash, a reader replays the journal in
 memory, even into a half-regrouped node, and the next writer repairs the files and finishes the steps.
+Before a change is answered, `receipt` records how much of the journal has been synced. So damage to
+that much is reported, and can't pass for an end that a crash tore.
 
 On a 4-core Linux machine, a batch loaded 10 million edges among a million nodes in 25 s and 300 MB.
 Deleting a node is one transaction, which took 4 s and 1.2 GB for a node with 2 million edges. Finding
@@ -95,6 +97,4 @@ Only tested:
 Checked at run time: each record's checksum when it's read, and each end's node, back link and, in a
 group, type and direction when a chain is walked.
 
-The store assumes that a power cut doesn't change bytes that a write left as they were. If the journal
-that a crash left is then damaged before the next write, the damage looks like a torn end, and the
-changes after it are lost.
+The store assumes that a power cut doesn't change bytes that a write left as they were.

@@ -183,6 +183,8 @@ test "a regrouping that stops anywhere can be read, and the next writer finishes
   graph.checkpoint()
   start = Fs.files["db/journal"].size
 
+  // The crash comes before the sync has finished, so there's no new receipt.
+  old_receipt = copy Fs.files["db/receipt"]
   var after = copy before
   take_step(edit graph, edit after, :add_edges(2, :b, 1, 1))
   graph.sync()
@@ -193,6 +195,7 @@ test "a regrouping that stops anywhere can be read, and the next writer finishes
   for size in start..files["db/journal"].size + 5 by 5 {
     Fs.files = files
     Fs.files["db/journal"].truncate(size)
+    Fs.files["db/receipt"] = old_receipt
 
     var reader = open_graph(:read_only)
     model = if reader.audit().edges == after.edges.size { after } else { before }

@@ -3,6 +3,11 @@
 // The file begins with `magic` and a random salt. Each entry follows as its size (8 bytes), its
 // contents and a checksum (4 bytes). The first checksum starts from the salt and each later one
 // from the one before it, so an entry of an older journal can't pass for part of this one.
+//
+// An entry that was damaged looks just like one that a crash tore. So after each sync, a small file
+// beside the journal gets a receipt, which says how much of the journal was whole. Anything that's
+// wrong in that much is damage. The journal itself couldn't hold the receipt, since damage to its
+// end would take that too.
 import crc
 import io
 import ./record_file { Damaged }
@@ -13,20 +18,28 @@ const size_bytes = 8
 const checksum_bytes = 4
 
 pub type Journal {
-  path: Path,
-  file: io.Appender? = none,  // It's opened by the first `sync`.
+  folder: Path,
+  salt: u32,
+
+  // These are opened by the first `sync`.
+  file: io.Appender? = none,
+  receipt_file: io.File? = none,
+
   pub readonly synced_size: Size,
   unsynced: List<u8> = [],
   last_checksum: u32,
 }
 
-// Replaces any journal at `path` with one that holds just `first_entry`, durably and all at once.
-pub fn Journal.create(path: Path, first_entry: [u8]) -> Journal {
-  salt = Random.bytes(4)
-  var contents = concat([magic, salt])
-  last_checksum = append_entry(edit contents, salt.load_le32(0), first_entry)
-  io.save(path, contents)
-  Journal { path, synced_size: contents.size, last_checksum }
+pub fn journal_path(folder: Path) -> Path { "{folder}/journal" }
+pub fn receipt_path(folder: Path) -> Path { "{folder}/receipt" }
+
+// Replaces any journal in `folder` with one that holds just `first_entry`, durably and all at once.
+pub fn Journal.create(folder: Path, first_entry: [u8]) -> Journal {
+  salt = Random.bytes(4).load_le32(0)
+  var contents = concat([magic, salt.le_bytes()])
+  last_checksum = append_entry(edit contents, salt, first_entry)
+  io.save(journal_path(folder), contents)
+  Journal { folder, salt, synced_size: contents.size, last_checksum }
 }
 
 // Passes each whole entry to `replay`, in order. There's always at least one. Also returns whether
@@ -35,14 +48,20 @@ pub fn Journal.create(path: Path, first_entry: [u8]) -> Journal {
 // If so, their writer may have been killed before its sync, so this makes them durable before
 // anyone relies on them. For a writer it saves a new copy, which drops a torn end and, unlike a
 // second sync, mends a sync that failed.
-pub fn Journal.open<E>(path: Path, will_write: Bool, replay: fn([u8]) fails E) -> (Journal, Bool) {
+pub fn Journal.open<E>(
+  folder: Path,
+  will_write: Bool,
+  replay: fn([u8]) fails E,
+) -> (Journal, Bool) {
+  path = journal_path(folder)
   contents = io.read(path)
   if contents.size < head_bytes or not contents.starts_with(magic) {
     fail Damaged { problem: "the journal isn't in a format that this program knows" }
   }
 
   // The first entry was saved together with the file, so no crash can have torn it.
-  (first, first_checksum) = read_entry(contents[head_bytes..], contents.load_le32(magic.size))
+  salt = contents.load_le32(magic.size)
+  (first, first_checksum) = read_entry(contents[head_bytes..], salt)
     else fail Damaged { problem: "the journal's first entry has a bad checksum" }
 
   replay(first)
@@ -54,11 +73,19 @@ pub fn Journal.open<E>(path: Path, will_write: Bool, replay: fn([u8]) fails E) -
     last_checksum = checksum
   }
 
-  if has_more {
-    if will_write { io.save(path, contents[..at]) } else { io.sync(path) }
+  if at < read_receipt(folder, salt) {
+    fail Damaged { problem: "the journal has lost changes that were saved, from byte {at} on" }
   }
 
-  (Journal { path, synced_size: at, last_checksum }, has_more)
+  var journal = Journal { folder, salt, synced_size: at, last_checksum }
+  if has_more and will_write {
+    io.save(path, contents[..at])
+    journal.save_receipt()
+  } else if has_more {
+    io.sync(path)
+  }
+
+  (journal, has_more)
 }
 
 // Adds an entry in memory. It isn't written until `sync`.
@@ -66,23 +93,52 @@ pub fn Journal.add(edit self, entry: [u8]) {
   @last_checksum = append_entry(edit @unsynced, @last_checksum, entry)
 }
 
-// Makes the added entries durable. A failure cuts them off again if the disk allows, and then this
-// value mustn't be used any more.
+// Makes the added entries durable, and then their receipt. If they can't be synced, they're cut off
+// again if the disk allows. After any failure, this value mustn't be used any more.
 pub fn Journal.sync(edit self) {
   claim before io.Appender.sync(_) {
     last io.Appender.add(_, added) returned _ and added == old @unsynced
   }
 
-  claim if succeeds and old @unsynced.size > 0 { io.Appender.sync returned _ }
+  // A receipt is given for everything that's synced, and never for anything else.
+  claim before Journal.save_receipt(_) { io.Appender.sync returned _ }
+  claim if succeeds and old @unsynced.size > 0 {
+    io.Appender.sync returned _ and Journal.save_receipt returned _
+  }
 
   if @unsynced.is_empty() { return }
 
-  var file = @file.take() else io.open_appender(@path)
+  var file = @file.take() else io.open_appender(journal_path(@folder))
   file.add(@unsynced)
   file.sync()
   @file = file
   @synced_size += @unsynced.size
   @unsynced.clear()
+  @save_receipt()
+}
+
+fn Journal.save_receipt(edit self) {
+  claim before io.File.sync(_) { io.File.write_at returned _ }
+  claim if succeeds { io.File.sync returned _ }
+
+  file = @receipt_file.take() else io.open_to_write(receipt_path(@folder))
+  file.write_at(0, receipt(@salt, @synced_size))
+  file.sync()
+  @receipt_file = file
+}
+
+// A receipt is a size, and a checksum that starts from the journal's salt.
+fn receipt(salt: u32, synced_size: Size) -> List<u8> {
+  size = u64(synced_size).le_bytes()
+  concat([size, crc.crc32c(salt, size).le_bytes()])
+}
+
+// Returns how much of the journal is known to have been synced. A receipt says nothing if it's
+// missing, torn or an older journal's.
+fn read_receipt(folder: Path, salt: u32) -> Size {
+  saved = io.read(receipt_path(folder)) catch io.Error { reason: :missing, .. } { return 0 }
+  size = Size.of(saved.le_i64(0) else return 0) else return 0
+  if saved.starts_with(receipt(salt, size)) { size } else { 0 }
 }
 
 fn framed_size(entry: [u8]) -> Int { size_bytes + entry.size + checksum_bytes }

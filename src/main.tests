@@ -1,7 +1,7 @@
 // These tests run the real main on a simulated machine.
 import server/scenarios {
-  CommandResult, check_all_or_nothing, check_concurrent, power_loss, read_file_bytes, run_command,
-  start_command, wait, write_file,
+  CommandResult, check_all_or_nothing, check_concurrent, kill, power_loss, read_file_bytes,
+  run_command, start_command, wait, write_file,
 }
 
 // Runs a scene on a machine that has an empty store in the folder db.
@@ -94,7 +94,9 @@ test "a crowded node is regrouped, and a question then walks only the chains it 
 }
 
 fn store_files() -> List<List<u8>?> {
-  ["journal", "nodes", "edges", "groups", "types"].map(name => read_file_bytes("db/{name}"))
+  ["journal", "receipt", "nodes", "edges", "groups", "types"].map(
+    name => read_file_bytes("db/{name}")
+  )
 }
 
 test "a refused command changes nothing" with scenarios {
@@ -129,6 +131,34 @@ test "damage to any file is reported" with scenarios {
   })
 }
 
+test "damage to the journal that a crash left is reported, and doesn't pass for a torn end"
+    with scenarios {
+  (is_power_cut, quarters) = (each(true, false), each(1..=4))
+  with_store("", () => {
+    process = start_command("db batch")
+    for line in 0..22 {
+      process.type_text(if line < 2 { "add-node\n" } else { "add-edge 1 knows 2\n" })
+      wait(1s)
+    }
+
+    expect process.stdout().lines().size == 22
+    if is_power_cut { power_loss() } else { kill() }
+    expect answer("check") == "ok: 2 nodes, 20 edges, 0 groups\n"
+
+    var contents = read_file_bytes("db/journal") else panic("init made it")
+    contents[contents.size * quarters / 4 - 1] ^= 1
+    write_file("db/journal", contents)
+    before = store_files()
+    for command in ["check", "neighbors 1", "add-node"] {
+      outcome = run_command("db {command}")
+      expect outcome.exit_code == 4 and outcome.stdout == ""
+      expect outcome.stderr.starts_with("edges: the store is damaged: the journal has lost changes")
+    }
+
+    expect store_files() == before
+  })
+}
+
 test "only init makes a store, and only once" with scenarios {
   with_store("", () => {
     expect run_command("db init") == refused("that folder already has a store's files")
@@ -147,20 +177,22 @@ test "a mistaken command line exits with 2" with scenarios {
 
 const state_commands: List<Text> = ["db check", "db counts 1", "db neighbors 1", "db neighbors 2"]
 
+// Each journal has a random salt, so no two are the same, and nor are their receipts.
+const salted_files: List<Text> = ["db/journal", "db/receipt"]
+
 test "whatever fails, a change is made completely or not at all" with scenarios {
   set_time_limit(120s)
   command = each("add-node", "add-edge 2 hates 1", "delete-edge 3", "delete-node 1")
   with_store("--crowded-at 5", () => {
     add_sample_graph()
 
-    // Each journal has a random salt, so no two are the same.
-    check_all_or_nothing("db {command}", reads: state_commands, ignored_files: ["db/journal"])
+    check_all_or_nothing("db {command}", reads: state_commands, ignored_files: salted_files)
   })
 }
 
 test "whatever fails, init makes a whole store or none" with scenarios {
   scenarios.run(main, autostart: false, () => {
-    check_all_or_nothing("db init", reads: ["db check"], ignored_files: ["db/journal"])
+    check_all_or_nothing("db init", reads: ["db check"], ignored_files: salted_files)
   })
 }
 

@@ -7,7 +7,7 @@
 import bytes { Bytes }
 import cli
 import io
-import ./journal { Journal }
+import ./journal { Journal, journal_path, receipt_path }
 import ./record_file { Damaged, RecordCount, RecordFile, RecordNumber, Words }
 
 pub table Table | noun: Str {
@@ -72,7 +72,6 @@ pub type Store {
   scratch: List<u8> = [],
 }
 
-fn journal_path(folder: Path) -> Path { "{folder}/journal" }
 fn table_path(folder: Path, table: Table) -> Path { "{folder}/{table.name}" }
 
 // The journal comes last, since it's what makes a folder a store.
@@ -80,12 +79,13 @@ pub fn create(folder: Path, settings: Settings) {
   io.make_folders(folder)
   _lock = io.lock("{folder}/")
   if io.exists(journal_path(folder))
+      or has_data(receipt_path(folder))
       or Table.all.any(table => has_data(table_path(folder, table))) {
     fail AlreadyExists {}
   }
 
   for table in Table.all { io.open_to_write(table_path(folder, table)).sync() }
-  _ = Journal.create(journal_path(folder), bytes.encode(Entry { header: Header { settings } }))
+  _ = Journal.create(folder, bytes.encode(Entry { header: Header { settings } }))
 }
 
 fn has_data(path: Path) -> Bool { io.stat(path) is some(stat) and stat.size > 0 }
@@ -97,7 +97,7 @@ pub fn Store.open(folder: Path, access: Access, tuning: Tuning = Tuning {}) -> S
 
   lock = io.lock("{folder}/", shared: access is :read_only)
   var files = List<RecordFile>(), header = Header { settings: Settings {} }
-  (journal, was_interrupted) = Journal.open(journal_path(folder), access is :writable, encoded => {
+  (journal, was_interrupted) = Journal.open(folder, access is :writable, encoded => {
     entry = bytes.try_decode<Entry>(encoded)
       else fail Damaged { problem: "the journal has an entry that can't be read" }
 
@@ -213,5 +213,5 @@ pub fn Store.checkpoint(edit self) {
 
   @journal.sync()
   for edit file in @files { file.flush() }
-  @journal = Journal.create(journal_path(@folder), bytes.encode(@change))
+  @journal = Journal.create(@folder, bytes.encode(@change))
 }

@@ -63,7 +63,7 @@ test "a checkpoint is due when the journal or the changed pages reach their limi
 }
 
 test "creating a store overwrites nothing" {
-  name = each("journal", "edges")
+  name = each("journal", "receipt", "edges")
   Fs.write_file("db/{name}", "mine")
   expect create("db", Settings {}) fails AlreadyExists {}
   expect Fs.files["db/{name}"] == "mine".bytes
