@@ -4,13 +4,13 @@
 // same record. That's why each link is changed by a read and a write of its own.
 part of graph
 
-fn Graph.push_front(edit self, edit first: End?, end: End) {
+fn Linker.push_front(edit self, edit first: End?, end: End) {
   @change_link(end, (edit link) => link = Link { node: link.node, previous: none, next: first })
   if first is some(second) { @change_link(second, (edit link) => link.previous = end) }
   first = end
 }
 
-fn Graph.unlink(edit self, edit first: End?, end: End) {
+fn Linker.unlink(edit self, edit first: End?, end: End) {
   removed = @edge(end.edge).link(end.direction)
   if (removed.previous is none) != (first == end) { fail misplaced(end, removed.node) }
 
@@ -27,7 +27,7 @@ fn Graph.unlink(edit self, edit first: End?, end: End) {
 
 // Visits each end on one of a node's chains. Each has to link back to the one before it, so even a
 // damaged chain can't lead around in a circle.
-fn Graph.walk<E>(edit self, node: NodeId, first: End?, visit: fn(End, Edge) fails E) {
+fn Linker.walk<E>(edit self, node: NodeId, first: End?, visit: fn(End, Edge) fails E) {
   var previous: End? = none, current = first
   while current is some(end) {
     edge = @edge(end.edge)
@@ -38,10 +38,10 @@ fn Graph.walk<E>(edit self, node: NodeId, first: End?, visit: fn(End, Edge) fail
   }
 }
 
-fn Graph.change_link(edit self, end: End, change: fn(edit Link)) {
+fn Linker.change_link(edit self, end: End, change: fn(edit Link)) {
   var edge = @edge(end.edge)
   change(edit edge.link(end.direction))
-  @put_edge(end.edge, edge)
+  @tables.put_edge(end.edge, edge)
 }
 
 fn misplaced(end: End, node: NodeId) -> Damaged {

@@ -76,7 +76,7 @@ pub fn execute(edit graph: Graph, command: Command, edit out: Text) {
 fn print_neighbors(edit graph: Graph, id: NodeId, filter: Filter, edit out: Text) {
   found = graph.neighbors(id, filter)
   for neighbor in found.neighbors {
-    type_name = graph.types.name(neighbor.type_id)
+    type_name = graph.type_name(neighbor.type_id)
     out.add(
       "{neighbor.end.direction.word} {type_name} node {neighbor.node} edge {neighbor.end.edge}\n"
     )

@@ -51,7 +51,7 @@ fn expect_agreement(edit graph: Graph, model: Model) {
     for filter in every_filter() {
       found = graph.neighbors(id, filter)
       listed = found.neighbors.map(
-        it => (it.end.edge, it.end.direction, Text(graph.types.name(it.type_id)), it.node)
+        it => (it.end.edge, it.end.direction, Text(graph.type_name(it.type_id)), it.node)
       )
 
       expect listed == model.neighbors(id, filter)
@@ -108,7 +108,8 @@ fn take_step(edit graph: Graph, edit model: Model, step: Step) {
       expect not model.edges.any(edge => edge.id == id)
       model.edges.push(ModelEdge { id, source, type_name: kind.name, target })
       for node in [source, target] {
-        if model.neighbors(node, Filter {}).size >= graph.store.settings().crowded_at {
+        if model.neighbors(node, Filter {}).size
+            >= graph.linker.tables.store.settings().crowded_at {
           model.crowded.add(node)
           expect graph.named_node(node).layout() is :regrouped
         }
@@ -164,7 +165,7 @@ test "a long run agrees with the plain list too" {
     }
   }
 
-  expect graph.store.usage(:edges).allocated > 128
+  expect graph.linker.tables.store.usage(:edges).allocated > 128
 }
 
 // The last edge crowds both of its nodes, and the journal is then cut short at every fifth byte.
@@ -229,31 +230,46 @@ fn sample_graph() -> Graph {
   graph
 }
 
+// Closes a graph, and returns its store for a test to tamper with.
+fn into_store(take graph: Graph) -> Store {
+  graph.sync()
+  _ = take graph
+  Store.open("db", :writable)
+}
+
+fn audit_of(take store: Store) -> Totals {
+  store.commit()
+  store.sync()
+  _ = take store
+  var graph = open_graph(:read_only)
+  graph.audit()
+}
+
 // These changes have good checksums, as a bug's would.
 test "the audit notices a change to any link or count" {
-  var graph = sample_graph()
+  var store = into_store(sample_graph())
   (table, number, index) = each(
     (Table.nodes, each(1, 2), each(1..5)),
     (Table.groups, each(1, 2), each(1..7)),
     (Table.edges, each(1..=4), each(1..7)),
   )
 
-  var words = graph.store.get(table, number) else panic("the sample has it")
+  var words = store.get(table, number) else panic("the sample has it")
   value = u32(each(0..12))
   if words[index] == value { return }
   words[index] = value
-  graph.store.put(table, number, words)
-  expect graph.audit() fails Damaged { .. }
+  store.put(table, number, words)
+  expect audit_of(store) fails Damaged { .. }
 }
 
 test "the audit notices an edge that's linked at only one end" {
   var graph = sample_graph()
-  graph.detach(End { edge: 1, direction: each(Direction.all) }, graph.edge(1))
+  graph.linker.detach(End { edge: 1, direction: each(Direction.all) }, graph.linker.edge(1))
   expect graph.audit() fails Damaged { problem: "edge 1 can't be reached from one of its ends" }
 }
 
 test "the audit notices a record that was freed twice" {
-  var graph = sample_graph()
-  graph.store.remove(:edges, 5)
-  expect graph.audit() fails Damaged { problem: "the free list of the edges file is wrong" }
+  var store = into_store(sample_graph())
+  store.remove(:edges, 5)
+  expect audit_of(store) fails Damaged { problem: "the free list of the edges file is wrong" }
 }

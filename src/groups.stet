@@ -6,7 +6,7 @@ data PlacedGroup { id: GroupId, group: Group }
 
 // Returns the group that follows `previous` on a node's list, or the first one if that's none. The
 // types have to rise, so even a damaged list can't lead around in a circle.
-fn Graph.next_group(edit self, owner: NodeId, node: Node, previous: PlacedGroup?) -> PlacedGroup? {
+fn Linker.next_group(edit self, owner: NodeId, node: Node, previous: PlacedGroup?) -> PlacedGroup? {
   id = try if previous is some(it) { it.group.next } else { node.first_group }
   group = @group(id)
   if group.node != owner or (previous is some(it) and it.group.type_id >= group.type_id) {
@@ -16,7 +16,7 @@ fn Graph.next_group(edit self, owner: NodeId, node: Node, previous: PlacedGroup?
   PlacedGroup { id, group }
 }
 
-fn Graph.all_groups(edit self, owner: NodeId, node: Node) -> List<PlacedGroup> {
+fn Linker.all_groups(edit self, owner: NodeId, node: Node) -> List<PlacedGroup> {
   var groups = List<PlacedGroup>()
   while @next_group(owner, node, copy groups.last()) is some(placed) { groups.push(placed) }
   groups
@@ -25,7 +25,7 @@ fn Graph.all_groups(edit self, owner: NodeId, node: Node) -> List<PlacedGroup> {
 // A type's place on a node's list of groups.
 data GroupSearch { previous: PlacedGroup?, found: PlacedGroup? }
 
-fn Graph.find_group(edit self, owner: NodeId, node: Node, type_id: TypeId) -> GroupSearch {
+fn Linker.find_group(edit self, owner: NodeId, node: Node, type_id: TypeId) -> GroupSearch {
   var previous: PlacedGroup? = none
   while @next_group(owner, node, previous) is some(placed) {
     if placed.group.type_id == type_id { return GroupSearch { previous, found: placed } }
@@ -37,16 +37,16 @@ fn Graph.find_group(edit self, owner: NodeId, node: Node, type_id: TypeId) -> Gr
 }
 
 // This and `leave_group` may change the node's first group, so the caller has to store the node.
-fn Graph.join_group(edit self, owner: NodeId, edit node: Node, end: End, type_id: TypeId) {
+fn Linker.join_group(edit self, owner: NodeId, edit node: Node, end: End, type_id: TypeId) {
   search = @find_group(owner, node, type_id)
   var placed = copy search.found else @insert_group(owner, edit node, search.previous, type_id)
   edit chain = placed.group.chain(end.direction)
   @push_front(edit chain.first, end)
   chain.count += 1
-  @put_group(placed.id, placed.group)
+  @tables.put_group(placed.id, placed.group)
 }
 
-fn Graph.leave_group(edit self, owner: NodeId, edit node: Node, end: End, type_id: TypeId) {
+fn Linker.leave_group(edit self, owner: NodeId, edit node: Node, end: End, type_id: TypeId) {
   search = @find_group(owner, node, type_id)
   var placed = copy search.found else fail misplaced(end, owner)
   edit chain = placed.group.chain(end.direction)
@@ -55,13 +55,13 @@ fn Graph.leave_group(edit self, owner: NodeId, edit node: Node, end: End, type_i
 
   if placed.group.is_empty() {
     @set_next_group(edit node, search.previous, placed.group.next)
-    @store.remove(:groups, Int(placed.id))
+    @tables.remove_group(placed.id)
   } else {
-    @put_group(placed.id, placed.group)
+    @tables.put_group(placed.id, placed.group)
   }
 }
 
-fn Graph.insert_group(
+fn Linker.insert_group(
   edit self,
   owner: NodeId,
   edit node: Node,
@@ -70,21 +70,21 @@ fn Graph.insert_group(
 ) -> PlacedGroup {
   next = if previous is some(it) { it.group.next } else { node.first_group }
   group = Group { type_id, node: owner, next }
-  id = GroupId(@store.insert(:groups, group.words()))
+  id = @tables.insert_group(group)
   @set_next_group(edit node, previous, id)
   PlacedGroup { id, group }
 }
 
-fn Graph.set_next_group(edit self, edit node: Node, previous: PlacedGroup?, next: GroupId?) {
+fn Linker.set_next_group(edit self, edit node: Node, previous: PlacedGroup?, next: GroupId?) {
   if previous is some(it) {
-    @put_group(it.id, Group { ..it.group, next })
+    @tables.put_group(it.id, Group { ..it.group, next })
   } else {
     node.first_group = next
   }
 }
 
 // Visits each end on one of a group's two chains.
-fn Graph.walk_group(edit self, group: Group, direction: Direction, visit: fn(End, Edge)) {
+fn Linker.walk_group(edit self, group: Group, direction: Direction, visit: fn(End, Edge)) {
   @walk(group.node, group.chain(direction).first, (end, edge) => {
     if edge.type_id != group.type_id or end.direction != direction {
       fail misplaced(end, group.node)

@@ -12,26 +12,24 @@ pub Filter is cli.Cli { type_name as "--type TYPE", direction as "--direction" }
 // One end of an edge, and the node at its other end.
 pub data Neighbor { end: End, type_id: TypeId, node: NodeId }
 
-pub data Visit { table: Table, number: Int }
-
 // The neighbors are in order of their edges' numbers, and the visits in the order they were made.
 pub data Neighborhood { neighbors: List<Neighbor>, visited: List<Visit> }
 
 pub fn Graph.neighbors(edit self, id: NodeId, filter: Filter) -> Neighborhood {
-  @visited = List<Visit>()
-  var neighbors = @find_neighbors(id, filter) catch Refusal(refusal) {
-    @visited = none
+  @linker.tables.start_visits()
+  var neighbors = @linker.find_neighbors(id, filter) catch Refusal(refusal) {
+    _ = @linker.tables.take_visits()
     fail refusal
   }
 
   neighbors.sort_by_int(neighbor => neighbor.end.rank())
-  Neighborhood { neighbors, visited: @visited.take() else panic("the list was set above") }
+  Neighborhood { neighbors, visited: @linker.tables.take_visits() }
 }
 
-fn Graph.find_neighbors(edit self, id: NodeId, filter: Filter) -> List<Neighbor> {
+fn Linker.find_neighbors(edit self, id: NodeId, filter: Filter) -> List<Neighbor> {
   // It enters only the groups' chains that have the type and the direction that were asked for.
-  claim before Graph.walk_group(_, group, direction, _) {
-    (filter.type_name is not some(name) or (old @types).find(name) == group.type_id)
+  claim before Linker.walk_group(_, group, direction, _) {
+    (filter.type_name is not some(name) or (old @tables.types).find(name) == group.type_id)
       and (filter.direction is none or filter.direction == direction)
   }
 
@@ -39,7 +37,7 @@ fn Graph.find_neighbors(edit self, id: NodeId, filter: Filter) -> List<Neighbor>
 
   // No edge has a type that has never been named.
   wanted_type: TypeId? = if filter.type_name is some(name) {
-    @types.find(name) else return []
+    @tables.types.find(name) else return []
   } else {
     none
   }
@@ -63,7 +61,7 @@ fn Graph.find_neighbors(edit self, id: NodeId, filter: Filter) -> List<Neighbor>
   found
 }
 
-fn Graph.groups_of_type(edit self, id: NodeId, node: Node, wanted: TypeId?) -> List<PlacedGroup> {
+fn Linker.groups_of_type(edit self, id: NodeId, node: Node, wanted: TypeId?) -> List<PlacedGroup> {
   type_id = wanted else return @all_groups(id, node)
   if @find_group(id, node, type_id).found is some(placed) { [placed] } else { [] }
 }

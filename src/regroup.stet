@@ -7,33 +7,33 @@
 // node.
 part of graph
 
-fn Graph.mark_if_crowded(edit self, id: NodeId) {
+fn Linker.mark_if_crowded(edit self, id: NodeId) {
   node = @node(id)
-  if node.is_crowded or node.end_count() < @store.settings().crowded_at { return }
+  if node.is_crowded or node.end_count() < @tables.store.settings().crowded_at { return }
 
-  @put_node(id, Node { ..node, is_crowded: true })
-  @store.regrouping().push(Int(id))
+  @tables.put_node(id, Node { ..node, is_crowded: true })
+  @tables.push_regrouping(id)
 }
 
-fn Graph.finish_regrouping(edit self) {
-  while @store.regrouping().last() is some(number) {
-    if @move_some_ends(NodeId(number)) is :regrouped { _ = @store.regrouping().pop() }
-    @store.commit()
+fn Linker.finish_regrouping(edit self) {
+  while @tables.last_regrouping() is some(id) {
+    if @move_some_ends(id) is :regrouped { @tables.pop_regrouping() }
+    @tables.commit()
   }
 }
 
 // Takes one step, and returns the layout that it leaves.
-fn Graph.move_some_ends(edit self, id: NodeId) -> Layout {
+fn Linker.move_some_ends(edit self, id: NodeId) -> Layout {
   var node = @node(id)
   if node.layout() is not :regrouping { fail not_regrouping(id) }
 
-  for _ in 0..@store.settings().step_size {
+  for _ in 0..@tables.store.settings().step_size {
     end = node.mixed else break
     @unlink(edit node.mixed, end)
     @join_group(id, edit node, end, @edge(end.edge).type_id)
   }
 
-  @put_node(id, node)
+  @tables.put_node(id, node)
   node.layout()
 }
 

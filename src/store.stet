@@ -166,13 +166,30 @@ pub fn Store.remove(edit self, table: Table, number: RecordNumber) {
 }
 
 // Returns the record that follows this one on the table's free list.
-pub fn Store.next_free(edit self, table: Table, number: RecordNumber) -> RecordNumber? {
+fn Store.next_free(edit self, table: Table, number: RecordNumber) -> RecordNumber? {
   words = @files[Int(table)].get(number)
   if words[0] != 0 {
     fail Damaged { problem: "{table.noun} {number} is both free and in use" }
   }
 
   RecordNumber.of(Int(words[1]))
+}
+
+// The header's count has to be right, and every record that isn't in use has to be on the list.
+pub fn Store.audit_free_list(edit self, table: Table) {
+  usage = @usage(table)
+  var live = 0, free = 0, next = usage.first_free
+  for number in 1..=usage.allocated { live += Int(@get(table, number) is not none) }
+
+  // The bound stops a list that leads around in a circle.
+  while next is some(number) and free <= usage.allocated {
+    next = @next_free(table, number)
+    free += 1
+  }
+
+  if live != usage.live or live + free != usage.allocated {
+    fail Damaged { problem: "the free list of the {table.name} file is wrong" }
+  }
 }
 
 fn Store.write(edit self, table: Table, number: RecordNumber, words: Words) {
