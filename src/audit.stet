@@ -40,10 +40,10 @@ fn Linker.audit(edit self) -> Totals {
 // Adds the ends on the node's chains to `reached`, and returns how many groups it has.
 fn Linker.audit_node(edit self, id: NodeId, node: Node, edit reached: BitSet) -> Int {
   var counts = [u32(0); 2]
-  @walk(id, node.mixed, (end, _) => {
-    reached.add(end.rank())
-    counts[Int(end.direction)] += 1
-  })
+  for neighbor in @walk(:mixed(id), node.mixed) {
+    reached.add(neighbor.end.rank())
+    counts[Int(neighbor.end.direction)] += 1
+  }
 
   groups = @all_groups(id, node)
   for placed in groups {
@@ -71,13 +71,9 @@ fn Linker.audit_group(edit self, placed: PlacedGroup, edit reached: BitSet) {
   if placed.group.is_empty() { fail Damaged { problem: "group {placed.id} is empty" } }
 
   for direction in Direction.all {
-    var count = 0
-    @walk_group(placed.group, direction, (end, _) => {
-      reached.add(end.rank())
-      count += 1
-    })
-
-    if count != placed.group.chain(direction).count {
+    neighbors = @walk_group(placed.group, direction)
+    for neighbor in neighbors { reached.add(neighbor.end.rank()) }
+    if neighbors.size != placed.group.chain(direction).count {
       fail Damaged { problem: "the counts of group {placed.id} are wrong" }
     }
   }

@@ -4,6 +4,15 @@
 // same record. That's why each link is changed by a read and a write of its own.
 part of graph
 
+// A node has one mixed chain, and a grouped one for each type and direction.
+type ChainId = mixed(NodeId) | grouped(NodeId, TypeId, Direction)
+
+fn ChainId.node(self) -> NodeId {
+  match self {
+    :mixed(node) | :grouped(node, _, _) => node
+  }
+}
+
 fn Linker.push_front(edit self, edit first: End?, end: End) {
   @change_link(end, (edit link) => link = Link { node: link.node, previous: none, next: first })
   if first is some(second) { @change_link(second, (edit link) => link.previous = end) }
@@ -25,17 +34,23 @@ fn Linker.unlink(edit self, edit first: End?, end: End) {
   }
 }
 
-// Visits each end on one of a node's chains. Each has to link back to the one before it, so even a
-// damaged chain can't lead around in a circle.
-fn Linker.walk<E>(edit self, node: NodeId, first: End?, visit: fn(End, Edge) fails E) {
-  var previous: End? = none, current = first
+// Lists the ends on a chain. Each has to link back to the one before it, so even a damaged chain
+// can't lead around in a circle.
+fn Linker.walk(edit self, chain: ChainId, first: End?) -> List<Neighbor> {
+  var found = List<Neighbor>(), previous: End? = none, current = first
   while current is some(end) {
     edge = @edge(end.edge)
     link = edge.link(end.direction)
-    if link.node != node or link.previous != previous { fail misplaced(end, node) }
-    visit(end, edge)
+    belongs =
+      chain == :mixed(link.node) or chain == :grouped(link.node, edge.type_id, end.direction)
+    if not belongs or link.previous != previous { fail misplaced(end, chain.node()) }
+
+    far_node = edge.link(opposite(end.direction)).node
+    found.push(Neighbor { end, type_id: edge.type_id, node: far_node })
     (previous, current) = (end, link.next)
   }
+
+  found
 }
 
 fn Linker.change_link(edit self, end: End, change: fn(edit Link)) {

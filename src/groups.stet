@@ -83,13 +83,7 @@ fn Linker.set_next_group(edit self, edit node: Node, previous: PlacedGroup?, nex
   }
 }
 
-// Visits each end on one of a group's two chains.
-fn Linker.walk_group(edit self, group: Group, direction: Direction, visit: fn(End, Edge)) {
-  @walk(group.node, group.chain(direction).first, (end, edge) => {
-    if edge.type_id != group.type_id or end.direction != direction {
-      fail misplaced(end, group.node)
-    }
-
-    visit(end, edge)
-  })
+// Lists the ends on one of a group's two chains.
+fn Linker.walk_group(edit self, group: Group, direction: Direction) -> List<Neighbor> {
+  @walk(:grouped(group.node, group.type_id, direction), group.chain(direction).first)
 }

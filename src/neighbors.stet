@@ -28,7 +28,7 @@ pub fn Graph.neighbors(edit self, id: NodeId, filter: Filter) -> Neighborhood {
 
 fn Linker.find_neighbors(edit self, id: NodeId, filter: Filter) -> List<Neighbor> {
   // It enters only the groups' chains that have the type and the direction that were asked for.
-  claim before Linker.walk_group(_, group, direction, _) {
+  claim before Linker.walk_group(_, group, direction) {
     (filter.type_name is not some(name) or (old @tables.types).find(name) == group.type_id)
       and (filter.direction is none or filter.direction == direction)
   }
@@ -43,18 +43,12 @@ fn Linker.find_neighbors(edit self, id: NodeId, filter: Filter) -> List<Neighbor
   }
 
   // Once the node is regrouped, its mixed chain is empty.
-  var found = List<Neighbor>()
-  @walk(id, node.mixed, (end, edge) => {
-    if allows(wanted_type, edge.type_id) and allows(filter.direction, end.direction) {
-      found.push(neighbor_at(end, edge))
-    }
-  })
+  var found = @walk(:mixed(id), node.mixed)
+  found.retain(it => allows(wanted_type, it.type_id) and allows(filter.direction, it.end.direction))
 
   for placed in @groups_of_type(id, node, wanted_type) {
     for direction in Direction.all {
-      if allows(filter.direction, direction) {
-        @walk_group(placed.group, direction, (end, edge) => found.push(neighbor_at(end, edge)))
-      }
+      if allows(filter.direction, direction) { found.append(@walk_group(placed.group, direction)) }
     }
   }
 
@@ -67,7 +61,3 @@ fn Linker.groups_of_type(edit self, id: NodeId, node: Node, wanted: TypeId?) -> 
 }
 
 fn allows<T: Equal>(wanted: T?, value: T) -> Bool { wanted is not some(only) or only == value }
-
-fn neighbor_at(end: End, edge: Edge) -> Neighbor {
-  Neighbor { end, type_id: edge.type_id, node: edge.link(opposite(end.direction)).node }
-}
