@@ -8,7 +8,7 @@ import ./records {
   Direction, Edge, EdgeId, End, Group, GroupId, Layout, Link, Node, NodeId, opposite,
 }
 import ./store { Access, Store, Table, Tuning }
-import ./tables { Tables, Visit, broken }
+import ./tables { Picture, Tables, Visit, broken }
 import ./type_names { TypeId, TypeName }
 
 // A change or a question that's refused has changed nothing, so the Graph can still be used. After
@@ -30,7 +30,7 @@ pub type Graph { linker: Linker }
 type Linker { tables: Tables }
 
 pub fn Graph.open(folder: Path, access: Access, tuning: Tuning = Tuning {}) -> Graph {
-  var linker = Linker { tables: Tables.open(folder, access, tuning) }
+  var linker = Linker { tables: Tables.open(folder, access, tuning, proof_only(Picture {})) }
   if access is :writable { linker.finish_regrouping() }
   Graph { linker }
 }

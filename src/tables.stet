@@ -1,5 +1,11 @@
 // The store's records as nodes, edges and groups. Every read and write of the graph comes through
 // here, so the list of visits can't leave one out.
+//
+// This is also where the graph's proofs stop. A proof can't know what a disk holds, so Tables keeps
+// a picture of what it should hold, which only proofs see. They cover a run for as long as the
+// store `is_faithful` to that picture: no read or write has failed, each read gave what was last
+// written, and each insert took a number that wasn't in use. That a store does so is tested, in
+// tables.tests.
 import ./record_file { Damaged, RecordNumber, Words }
 import ./records { Edge, EdgeId, Group, GroupId, Node, NodeId }
 import ./store { Access, Store, Table, Tuning }
@@ -7,17 +13,54 @@ import ./type_names { TypeId, TypeName, TypeNames }
 
 pub data Visit { table: Table, number: Int }
 
+// The records that are in use, and the nodes whose regrouping has begun and not finished.
+pub spec data Picture {
+  nodes: SpecMap<NodeId, Node> = SpecMap<NodeId, Node>(),
+  edges: SpecMap<EdgeId, Edge> = SpecMap<EdgeId, Edge>(),
+  groups: SpecMap<GroupId, Group> = SpecMap<GroupId, Group>(),
+  regrouping: List<NodeId> = [],
+}
+
 pub type Tables {
   pub readonly store: Store,
   pub readonly types: TypeNames,
   pub readonly visited: List<Visit>? = none,  // The records read since `start_visits`.
+
+  // The picture is kept in parts, so that a proof can see which ones a function leaves alone.
+  pub readonly nodes: ProofOnly<SpecMap<NodeId, Node>>,
+  pub readonly edges: ProofOnly<SpecMap<EdgeId, Edge>>,
+  pub readonly groups: ProofOnly<SpecMap<GroupId, Group>>,
+  pub readonly regrouping: ProofOnly<List<NodeId>>,
+  pub readonly is_faithful: ProofOnly<Bool> = proof_only(true),
 }
 
-pub fn Tables.open(folder: Path, access: Access, tuning: Tuning) -> Tables {
+pub spec fn Tables.picture(self) -> Picture {
+  Picture { nodes: @nodes, edges: @edges, groups: @groups, regrouping: @regrouping }
+}
+
+// `held` is what the proof supposes that the files hold.
+pub fn Tables.open(
+  folder: Path,
+  access: Access,
+  tuning: Tuning,
+  held: ProofOnly<Picture>,
+) -> Tables {
+  claim if succeeds { result.is_faithful and identical(result.picture(), held) }
+
   var store = Store.open(folder, access, tuning)
   types = TypeNames.load(edit store)
-  Tables { store, types }
+  Tables {
+    store,
+    types,
+    nodes: proof_only(held.nodes),
+    edges: proof_only(held.edges),
+    groups: proof_only(held.groups),
+    regrouping: proof_only(held.regrouping),
+  }
 }
+
+// Comes before a call of the store, so that a failure leaves `is_faithful` false.
+fn Tables.doubt(edit self) -> ProofOnly<Bool> { replace(edit @is_faithful, proof_only(false)) }
 
 pub fn Tables.commit(edit self) { @store.commit() }
 pub fn Tables.sync(edit self) { @store.sync() }
@@ -27,22 +70,59 @@ pub fn Tables.audit_free_list(edit self, table: Table) { @store.audit_free_list(
 pub fn Tables.start_visits(edit self) { @visited = List<Visit>() }
 pub fn Tables.take_visits(edit self) -> List<Visit> { @visited.take() else panic("none started") }
 
+// True if the list of visits has grown by just this record, or else none is being kept.
+pub spec fn visits(
+  now: List<Visit>?,
+  before: List<Visit>?,
+  table: Table,
+  number: RecordNumber,
+) -> Bool {
+  if before is some(list) {
+    now is some(longer) and longer == list + [Visit { table, number }]
+  } else {
+    now is none
+  }
+}
+
 // These return none if the record isn't in use.
 pub fn Tables.find_node(edit self, id: NodeId) -> Node? {
-  Node.of_words(try @read(:nodes, Int(id))) else fail broken(:nodes, Int(id))
+  claim @is_faithful == (old @is_faithful and succeeds and result == @nodes.get(id))
+  claim visits(@visited, old @visited, :nodes, Int(id))
+
+  was_faithful = @doubt()
+  found = @decode(:nodes, Int(id), words => Node.of_words(words))
+  @is_faithful = proof_only(was_faithful and found == @nodes.get(id))
+  found
 }
 
 pub fn Tables.find_edge(edit self, id: EdgeId) -> Edge? {
-  Edge.of_words(try @read(:edges, Int(id))) else fail broken(:edges, Int(id))
+  claim @is_faithful == (old @is_faithful and succeeds and result == @edges.get(id))
+  claim visits(@visited, old @visited, :edges, Int(id))
+
+  was_faithful = @doubt()
+  found = @decode(:edges, Int(id), words => Edge.of_words(words))
+  @is_faithful = proof_only(was_faithful and found == @edges.get(id))
+  found
 }
 
 pub fn Tables.find_group(edit self, id: GroupId) -> Group? {
-  Group.of_words(try @read(:groups, Int(id))) else fail broken(:groups, Int(id))
+  claim @is_faithful == (old @is_faithful and succeeds and result == @groups.get(id))
+  claim visits(@visited, old @visited, :groups, Int(id))
+
+  was_faithful = @doubt()
+  found = @decode(:groups, Int(id), words => Group.of_words(words))
+  @is_faithful = proof_only(was_faithful and found == @groups.get(id))
+  found
 }
 
-fn Tables.read(edit self, table: Table, number: RecordNumber) -> Words? {
+fn Tables.decode<T: Owned>(
+  edit self,
+  table: Table,
+  number: RecordNumber,
+  of_words: fn(Words) -> T?,
+) -> T? {
   if edit @visited is some(visited) { visited.push(Visit { table, number }) }
-  @store.get(table, number)
+  of_words(try @store.get(table, number)) else fail broken(table, number)
 }
 
 pub fn broken(table: Table, number: Int) -> Damaged {
@@ -50,38 +130,134 @@ pub fn broken(table: Table, number: Int) -> Damaged {
 }
 
 pub fn Tables.insert_node(edit self, node: Node) -> NodeId {
-  NodeId(@store.insert(:nodes, node.words()))
+  claim @is_faithful == (old @is_faithful and succeeds and not (old @nodes).has(result))
+  claim if succeeds { identical(@nodes, (old @nodes).with_entry(result, node)) }
+
+  was_faithful = @doubt()
+  id = NodeId(@store.insert(:nodes, node.words()))
+  @is_faithful = proof_only(was_faithful and not @nodes.has(id))
+  @nodes = proof_only(@nodes.with_entry(id, node))
+  id
 }
 
 pub fn Tables.insert_edge(edit self, edge: Edge) -> EdgeId {
-  EdgeId(@store.insert(:edges, edge.words()))
+  claim @is_faithful == (old @is_faithful and succeeds and not (old @edges).has(result))
+  claim if succeeds { identical(@edges, (old @edges).with_entry(result, edge)) }
+
+  was_faithful = @doubt()
+  id = EdgeId(@store.insert(:edges, edge.words()))
+  @is_faithful = proof_only(was_faithful and not @edges.has(id))
+  @edges = proof_only(@edges.with_entry(id, edge))
+  id
 }
 
 pub fn Tables.insert_group(edit self, group: Group) -> GroupId {
-  GroupId(@store.insert(:groups, group.words()))
+  claim @is_faithful == (old @is_faithful and succeeds and not (old @groups).has(result))
+  claim if succeeds { identical(@groups, (old @groups).with_entry(result, group)) }
+
+  was_faithful = @doubt()
+  id = GroupId(@store.insert(:groups, group.words()))
+  @is_faithful = proof_only(was_faithful and not @groups.has(id))
+  @groups = proof_only(@groups.with_entry(id, group))
+  id
 }
 
+// To change or free a record that isn't in use would break the free list.
 pub fn Tables.put_node(edit self, id: NodeId, node: Node) {
-  @store.put(:nodes, Int(id), node.words())
+  proved require if @is_faithful { @nodes.has(id) }
+  claim @is_faithful == (old @is_faithful and succeeds)
+  claim identical(@nodes, (old @nodes).with_entry(id, node))
+
+  @nodes = proof_only(@nodes.with_entry(id, node))
+  @put(:nodes, Int(id), node.words())
 }
 
 pub fn Tables.put_edge(edit self, id: EdgeId, edge: Edge) {
-  @store.put(:edges, Int(id), edge.words())
+  proved require if @is_faithful { @edges.has(id) }
+  claim @is_faithful == (old @is_faithful and succeeds)
+  claim identical(@edges, (old @edges).with_entry(id, edge))
+
+  @edges = proof_only(@edges.with_entry(id, edge))
+  @put(:edges, Int(id), edge.words())
 }
 
 pub fn Tables.put_group(edit self, id: GroupId, group: Group) {
-  @store.put(:groups, Int(id), group.words())
+  proved require if @is_faithful { @groups.has(id) }
+  claim @is_faithful == (old @is_faithful and succeeds)
+  claim identical(@groups, (old @groups).with_entry(id, group))
+
+  @groups = proof_only(@groups.with_entry(id, group))
+  @put(:groups, Int(id), group.words())
 }
 
-pub fn Tables.remove_node(edit self, id: NodeId) { @store.remove(:nodes, Int(id)) }
-pub fn Tables.remove_edge(edit self, id: EdgeId) { @store.remove(:edges, Int(id)) }
-pub fn Tables.remove_group(edit self, id: GroupId) { @store.remove(:groups, Int(id)) }
+pub fn Tables.remove_node(edit self, id: NodeId) {
+  proved require if @is_faithful { @nodes.has(id) }
+  claim @is_faithful == (old @is_faithful and succeeds)
+  claim identical(@nodes, (old @nodes).without(id))
+
+  @nodes = proof_only(@nodes.without(id))
+  @remove(:nodes, Int(id))
+}
+
+pub fn Tables.remove_edge(edit self, id: EdgeId) {
+  proved require if @is_faithful { @edges.has(id) }
+  claim @is_faithful == (old @is_faithful and succeeds)
+  claim identical(@edges, (old @edges).without(id))
+
+  @edges = proof_only(@edges.without(id))
+  @remove(:edges, Int(id))
+}
+
+pub fn Tables.remove_group(edit self, id: GroupId) {
+  proved require if @is_faithful { @groups.has(id) }
+  claim @is_faithful == (old @is_faithful and succeeds)
+  claim identical(@groups, (old @groups).without(id))
+
+  @groups = proof_only(@groups.without(id))
+  @remove(:groups, Int(id))
+}
+
+fn Tables.put(edit self, table: Table, number: RecordNumber, words: Words) {
+  was_faithful = @doubt()
+  @store.put(table, number, words)
+  @is_faithful = was_faithful
+}
+
+fn Tables.remove(edit self, table: Table, number: RecordNumber) {
+  was_faithful = @doubt()
+  @store.remove(table, number)
+  @is_faithful = was_faithful
+}
 
 pub fn Tables.find_or_add_type(edit self, name: TypeName) -> TypeId {
-  @types.find_or_add(edit @store, name)
+  claim @is_faithful == (old @is_faithful and succeeds)
+  claim if succeeds { @types.find(name) == result }
+
+  was_faithful = @doubt()
+  id = @types.find_or_add(edit @store, name)
+  @is_faithful = was_faithful
+  id
 }
 
 // The nodes whose regrouping has begun and not finished are kept as a stack.
-pub fn Tables.push_regrouping(edit self, id: NodeId) { @store.regrouping().push(Int(id)) }
-pub fn Tables.pop_regrouping(edit self) { _ = @store.regrouping().pop() }
-pub fn Tables.last_regrouping(edit self) -> NodeId? { NodeId(try @store.regrouping().last()) }
+pub fn Tables.push_regrouping(edit self, id: NodeId) {
+  claim @regrouping == old @regrouping + [id]
+
+  @store.regrouping().push(Int(id))
+  @regrouping = proof_only(@regrouping + [id])
+}
+
+pub fn Tables.pop_regrouping(edit self) {
+  claim @regrouping == (old @regrouping)[..max((old @regrouping).size - 1, 0)]
+
+  _ = @store.regrouping().pop()
+  @regrouping = proof_only(@regrouping[..max(@regrouping.size - 1, 0)])
+}
+
+pub fn Tables.last_regrouping(edit self) -> NodeId? {
+  claim @is_faithful == (old @is_faithful and result == @regrouping.last())
+
+  last = @store.regrouping().last().map(number => NodeId(number))
+  @is_faithful = proof_only(@is_faithful and last == @regrouping.last())
+  last
+}
