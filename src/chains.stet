@@ -13,25 +13,65 @@ fn ChainId.node(self) -> NodeId {
   }
 }
 
-fn Linker.push_front(edit self, edit first: End?, end: End) {
-  @change_link(end, (edit link) => link = Link { node: link.node, previous: none, next: first })
-  if first is some(second) { @change_link(second, (edit link) => link.previous = end) }
+fn Linker.push_front(edit self, chain: ChainId, edit first: End?, end: End) {
+  proved require if @is_faithful() {
+    @has_sound_chains()
+      and first == @chains.ends(chain).first()
+      and belongs_on(chain, end, @plain)
+      and not @chains.homes.has(end)
+  }
+
+  claim if @is_faithful() {
+    succeeds
+      and @has_sound_chains()
+      and first == @chains.ends(chain).first()
+      and is_moved(@chains, old @chains, end, chain, has_joined: true)
+  }
+
+  spec before = @tables.edges
+  proof if @is_faithful() { first_is_stored(@chains, @plain, before, chain) }
+  @change_link(end, :both(none, first))
+  if first is some(second) { @change_link(second, :previous(end)) }
   first = end
+
+  proof if @is_faithful() {
+    push_keeps_chains(@chains, @plain, before, @tables.edges, chain, end)
+  }
+
+  @chains = proof_only(@chains.with_first(chain, end))
 }
 
-fn Linker.unlink(edit self, edit first: End?, end: End) {
+fn Linker.unlink(edit self, chain: ChainId, edit first: End?, end: End) {
+  proved require if @is_faithful() {
+    @has_sound_chains() and first == @chains.ends(chain).first() and @chains.homes.get(end) == chain
+  }
+
+  claim if @is_faithful() {
+    succeeds
+      and @has_sound_chains()
+      and first == @chains.ends(chain).first()
+      and is_moved(@chains, old @chains, end, chain, has_joined: false)
+  }
+
+  spec before = @tables.edges
+  proof if @is_faithful() { neighbors_are_stored(@chains, @plain, before, chain, end) }
   removed = @edge(end.edge).link(end.direction)
+  prove if @is_faithful() { link_at(before, end) == removed }
   if (removed.previous is none) != (first == end) { fail misplaced(end, removed.node) }
 
   if removed.previous is some(previous) {
-    @change_link(previous, (edit link) => link.next = removed.next)
+    @change_link(previous, :next(removed.next))
   } else {
     first = removed.next
   }
 
-  if removed.next is some(next) {
-    @change_link(next, (edit link) => link.previous = removed.previous)
+  if removed.next is some(next) { @change_link(next, :previous(removed.previous)) }
+
+  proof if @is_faithful() {
+    unlink_keeps_chains(@chains, @plain, before, @tables.edges, chain, end, removed)
   }
+
+  @chains = proof_only(@chains.without(chain, end))
 }
 
 // Lists the ends on a chain. Each has to link back to the one before it, so even a damaged chain
@@ -53,9 +93,29 @@ fn Linker.walk(edit self, chain: ChainId, first: End?) -> List<Neighbor> {
   found
 }
 
-fn Linker.change_link(edit self, end: End, change: fn(edit Link)) {
+type LinkChange = previous(End?) | next(End?) | both(previous: End?, next: End?)
+
+table changed(link: Link, change: LinkChange) -> Link {
+  _ | :previous(previous)   => Link { ..link, previous }
+  _ | :next(next)           => Link { ..link, next }
+  _ | :both(previous, next) => Link { ..link, previous, next }
+}
+
+fn Linker.change_link(edit self, end: End, change: LinkChange) {
+  proved require if @is_faithful() { edges_agree(@plain, @tables.edges) and @plain.has(end.edge) }
+  claim if @is_faithful() {
+    succeeds
+      and edges_agree(@plain, @tables.edges)
+      and (link_at(old @tables.edges, end) is some(link)
+        and link_at(@tables.edges, end) == changed(link, change))
+      and every other: End {
+        other == end or link_at(@tables.edges, other) == link_at(old @tables.edges, other)
+      }
+  }
+
   var edge = @edge(end.edge)
-  change(edit edge.link(end.direction))
+  edit link = edge.link(end.direction)
+  link = changed(link, change)
   @tables.put_edge(end.edge, edge)
 }
 

@@ -1,5 +1,5 @@
 // A graph in a store. Each change is a transaction, and is durable once the store has been synced.
-part audit, chains, groups, neighbors, regroup
+part audit, chains, groups, neighbors, regroup, soundness, proofs/chain_lemmas
 
 import bitset { BitSet }
 import cli
@@ -8,7 +8,7 @@ import ./records {
   Direction, Edge, EdgeId, End, Group, GroupId, Layout, Link, Node, NodeId, opposite,
 }
 import ./store { Access, Store, Table, Tuning }
-import ./tables { Picture, Tables, Visit, broken }
+import ./tables { Picture, Tables, Visit, broken, visits }
 import ./type_names { TypeId, TypeName }
 
 // A change or a question that's refused has changed nothing, so the Graph can still be used. After
@@ -27,7 +27,14 @@ pub Refusal is Shown {
 pub type Graph { linker: Linker }
 
 // A graph that may be in the middle of a change.
-type Linker { tables: Tables }
+type Linker {
+  tables: Tables,
+  plain: ProofOnly<SpecMap<EdgeId, PlainEdge>> = proof_only(SpecMap<EdgeId, PlainEdge>()),
+  chains: ProofOnly<Chains> = proof_only(Chains {}),
+}
+  claim every method {
+    if @is_faithful() { (old self).is_faithful() }
+  }
 
 pub fn Graph.open(folder: Path, access: Access, tuning: Tuning = Tuning {}) -> Graph {
   var linker = Linker { tables: Tables.open(folder, access, tuning, proof_only(Picture {})) }
@@ -122,7 +129,7 @@ fn Linker.attach(edit self, end: End, edge: Edge) {
   id = edge.link(end.direction).node
   var node = @node(id)
   match node.layout() {
-    :mixed => @push_front(edit node.mixed, end)
+    :mixed => @push_front(:mixed(id), edit node.mixed, end)
     :regrouped => @join_group(id, edit node, end, edge.type_id)
     :regrouping => fail not_regrouping(id)
   }
@@ -135,7 +142,7 @@ fn Linker.detach(edit self, end: End, edge: Edge) {
   id = edge.link(end.direction).node
   var node = @node(id)
   match node.layout() {
-    :mixed => @unlink(edit node.mixed, end)
+    :mixed => @unlink(:mixed(id), edit node.mixed, end)
     :regrouped => @leave_group(id, edit node, end, edge.type_id)
     :regrouping => fail not_regrouping(id)
   }
@@ -159,13 +166,31 @@ fn Linker.named_node(edit self, id: NodeId) -> Node {
 
 // These read a record that another one refers to, so it's damage if it isn't there.
 fn Linker.node(edit self, id: NodeId) -> Node {
+  claim if @is_faithful() {
+    if succeeds { @tables.nodes.get(id) == result } else { not @tables.nodes.has(id) }
+  }
+
+  claim visits(@tables.visited, old @tables.visited, :nodes, Int(id))
+
   @tables.find_node(id) else fail broken(:nodes, Int(id))
 }
 
 fn Linker.edge(edit self, id: EdgeId) -> Edge {
+  claim if @is_faithful() {
+    if succeeds { @tables.edges.get(id) == result } else { not @tables.edges.has(id) }
+  }
+
+  claim visits(@tables.visited, old @tables.visited, :edges, Int(id))
+
   @tables.find_edge(id) else fail broken(:edges, Int(id))
 }
 
 fn Linker.group(edit self, id: GroupId) -> Group {
+  claim if @is_faithful() {
+    if succeeds { @tables.groups.get(id) == result } else { not @tables.groups.has(id) }
+  }
+
+  claim visits(@tables.visited, old @tables.visited, :groups, Int(id))
+
   @tables.find_group(id) else fail broken(:groups, Int(id))
 }

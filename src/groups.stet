@@ -41,7 +41,7 @@ fn Linker.join_group(edit self, owner: NodeId, edit node: Node, end: End, type_i
   search = @find_group(owner, node, type_id)
   var placed = copy search.found else @insert_group(owner, edit node, search.previous, type_id)
   edit chain = placed.group.chain(end.direction)
-  @push_front(edit chain.first, end)
+  @push_front(:grouped(owner, type_id, end.direction), edit chain.first, end)
   chain.count += 1
   @tables.put_group(placed.id, placed.group)
 }
@@ -50,7 +50,7 @@ fn Linker.leave_group(edit self, owner: NodeId, edit node: Node, end: End, type_
   search = @find_group(owner, node, type_id)
   var placed = copy search.found else fail misplaced(end, owner)
   edit chain = placed.group.chain(end.direction)
-  @unlink(edit chain.first, end)
+  @unlink(:grouped(owner, type_id, end.direction), edit chain.first, end)
   count_down(edit chain.count, owner)
 
   if placed.group.is_empty() {

@@ -29,7 +29,7 @@ fn Linker.move_some_ends(edit self, id: NodeId) -> Layout {
 
   for _ in 0..@tables.store.settings().step_size {
     end = node.mixed else break
-    @unlink(edit node.mixed, end)
+    @unlink(:mixed(id), edit node.mixed, end)
     @join_group(id, edit node, end, @edge(end.edge).type_id)
   }
 

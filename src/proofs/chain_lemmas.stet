@@ -1,0 +1,145 @@
+// Why pushing and unlinking an end keep every chain linked.
+part of graph
+
+// A chain fits in a list, since it has no end twice.
+proof fn chain_is_short(chains: Chains, chain: ChainId) {
+  require is_listed(chains, chain)
+  claim chains.ends(chain).size <= 1 << 32
+
+  pigeonhole_in_range(chains.ends(chain), end => 2 * Int(end.edge) + Int(end.direction), 0, 1 << 32)
+}
+
+proof fn first_is_stored(chains: Chains, plain: PlainEdges, edges: Edges, chain: ChainId) {
+  require chains_agree(chains, plain, edges)
+  claim edges_agree(plain, edges)
+  claim if chains.ends(chain).first() is some(first) {
+    plain.has(first.edge) and chains.homes.get(first) == chain
+  }
+
+  unfold chains_agree(chains, plain, edges)
+  prove is_listed(chains, chain)
+}
+
+proof fn push_keeps_chains(
+  chains: Chains,
+  plain: PlainEdges,
+  before: Edges,
+  now: Edges,
+  chain: ChainId,
+  end: End,
+) {
+  spec first = chains.ends(chain).first()
+  spec pushed = chains.with_first(chain, end)
+
+  require chains_agree(chains, plain, before), edges_agree(plain, now)
+  require belongs_on(chain, end, plain), not chains.homes.has(end)
+  require link_at(now, end) is some(link) and link.previous is none and link.next == first
+  require first is not some(second)
+    or (link_at(before, second) is some(link)
+      and link_at(now, second) == Link { ..link, previous: end })
+  require every other: End {
+    other == end or first == other or link_at(now, other) == link_at(before, other)
+  }
+
+  claim chains_agree(pushed, plain, now)
+  claim pushed.ends(chain).first() == end and is_moved(pushed, chains, end, chain, has_joined: true)
+
+  unfold chains_agree(chains, plain, before)
+  chain_is_short(chains, chain)
+  prove pushed.ends(chain) == [end] + chains.ends(chain)
+  prove every other: ChainId { other == chain or pushed.ends(other) == chains.ends(other) }
+  prove is_listed(pushed, chain)
+  prove every other: ChainId { is_listed(pushed, other) } by {
+    prove is_listed(chains, other)
+    cases other == chain
+  }
+
+  prove is_arranged(pushed, plain)
+  prove is_linked(chains.ends(chain), before)
+  prove is_linked(pushed.ends(chain), now)
+  prove every other: ChainId {
+    if other != chain { is_linked(pushed.ends(other), now) }
+  } by {
+    prove is_listed(chains, other) and is_linked(chains.ends(other), before)
+  }
+
+  unfold chains_agree(pushed, plain, now)
+}
+
+proof fn neighbors_are_stored(
+  chains: Chains,
+  plain: PlainEdges,
+  edges: Edges,
+  chain: ChainId,
+  end: End,
+) {
+  require chains_agree(chains, plain, edges), chains.homes.get(end) == chain
+  claim edges_agree(plain, edges) and edges.has(end.edge)
+  claim link_at(edges, end) is some(link)
+    and (link.previous is none) == (chains.ends(chain).first() == end)
+    and (link.previous is not some(previous)
+      or (plain.has(previous.edge) and link.next != previous))
+    and (link.next is not some(next) or plain.has(next.edge))
+
+  unfold chains_agree(chains, plain, edges)
+  ends = chains.ends(chain)
+  prove is_listed(chains, chain) and is_linked(ends, edges)
+  if ends.find(end) is some(at) { prove ends[at] == end }
+}
+
+proof fn unlink_keeps_chains(
+  chains: Chains,
+  plain: PlainEdges,
+  before: Edges,
+  now: Edges,
+  chain: ChainId,
+  end: End,
+  removed: Link,
+) {
+  spec rest = chains.without(chain, end)
+
+  require chains_agree(chains, plain, before), edges_agree(plain, now)
+  require chains.homes.get(end) == chain, link_at(before, end) == removed
+  require removed.previous is not some(previous)
+    or (link_at(before, previous) is some(link)
+      and link_at(now, previous) == Link { ..link, next: removed.next })
+  require removed.next is not some(next)
+    or (link_at(before, next) is some(link)
+      and link_at(now, next) == Link { ..link, previous: removed.previous })
+  require every other: End {
+    removed.previous == other
+      or removed.next == other
+      or link_at(now, other) == link_at(before, other)
+  }
+
+  claim chains_agree(rest, plain, now)
+  claim is_moved(rest, chains, end, chain, has_joined: false)
+  claim rest.ends(chain).first()
+    == if removed.previous is none { removed.next } else { chains.ends(chain).first() }
+
+  unfold chains_agree(chains, plain, before)
+  ends = chains.ends(chain)
+  prove is_listed(chains, chain) and is_linked(ends, before)
+  prove ends.has(end)
+  if ends.find(end) is some(at) {
+    prove removed.previous == ends.get(at - 1) and removed.next == ends.get(at + 1)
+    prove rest.ends(chain) == ends.without(at)
+    prove every other: ChainId { other == chain or rest.ends(other) == chains.ends(other) }
+    prove is_listed(rest, chain)
+    prove every other: ChainId { is_listed(rest, other) } by {
+      prove is_listed(chains, other)
+      cases other == chain
+    }
+
+    prove every other in ends { other == end or rest.ends(chain).has(other) }
+    prove is_arranged(rest, plain)
+    prove is_linked(rest.ends(chain), now)
+    prove every other: ChainId {
+      if other != chain { is_linked(rest.ends(other), now) }
+    } by {
+      prove is_listed(chains, other) and is_linked(chains.ends(other), before)
+    }
+  }
+
+  unfold chains_agree(rest, plain, now)
+}
