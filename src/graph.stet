@@ -1,11 +1,11 @@
 // A graph in a store. Each change is a transaction, and is durable once the store has been synced.
-part audit, chains, groups, neighbors, regroup, soundness, proofs/chain_lemmas
+part audit, chains, groups, neighbors, regroup, soundness, proofs/chain_lemmas, proofs/group_lemmas
 
 import bitset { BitSet }
 import cli
 import ./record_file { Damaged }
 import ./records {
-  Direction, Edge, EdgeId, End, Group, GroupId, Layout, Link, Node, NodeId, opposite,
+  Chain, Direction, Edge, EdgeId, End, Group, GroupId, Layout, Link, Node, NodeId, opposite,
 }
 import ./store { Access, Store, Table, Tuning }
 import ./tables { Picture, Tables, Visit, broken, visits }
@@ -31,6 +31,7 @@ type Linker {
   tables: Tables,
   plain: ProofOnly<SpecMap<EdgeId, PlainEdge>> = proof_only(SpecMap<EdgeId, PlainEdge>()),
   chains: ProofOnly<Chains> = proof_only(Chains {}),
+  group_ids: ProofOnly<GroupIds> = proof_only(GroupIds()),
 }
   claim every method {
     if @is_faithful() { (old self).is_faithful() }
@@ -152,6 +153,8 @@ fn Linker.detach(edit self, end: End, edge: Edge) {
 }
 
 fn count_down(edit count: u32, node: NodeId) {
+  claim if old count > 0 { succeeds and count == old count - 1 }
+
   if count == 0 {
     fail Damaged { problem: "node {node} has more edges than it has counted" }
   }

@@ -108,3 +108,154 @@ spec fn is_moved(now: Chains, before: Chains, end: End, chain: ChainId, has_join
     and now.ends(chain).size == before.ends(chain).size + if has_joined { 1 } else { -1 }
     and every other: ChainId { other == chain or now.ends(other) == before.ends(other) }
 }
+
+type Nodes = SpecMap<NodeId, Node>
+type Groups = SpecMap<GroupId, Group>
+
+// The group that each node has for each type.
+type GroupIds = SpecMap<(NodeId, TypeId), GroupId>
+
+// True if `next` is the node's group with the lowest type above `after`, or none if it has none.
+spec fn is_next_group(
+  ids: GroupIds,
+  groups: Groups,
+  node: NodeId,
+  after: Int,
+  next: GroupId?,
+) -> Bool {
+  if next is some(id) {
+    groups.get(id) is some(group)
+      and group.node == node
+      and after < Int(group.type_id)
+      and has_no_group_between(ids, node, after, Int(group.type_id))
+  } else {
+    has_no_group_between(ids, node, after, 1 << 31)
+  }
+}
+
+spec fn has_no_group_between(ids: GroupIds, node: NodeId, low: Int, high: Int) -> Bool {
+  every type_id: TypeId { not (ids.has((node, type_id)) and low < Int(type_id) < high) }
+}
+
+// Each group is the only one for its node and type, and links to that node's next one.
+spec fn groups_are_listed(ids: GroupIds, groups: Groups) -> Bool {
+  (every id: GroupId {
+    if groups.get(id) is some(group) {
+      ids.get((group.node, group.type_id)) == id
+        and is_next_group(ids, groups, group.node, Int(group.type_id), group.next)
+    }
+  })
+    and every node: NodeId, type_id: TypeId {
+      if ids.get((node, type_id)) is some(id) {
+        groups.get(id) is some(group) and group.node == node and group.type_id == type_id
+      }
+    }
+}
+
+spec fn stored_chain(
+  ids: GroupIds,
+  groups: Groups,
+  node: NodeId,
+  type_id: TypeId,
+  direction: Direction,
+) -> Chain {
+  id = ids.get((node, type_id)) else return Chain {}
+  group = groups.get(id) else return Chain {}
+  if direction is :outgoing { group.chains[0] } else { group.chains[1] }
+}
+
+// Each grouped chain that has any ends has a group, which holds its first end and its size.
+spec fn groups_hold_chains(chains: Chains, ids: GroupIds, groups: Groups) -> Bool {
+  every node: NodeId, type_id: TypeId, direction: Direction {
+    stored = stored_chain(ids, groups, node, type_id, direction)
+    ends = chains.ends(:grouped(node, type_id, direction))
+    stored.first == ends.first() and stored.count == ends.size
+  }
+}
+
+// Each node holds the first end of its mixed chain and its first group, and has no group until it's
+// crowded. A node that doesn't exist has neither.
+spec fn nodes_hold_chains(chains: Chains, ids: GroupIds, groups: Groups, nodes: Nodes) -> Bool {
+  every id: NodeId {
+    node = nodes.get(id) else Node {}
+    node.mixed == chains.ends(:mixed(id)).first()
+      and is_next_group(ids, groups, id, 0, node.first_group)
+      and (node.is_crowded or node.first_group is none)
+  }
+}
+
+spec fn heads_agree(chains: Chains, ids: GroupIds, groups: Groups, nodes: Nodes) -> Bool {
+  opaque
+  groups_are_listed(ids, groups)
+    and groups_hold_chains(chains, ids, groups)
+    and nodes_hold_chains(chains, ids, groups, nodes)
+}
+
+// Every chain is whole, and can be reached from its node.
+spec fn Linker.is_coherent(self) -> Bool {
+  @has_sound_chains() and heads_agree(@chains, @group_ids, @tables.groups, @tables.nodes)
+}
+
+// The same, once a node that's being changed has been stored.
+spec fn Linker.is_coherent_with(self, id: NodeId, node: Node) -> Bool {
+  @has_sound_chains()
+    and heads_agree(@chains, @group_ids, @tables.groups, @tables.nodes.with_entry(id, node))
+}
+
+// True if a node's groups can be found by following the list that it starts.
+spec fn Linker.lists_groups(self, id: NodeId, node: Node) -> Bool {
+  groups_are_listed(@group_ids, @tables.groups)
+    and is_next_group(@group_ids, @tables.groups, id, 0, node.first_group)
+}
+
+spec fn is_group_of(groups: Groups, node: NodeId, placed: PlacedGroup) -> Bool {
+  groups.get(placed.id) == placed.group and placed.group.node == node
+}
+
+spec fn id_of(placed: PlacedGroup?) -> GroupId? { (try placed).id }
+
+spec fn type_rank(placed: PlacedGroup?) -> Int {
+  if placed is some(it) { Int(it.group.type_id) } else { 0 }
+}
+
+// True if `previous` is the node's last group below this type, or none if it has none.
+spec fn is_previous_group(
+  ids: GroupIds,
+  groups: Groups,
+  node: NodeId,
+  previous: PlacedGroup?,
+  type_id: TypeId,
+) -> Bool {
+  (previous is not some(it) or is_group_of(groups, node, it))
+    and type_rank(previous) < Int(type_id)
+    and has_no_group_between(ids, node, type_rank(previous), Int(type_id))
+}
+
+// The numbers of the edge records among some visits.
+spec fn edge_visits(visited: List<Visit>?) -> [Int] {
+  if visited is some(list) {
+    list.filter(it => it.table is :edges).map(it => it.number)
+  } else {
+    []
+  }
+}
+
+// True if `list` has each of the node's groups whose type is below `limit`, in order.
+spec fn are_groups_below(
+  ids: GroupIds,
+  groups: Groups,
+  node: NodeId,
+  list: [PlacedGroup],
+  limit: Int,
+) -> Bool {
+  (every j in 0..list.size {
+    is_group_of(groups, node, list[j])
+      and Int(list[j].group.type_id) < limit
+      and every i in 0..j { list[i].group.type_id < list[j].group.type_id }
+  })
+    and every type_id: TypeId {
+      if ids.has((node, type_id)) and Int(type_id) < limit {
+        any it in list { it.group.type_id == type_id }
+      }
+    }
+}

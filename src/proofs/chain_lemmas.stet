@@ -143,3 +143,13 @@ proof fn unlink_keeps_chains(
 
   unfold chains_agree(rest, plain, now)
 }
+
+proof fn home_of(chains: Chains, plain: PlainEdges, edges: Edges, end: End) {
+  require chains_agree(chains, plain, edges)
+  claim edges_agree(plain, edges)
+  claim if chains.homes.get(end) is some(chain) {
+    belongs_on(chain, end, plain) and chains.ends(chain).size > 0
+  }
+
+  unfold chains_agree(chains, plain, edges)
+}

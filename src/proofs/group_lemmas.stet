@@ -1,0 +1,183 @@
+// Why each change to a group or a node leaves it holding its chains.
+part of graph
+
+proof fn heads_of(chains: Chains, ids: GroupIds, groups: Groups, nodes: Nodes, id: NodeId) {
+  spec node = nodes.get(id) else Node {}
+
+  require heads_agree(chains, ids, groups, nodes)
+
+  claim groups_are_listed(ids, groups) and is_next_group(ids, groups, id, 0, node.first_group)
+  claim node.mixed == chains.ends(:mixed(id)).first()
+  claim node.is_crowded or node.first_group is none
+
+  unfold heads_agree(chains, ids, groups, nodes)
+}
+
+proof fn group_head(
+  chains: Chains,
+  ids: GroupIds,
+  groups: Groups,
+  nodes: Nodes,
+  id: GroupId,
+  direction: Direction,
+) {
+  require heads_agree(chains, ids, groups, nodes)
+  claim if groups.get(id) is some(group) {
+    ends = chains.ends(:grouped(group.node, group.type_id, direction))
+    group.chains[Int(direction)].first == ends.first()
+      and group.chains[Int(direction)].count == ends.size
+  }
+
+  unfold heads_agree(chains, ids, groups, nodes)
+  if groups.get(id) is some(group) {
+    prove stored_chain(ids, groups, group.node, group.type_id, direction)
+      == group.chains[Int(direction)]
+  }
+}
+
+proof fn grouped_chain_has_group(
+  chains: Chains,
+  ids: GroupIds,
+  groups: Groups,
+  nodes: Nodes,
+  node: NodeId,
+  type_id: TypeId,
+  direction: Direction,
+) {
+  require heads_agree(chains, ids, groups, nodes)
+  claim if chains.ends(:grouped(node, type_id, direction)).size > 0 {
+    ids.has((node, type_id)) and nodes.get(node) is some(it) and it.is_crowded
+  }
+
+  unfold heads_agree(chains, ids, groups, nodes)
+  heads_of(chains, ids, groups, nodes, node)
+  prove stored_chain(ids, groups, node, type_id, direction).count
+    == chains.ends(:grouped(node, type_id, direction)).size
+}
+
+proof fn group_follows_chain(
+  before: Chains,
+  now: Chains,
+  ids: GroupIds,
+  groups: Groups,
+  nodes: Nodes,
+  placed: PlacedGroup,
+  direction: Direction,
+) {
+  spec group = placed.group
+  spec chain = ChainId.grouped(group.node, group.type_id, direction)
+  spec stored = groups.with_entry(placed.id, group)
+
+  require heads_agree(before, ids, groups, nodes)
+  require every other: ChainId { other == chain or now.ends(other) == before.ends(other) }
+  require groups.get(placed.id) is some(was)
+    and was.node == group.node
+    and was.type_id == group.type_id
+    and was.next == group.next
+    and was.chains[1 - Int(direction)] == group.chains[1 - Int(direction)]
+  require group.chains[Int(direction)].first == now.ends(chain).first()
+  require group.chains[Int(direction)].count == now.ends(chain).size
+
+  claim heads_agree(now, ids, stored, nodes)
+
+  unfold heads_agree(before, ids, groups, nodes)
+  prove groups_are_listed(ids, stored)
+  prove every node: NodeId, type_id: TypeId, other: Direction {
+    if chain != :grouped(node, type_id, other) {
+      stored_chain(ids, stored, node, type_id, other)
+        == stored_chain(ids, groups, node, type_id, other)
+    }
+  }
+
+  prove groups_hold_chains(now, ids, stored)
+  prove nodes_hold_chains(now, ids, stored, nodes)
+  unfold heads_agree(now, ids, stored, nodes)
+}
+
+spec fn with_next(groups: Groups, previous: PlacedGroup?, next: GroupId?) -> Groups {
+  if previous is some(it) { groups.with_entry(it.id, Group { ..it.group, next }) } else { groups }
+}
+
+proof fn insertion_keeps_heads(
+  chains: Chains,
+  ids: GroupIds,
+  before: Groups,
+  now: Groups,
+  nodes: Nodes,
+  was: Node,
+  node: Node,
+  previous: PlacedGroup?,
+  added: PlacedGroup,
+) {
+  spec owner = added.group.node
+  spec more = ids.with_entry((owner, added.group.type_id), added.id)
+
+  require heads_agree(chains, ids, before, nodes.with_entry(owner, was)), was.is_crowded
+  require is_previous_group(ids, before, owner, previous, added.group.type_id)
+  require not ids.has((owner, added.group.type_id)), not before.has(added.id)
+  require added.group.next == if previous is some(it) { it.group.next } else { was.first_group }
+  require added.group.chains[0] == Chain {} and added.group.chains[1] == Chain {}
+  require identical(now, with_next(before.with_entry(added.id, added.group), previous, added.id))
+  require node == if previous is none { Node { ..was, first_group: added.id } } else { was }
+
+  claim heads_agree(chains, more, now, nodes.with_entry(owner, node))
+
+  unfold heads_agree(chains, ids, before, nodes.with_entry(owner, was))
+  heads_of(chains, ids, before, nodes.with_entry(owner, was), owner)
+  prove is_next_group(ids, before, owner, type_rank(previous), added.group.next)
+  prove is_next_group(more, now, owner, Int(added.group.type_id), added.group.next)
+  prove is_next_group(more, now, owner, type_rank(previous), added.id)
+  prove groups_are_listed(more, now)
+  prove every id: NodeId, type_id: TypeId, direction: Direction {
+    stored_chain(more, now, id, type_id, direction)
+      == stored_chain(ids, before, id, type_id, direction)
+  }
+
+  prove groups_hold_chains(chains, more, now)
+  prove nodes_hold_chains(chains, more, now, nodes.with_entry(owner, node))
+  unfold heads_agree(chains, more, now, nodes.with_entry(owner, node))
+}
+
+proof fn removal_keeps_heads(
+  chains: Chains,
+  ids: GroupIds,
+  before: Groups,
+  now: Groups,
+  nodes: Nodes,
+  was: Node,
+  node: Node,
+  previous: PlacedGroup?,
+  removed: PlacedGroup,
+) {
+  spec owner = removed.group.node
+  spec fewer = ids.without((owner, removed.group.type_id))
+
+  require heads_agree(chains, ids, before, nodes.with_entry(owner, was))
+  require is_group_of(before, owner, removed)
+  require is_previous_group(ids, before, owner, previous, removed.group.type_id)
+  require removed.group.chains[0].first is none and removed.group.chains[1].first is none
+  require every id: GroupId {
+    now.get(id) == with_next(before, previous, removed.group.next).without(removed.id).get(id)
+  }
+
+  require node
+    == if previous is none { Node { ..was, first_group: removed.group.next } } else { was }
+
+  claim heads_agree(chains, fewer, now, nodes.with_entry(owner, node))
+
+  unfold heads_agree(chains, ids, before, nodes.with_entry(owner, was))
+  heads_of(chains, ids, before, nodes.with_entry(owner, was), owner)
+  group_head(chains, ids, before, nodes.with_entry(owner, was), removed.id, :outgoing)
+  group_head(chains, ids, before, nodes.with_entry(owner, was), removed.id, :incoming)
+  prove ids.get((owner, removed.group.type_id)) == removed.id
+  prove is_next_group(fewer, now, owner, type_rank(previous), removed.group.next)
+  prove groups_are_listed(fewer, now)
+  prove every id: NodeId, type_id: TypeId, direction: Direction {
+    stored_chain(fewer, now, id, type_id, direction)
+      == stored_chain(ids, before, id, type_id, direction)
+  }
+
+  prove groups_hold_chains(chains, fewer, now)
+  prove nodes_hold_chains(chains, fewer, now, nodes.with_entry(owner, node))
+  unfold heads_agree(chains, fewer, now, nodes.with_entry(owner, node))
+}
