@@ -1,5 +1,13 @@
 // A graph in a store. Each change is a transaction, and is durable once the store has been synced.
-part audit, chains, groups, neighbors, regroup, soundness, proofs/chain_lemmas, proofs/group_lemmas
+part audit
+part chains
+part groups
+part neighbors
+part regroup
+part soundness
+part proofs/chain_lemmas
+part proofs/group_lemmas
+part proofs/count_lemmas
 
 import bitset { BitSet }
 import cli
@@ -127,29 +135,91 @@ pub fn Graph.delete_edge(edit self, id: EdgeId) {
 
 // Puts one end of an edge on the right chain of its node, and counts it there.
 fn Linker.attach(edit self, end: End, edge: Edge) {
+  spec owner = plain_of(edge).node(end.direction)
+  proved require if @is_faithful() {
+    @is_coherent()
+      and @plain.get(end.edge) == plain_of(edge)
+      and layout_of(@tables.nodes, owner) is some(:mixed | :regrouped)
+      and not @chains.homes.has(end)
+  }
+
+  // This end joins a chain and is counted, and no other end or count changes.
+  claim if @is_faithful() {
+    succeeds
+      and @is_coherent()
+      and is_recounted(@tables.nodes, old @tables.nodes, owner, end.direction, 1)
+      and every other: End {
+        @chains.homes.has(other) == (other == end or (old @chains).homes.has(other))
+      }
+  }
+
   id = edge.link(end.direction).node
   var node = @node(id)
+  proof if @is_faithful() { node_is_coherent(self, id, node) }
+  spec (before, was) = (self, node)
   match node.layout() {
     :mixed => @push_front(:mixed(id), edit node.mixed, end)
     :regrouped => @join_group(id, edit node, end, edge.type_id)
     :regrouping => fail not_regrouping(id)
   }
 
+  proof if @is_faithful() and was.layout() is :mixed {
+    node_stays_coherent(before, was, self, node, id)
+  }
+
+  spec linked = node
   node.count(end.direction) += 1
+  proof if @is_faithful() { node_stays_coherent(self, linked, self, node, id) }
   @tables.put_node(id, node)
 }
 
 fn Linker.detach(edit self, end: End, edge: Edge) {
+  spec owner = plain_of(edge).node(end.direction)
+  proved require if @is_faithful() {
+    @is_coherent()
+      and @plain.get(end.edge) == plain_of(edge)
+      and layout_of(@tables.nodes, owner) != :regrouping
+      and @chains.homes.has(end)
+      and stored_count(@tables.nodes, owner, end.direction) > 0
+  }
+
+  // This end leaves its chain and its count, and no other end or count changes.
+  claim if @is_faithful() {
+    succeeds
+      and @is_coherent()
+      and is_recounted(@tables.nodes, old @tables.nodes, owner, end.direction, -1)
+      and identical(@chains.homes, (old @chains).homes.without(end))
+  }
+
   id = edge.link(end.direction).node
   var node = @node(id)
+  proof if @is_faithful() {
+    node_is_coherent(self, id, node)
+    end_is_at_node(self, end)
+  }
+
+  spec (before, was) = (self, node)
   match node.layout() {
     :mixed => @unlink(:mixed(id), edit node.mixed, end)
     :regrouped => @leave_group(id, edit node, end, edge.type_id)
     :regrouping => fail not_regrouping(id)
   }
 
+  proof if @is_faithful() and was.layout() is :mixed {
+    node_stays_coherent(before, was, self, node, id)
+  }
+
+  spec unlinked = node
   count_down(edit node.count(end.direction), id)
+  proof if @is_faithful() { node_stays_coherent(self, unlinked, self, node, id) }
   @tables.put_node(id, node)
+}
+
+// Whatever commit a crash goes back to, the graph was sound there.
+fn Linker.commit(edit self) {
+  proved require if @is_faithful() { @is_sound() }
+
+  @tables.commit()
 }
 
 fn count_down(edit count: u32, node: NodeId) {

@@ -259,3 +259,68 @@ spec fn are_groups_below(
       }
     }
 }
+
+// The number of edges that leave a node, or that enter it.
+spec fn degree(plain: PlainEdges, node: NodeId, direction: Direction) -> Int {
+  opaque
+  plain.entry_list().count(entry => entry.value.node(direction) == node)
+}
+
+spec fn stored_count(nodes: Nodes, id: NodeId, direction: Direction) -> Int {
+  node = nodes.get(id) else return 0
+  if direction is :outgoing { node.counts[0] } else { node.counts[1] }
+}
+
+spec fn layout_of(nodes: Nodes, id: NodeId) -> Layout? { (try nodes.get(id)).layout() }
+
+// Every record is in order, as it has to be at each commit.
+spec fn Linker.is_sound(self) -> Bool {
+  @is_coherent()
+    and has_both_ends(@plain, @chains)
+    and counts_are_exact(@plain, @tables.nodes)
+    and regrouping_is_listed(@tables.regrouping, @tables.nodes)
+}
+
+// Both ends of every edge are on a chain.
+spec fn has_both_ends(plain: PlainEdges, chains: Chains) -> Bool {
+  every end: End {
+    if plain.has(end.edge) { chains.homes.has(end) }
+  }
+}
+
+spec fn counts_are_exact(plain: PlainEdges, nodes: Nodes) -> Bool {
+  every id: NodeId, direction: Direction {
+    stored_count(nodes, id, direction) == degree(plain, id, direction)
+  }
+}
+
+// The header lists each node that's half regrouped, once, so the next writer will finish it.
+spec fn regrouping_is_listed(regrouping: [NodeId], nodes: Nodes) -> Bool {
+  (every id: NodeId { regrouping.has(id) == (layout_of(nodes, id) == :regrouping) })
+    and every j in 0..regrouping.size {
+      every i in 0..j { regrouping[i] != regrouping[j] }
+    }
+}
+
+// True if one count of one node has changed by `amount`, and no node's layout has.
+spec fn is_recounted(
+  now: Nodes,
+  before: Nodes,
+  node: NodeId,
+  direction: Direction,
+  amount: Int,
+) -> Bool {
+  (every id: NodeId { layout_of(now, id) == layout_of(before, id) })
+    and every id: NodeId, side: Direction {
+      stored_count(now, id, side)
+        == stored_count(before, id, side)
+          + if id == node and side == direction { amount } else { 0 }
+    }
+}
+
+// True if the same nodes exist, and have the same counts.
+spec fn has_same_counts(now: Nodes, before: Nodes) -> Bool {
+  (every id: NodeId { now.has(id) == before.has(id) }) and every id: NodeId, direction: Direction {
+    stored_count(now, id, direction) == stored_count(before, id, direction)
+  }
+}

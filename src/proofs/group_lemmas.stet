@@ -181,3 +181,101 @@ proof fn removal_keeps_heads(
   prove nodes_hold_chains(chains, fewer, now, nodes.with_entry(owner, node))
   unfold heads_agree(chains, fewer, now, nodes.with_entry(owner, node))
 }
+
+// One node may change in any way, if it still holds its mixed chain and its groups.
+proof fn node_follows_chain(
+  before: Chains,
+  now: Chains,
+  ids: GroupIds,
+  groups: Groups,
+  nodes: Nodes,
+  changed_nodes: Nodes,
+  id: NodeId,
+) {
+  spec node = changed_nodes.get(id) else Node {}
+
+  require heads_agree(before, ids, groups, nodes)
+  require every other: ChainId { other == :mixed(id) or now.ends(other) == before.ends(other) }
+  require every other: NodeId { other == id or changed_nodes.get(other) == nodes.get(other) }
+  require node.mixed == now.ends(:mixed(id)).first()
+  require node.first_group == (nodes.get(id) else Node {}).first_group
+  require node.is_crowded or node.first_group is none
+
+  claim heads_agree(now, ids, groups, changed_nodes)
+
+  unfold heads_agree(before, ids, groups, nodes)
+  prove groups_hold_chains(now, ids, groups)
+  prove nodes_hold_chains(now, ids, groups, changed_nodes)
+  unfold heads_agree(now, ids, groups, changed_nodes)
+}
+
+// A node that has just been read can be stored again.
+proof fn node_is_coherent(linker: Linker, id: NodeId, node: Node) {
+  require linker.is_coherent(), linker.tables.nodes.get(id) == node
+  claim linker.is_coherent_with(id, node) and linker.lists_groups(id, node)
+  claim node.mixed == linker.chains.ends(:mixed(id)).first()
+  claim node.is_crowded or node.first_group is none
+
+  nodes = linker.tables.nodes
+  heads_of(linker.chains, linker.group_ids, linker.tables.groups, nodes, id)
+  node_follows_chain(
+    linker.chains,
+    linker.chains,
+    linker.group_ids,
+    linker.tables.groups,
+    nodes,
+    nodes.with_entry(id, node),
+    id,
+  )
+}
+
+// Says that the node is still coherent after a change to its mixed chain, its counts or its mark.
+proof fn node_stays_coherent(before: Linker, was: Node, now: Linker, node: Node, id: NodeId) {
+  require before.is_coherent_with(id, was), now.has_sound_chains()
+  require identical(now.group_ids, before.group_ids),
+    identical(now.tables.groups, before.tables.groups),
+    identical(now.tables.nodes, before.tables.nodes)
+  require every other: ChainId {
+    other == :mixed(id) or now.chains.ends(other) == before.chains.ends(other)
+  }
+
+  require node.mixed == now.chains.ends(:mixed(id)).first()
+    or (node.mixed == was.mixed and identical(now.chains, before.chains))
+  require node.first_group == was.first_group, node.is_crowded or not was.is_crowded
+  claim now.is_coherent_with(id, node)
+
+  nodes = now.tables.nodes
+  heads_of(before.chains, now.group_ids, now.tables.groups, nodes.with_entry(id, was), id)
+  node_follows_chain(
+    before.chains,
+    now.chains,
+    now.group_ids,
+    now.tables.groups,
+    nodes.with_entry(id, was),
+    nodes.with_entry(id, node),
+    id,
+  )
+}
+
+// An end that's on a chain is at a node that exists, and on the chain that its layout calls for.
+proof fn end_is_at_node(linker: Linker, end: End) {
+  require linker.is_coherent(), linker.chains.homes.has(end)
+  claim linker.plain.get(end.edge) is some(edge)
+    and linker.tables.nodes.get(edge.node(end.direction)) is some(node)
+    and ((linker.chains.homes.get(end) == :mixed(edge.node(end.direction))
+        and node.mixed is not none)
+      or (linker.chains.homes.get(end)
+          == :grouped(edge.node(end.direction), edge.type_id, end.direction)
+        and node.is_crowded
+        and linker.group_ids.has((edge.node(end.direction), edge.type_id))))
+
+  home_of(linker.chains, linker.plain, linker.tables.edges, end)
+  if linker.plain.get(end.edge) is some(edge) {
+    id = edge.node(end.direction)
+    heads_of(linker.chains, linker.group_ids, linker.tables.groups, linker.tables.nodes, id)
+    grouped_chain_has_group(
+      linker.chains, linker.group_ids, linker.tables.groups, linker.tables.nodes, id, edge.type_id,
+      end.direction,
+    )
+  }
+}
