@@ -32,34 +32,95 @@ pub Refusal is Shown {
   }
 }
 
-pub type Graph { linker: Linker }
+pub type Graph { linker: Linker, access: Access }
+  // Each edge is on a chain at both of its ends, each count is exact, and each group's chains have
+  // only its type. See soundness.stet, and tables.stet for what `is_faithful` takes for granted.
+  claim if @linker.is_faithful() { @linker.is_sound() }
+
+  // Only a reader can meet a node that's half regrouped.
+  claim if @linker.is_faithful() and @access is :writable { @linker.tables.regrouping.is_empty() }
+
+spec fn Graph.is_faithful(self) -> Bool { @linker.is_faithful() }
+spec fn Graph.has_node(self, id: NodeId) -> Bool { @linker.tables.nodes.has(id) }
+spec fn Graph.edges(self) -> PlainEdges { @linker.plain }
 
 // A graph that may be in the middle of a change.
 type Linker {
   tables: Tables,
-  plain: ProofOnly<SpecMap<EdgeId, PlainEdge>> = proof_only(SpecMap<EdgeId, PlainEdge>()),
-  chains: ProofOnly<Chains> = proof_only(Chains {}),
-  group_ids: ProofOnly<GroupIds> = proof_only(GroupIds()),
+  plain: ProofOnly<PlainEdges>,
+  chains: ProofOnly<Chains>,
+  group_ids: ProofOnly<GroupIds>,
 }
   claim every method {
     if @is_faithful() { (old self).is_faithful() }
   }
 
 pub fn Graph.open(folder: Path, access: Access, tuning: Tuning = Tuning {}) -> Graph {
-  var linker = Linker { tables: Tables.open(folder, access, tuning, proof_only(Picture {})) }
+  Graph.open_holding(folder, access, tuning, proof_only(Snapshot {}))
+}
+
+// `held` is what the proof supposes that the files hold. Nothing that runs can see it, so it
+// doesn't matter what `open` passes: the claims are proved for every sound one, and so for the true
+// one.
+fn Graph.open_holding(
+  folder: Path,
+  access: Access,
+  tuning: Tuning,
+  held: ProofOnly<Snapshot>,
+) -> Graph {
+  proved require held.is_sound()
+  claim if succeeds and result.is_faithful() { identical(result.edges(), held.plain) }
+
+  var linker = Linker {
+    tables: Tables.open(folder, access, tuning, proof_only(held.records)),
+    plain: proof_only(held.plain),
+    chains: proof_only(held.chains),
+    group_ids: proof_only(held.group_ids),
+  }
+
   if access is :writable { linker.finish_regrouping() }
-  Graph { linker }
+  Graph { linker, access }
 }
 
 pub fn Graph.sync(edit self) { @linker.tables.sync() }
 pub fn Graph.is_checkpoint_due(self) -> Bool { @linker.tables.store.is_checkpoint_due() }
 pub fn Graph.checkpoint(edit self) { @linker.tables.checkpoint() }
 pub fn Graph.type_name(self, id: TypeId) -> Str { @linker.tables.types.name(id) }
-pub fn Graph.named_node(edit self, id: NodeId) -> Node { @linker.named_node(id) }
+
+pub fn Graph.named_node(edit self, id: NodeId) -> Node {
+  claim if @is_faithful() {
+    if @has_node(id) { succeeds } else { fails Refusal }
+  }
+
+  // The counts that a user is shown are those of the edges that exist.
+  claim if @is_faithful() and succeeds {
+    result.counts[0] == @edges().entry_list().count(it => it.value.source == id)
+      and result.counts[1] == @edges().entry_list().count(it => it.value.target == id)
+  }
+
+  proof if @is_faithful() { degree_is_count(@edges(), id) }
+  prove if @is_faithful() {
+    every direction: Direction {
+      stored_count(@linker.tables.nodes, id, direction) == degree(@edges(), id, direction)
+    }
+  }
+
+  @linker.named_node(id)
+}
 
 pub fn Graph.add_node(edit self) -> NodeId {
+  require @access is :writable
+  claim identical(@edges(), old @edges())
+  claim if @is_faithful() {
+    succeeds
+      and not (old self).has_node(result)
+      and every id: NodeId { @has_node(id) == (id == result or (old self).has_node(id)) }
+  }
+
+  spec before = @linker
   id = @linker.tables.insert_node(Node {})
-  @linker.tables.commit()
+  proof if @linker.is_faithful() { new_node_is_sound(before, @linker, id) }
+  @linker.commit()
   id
 }
 
@@ -89,48 +150,118 @@ pub fn Graph.delete_node(edit self, id: NodeId) -> Int {
 
   for placed in @linker.all_groups(id, node) { @linker.tables.remove_group(placed.id) }
   @linker.tables.remove_node(id)
-  @linker.tables.commit()
+  @linker.commit()
   edge_count
 }
 
 // Also regroups either node, if this edge crowds it.
 pub fn Graph.add_edge(edit self, source: NodeId, type_name: TypeName, target: NodeId) -> EdgeId {
+  require @access is :writable
   claim if fails Refusal { Store.write never called }
+  claim if @is_faithful() {
+    if (old self).has_node(source) and (old self).has_node(target) {
+      succeeds
+    } else {
+      fails Refusal
+    }
+  }
 
-  // Nothing is committed while the edge is at only one of its ends.
-  claim before Store.commit(_) {
-    (any Linker.attach(_, end, _) returned _ { end.direction is :outgoing })
-      and any Linker.attach(_, end, _) returned _ { end.direction is :incoming }
+  // The edge that was asked for is added under a new number, and nothing else changes.
+  claim if @is_faithful() and succeeds {
+    not (old @edges()).has(result)
+      and @linker.tables.types.find(type_name) is some(type_id)
+      and identical(
+        @edges(),
+        (old @edges()).with_entry(result, PlainEdge { source, type_id, target }),
+      )
+      and every id: NodeId { @has_node(id) == (old self).has_node(id) }
   }
 
   _ = @linker.named_node(source)
   _ = @linker.named_node(target)
 
   type_id = @linker.tables.find_or_add_type(type_name)
-  edge = Edge { type_id, links: [Link { node: source }, Link { node: target }] }
-  id = @linker.tables.insert_edge(edge)
-  @linker.attach(End { edge: id, direction: :outgoing }, edge)
-  @linker.attach(End { edge: id, direction: :incoming }, edge)
+  id = @linker.link_edge(source, type_id, target)
   @linker.mark_if_crowded(source)
   @linker.mark_if_crowded(target)
-  @linker.tables.commit()
+  @linker.commit()
 
   @linker.finish_regrouping()
   id
 }
 
 pub fn Graph.delete_edge(edit self, id: EdgeId) {
+  require @access is :writable
   claim if fails Refusal { Store.write never called }
-  claim before Store.commit(_) {
-    Linker.detach(end: End { edge: id, direction: :outgoing }) returned _
-      and Linker.detach(end: End { edge: id, direction: :incoming }) returned _
+  claim if @is_faithful() {
+    if (old @edges()).has(id) { succeeds } else { fails Refusal }
   }
 
+  // That edge goes, and nothing else changes.
+  claim if @is_faithful() and succeeds {
+    identical(@edges(), (old @edges()).without(id))
+      and every node: NodeId { @has_node(node) == (old self).has_node(node) }
+  }
+
+  proof if @is_faithful() { edge_is_counted(@linker, id) }
   edge = @linker.tables.find_edge(id) else fail Refusal.no_edge(id)
   @linker.detach(End { edge: id, direction: :outgoing }, edge)
   @linker.detach(End { edge: id, direction: :incoming }, edge)
-  @linker.tables.remove_edge(id)
-  @linker.tables.commit()
+  @linker.remove_edge(id)
+  @linker.commit()
+}
+
+fn Linker.link_edge(edit self, source: NodeId, type_id: TypeId, target: NodeId) -> EdgeId {
+  spec added = PlainEdge { source, type_id, target }
+  proved require if @is_faithful() {
+    @is_sound()
+      and @tables.regrouping.is_empty()
+      and @tables.nodes.has(source)
+      and @tables.nodes.has(target)
+  }
+
+  claim if @is_faithful() {
+    succeeds
+      and @is_sound()
+      and not (old @plain).has(result)
+      and identical(@plain, (old @plain).with_entry(result, added))
+      and every id: NodeId {
+        layout_of(@tables.nodes, id) == layout_of(old @tables.nodes, id)
+      }
+  }
+
+  edge = Edge { type_id, links: [Link { node: source }, Link { node: target }] }
+  id = @tables.insert_edge(edge)
+  proof if @is_faithful() {
+    new_edge_keeps_chains(@chains, @plain, old @tables.edges, id, edge)
+    degree_after_adding(@plain, id, added)
+  }
+
+  @plain = proof_only(@plain.with_entry(id, added))
+  @attach(End { edge: id, direction: :outgoing }, edge)
+  @attach(End { edge: id, direction: :incoming }, edge)
+  id
+}
+
+// Frees an edge that no chain leads to any more.
+fn Linker.remove_edge(edit self, id: EdgeId) {
+  proved require if @is_faithful() {
+    @has_sound_chains()
+      and @plain.has(id)
+      and not @chains.homes.has(End { edge: id, direction: :outgoing })
+      and not @chains.homes.has(End { edge: id, direction: :incoming })
+  }
+
+  claim if @is_faithful() {
+    succeeds and @has_sound_chains() and identical(@plain, (old @plain).without(id))
+  }
+
+  proof if @is_faithful() {
+    removed_edge_keeps_chains(@chains, @plain, @tables.edges, id)
+  }
+
+  @plain = proof_only(@plain.without(id))
+  @tables.remove_edge(id)
 }
 
 // Puts one end of an edge on the right chain of its node, and counts it there.
@@ -234,6 +365,12 @@ fn count_down(edit count: u32, node: NodeId) {
 
 // Reads a node that the user named, which may well not exist.
 fn Linker.named_node(edit self, id: NodeId) -> Node {
+  claim if @is_faithful() {
+    if @tables.nodes.has(id) { succeeds and @tables.nodes.get(id) == result } else { fails Refusal }
+  }
+
+  claim visits(@tables.visited, old @tables.visited, :nodes, Int(id))
+
   @tables.find_node(id) else fail Refusal.no_node(id)
 }
 

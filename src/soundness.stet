@@ -2,7 +2,7 @@
 part of graph
 
 // An edge as a user sees it, without its links.
-pub data PlainEdge { source: NodeId, type_id: TypeId, target: NodeId }
+data PlainEdge { source: NodeId, type_id: TypeId, target: NodeId }
 
 type PlainEdges = SpecMap<EdgeId, PlainEdge>
 type Edges = SpecMap<EdgeId, Edge>
@@ -273,13 +273,30 @@ spec fn stored_count(nodes: Nodes, id: NodeId, direction: Direction) -> Int {
 
 spec fn layout_of(nodes: Nodes, id: NodeId) -> Layout? { (try nodes.get(id)).layout() }
 
-// Every record is in order, as it has to be at each commit.
-spec fn Linker.is_sound(self) -> Bool {
-  @is_coherent()
-    and has_both_ends(@plain, @chains)
-    and counts_are_exact(@plain, @tables.nodes)
-    and regrouping_is_listed(@tables.regrouping, @tables.nodes)
+// A store's records, with what a proof knows about them.
+spec data Snapshot {
+  records: Picture = Picture {},
+  plain: PlainEdges = PlainEdges(),
+  chains: Chains = Chains {},
+  group_ids: GroupIds = GroupIds(),
 }
+
+spec fn Snapshot.is_sound(self) -> Bool {
+  chains_agree(@chains, @plain, @records.edges)
+    and heads_agree(@chains, @group_ids, @records.groups, @records.nodes)
+    and has_both_ends(@plain, @chains)
+    and counts_are_exact(@plain, @records.nodes)
+    and regrouping_is_listed(@records.regrouping, @records.nodes)
+}
+
+spec fn Linker.snapshot(self) -> Snapshot {
+  Snapshot { records: @tables.picture(), plain: @plain, chains: @chains, group_ids: @group_ids }
+}
+
+spec fn Linker.is_sound(self) -> Bool { @snapshot().is_sound() }
+
+// A new store is sound.
+claim Snapshot {}.is_sound()
 
 // Both ends of every edge are on a chain.
 spec fn has_both_ends(plain: PlainEdges, chains: Chains) -> Bool {

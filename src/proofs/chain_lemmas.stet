@@ -153,3 +153,49 @@ proof fn home_of(chains: Chains, plain: PlainEdges, edges: Edges, end: End) {
 
   unfold chains_agree(chains, plain, edges)
 }
+
+proof fn new_edge_keeps_chains(
+  chains: Chains,
+  plain: PlainEdges,
+  edges: Edges,
+  id: EdgeId,
+  edge: Edge,
+) {
+  spec more = edges.with_entry(id, edge)
+
+  require chains_agree(chains, plain, edges), not edges.has(id)
+
+  claim chains_agree(chains, plain.with_entry(id, plain_of(edge)), more)
+  claim not plain.has(id)
+    and every direction: Direction { not chains.homes.has(End { edge: id, direction }) }
+
+  unfold chains_agree(chains, plain, edges)
+  prove every end: End { end.edge == id or link_at(more, end) == link_at(edges, end) }
+  prove every chain: ChainId { is_linked(chains.ends(chain), more) } by {
+    prove is_listed(chains, chain) and is_linked(chains.ends(chain), edges)
+  }
+
+  unfold chains_agree(chains, plain.with_entry(id, plain_of(edge)), more)
+}
+
+proof fn removed_edge_keeps_chains(chains: Chains, plain: PlainEdges, edges: Edges, id: EdgeId) {
+  require chains_agree(chains, plain, edges), plain.has(id)
+  require not chains.homes.has(End { edge: id, direction: :outgoing })
+  require not chains.homes.has(End { edge: id, direction: :incoming })
+  claim edges.has(id) and chains_agree(chains, plain.without(id), edges.without(id))
+
+  unfold chains_agree(chains, plain, edges)
+  prove every end: End {
+    if chains.homes.has(end) { end.edge != id }
+  }
+
+  prove every end: End {
+    end.edge == id or link_at(edges.without(id), end) == link_at(edges, end)
+  }
+
+  prove every chain: ChainId { is_linked(chains.ends(chain), edges.without(id)) } by {
+    prove is_listed(chains, chain) and is_linked(chains.ends(chain), edges)
+  }
+
+  unfold chains_agree(chains, plain.without(id), edges.without(id))
+}

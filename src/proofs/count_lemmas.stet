@@ -53,3 +53,41 @@ proof fn counted_node_has_ends(linker: Linker, id: NodeId, node: Node) {
       and stored_count(linker.tables.nodes, id, :incoming) == 0
   }
 }
+
+proof fn degree_is_count(plain: PlainEdges, id: NodeId) {
+  claim degree(plain, id, :outgoing) == plain.entry_list().count(it => it.value.source == id)
+  claim degree(plain, id, :incoming) == plain.entry_list().count(it => it.value.target == id)
+}
+
+proof fn edge_is_counted(linker: Linker, id: EdgeId) {
+  require linker.is_sound()
+  claim edges_agree(linker.plain, linker.tables.edges)
+  claim if linker.plain.get(id) is some(edge) {
+    stored_count(linker.tables.nodes, edge.source, :outgoing) > 0
+      and stored_count(linker.tables.nodes, edge.target, :incoming) > 0
+      and every node: NodeId, direction: Direction {
+        degree(linker.plain.without(id), node, direction)
+          == degree(linker.plain, node, direction) - Int(edge.node(direction) == node)
+      }
+  }
+
+  home_of(linker.chains, linker.plain, linker.tables.edges, End { edge: id, direction: :outgoing })
+  if linker.plain.get(id) is some(edge) { degree_after_removing(linker.plain, id, edge) }
+}
+
+proof fn new_node_is_sound(before: Linker, now: Linker, id: NodeId) {
+  spec nodes = before.tables.nodes
+
+  require before.is_sound(), not nodes.has(id)
+  require identical(now.snapshot(), Snapshot {
+    ..before.snapshot(),
+    records: Picture { ..before.tables.picture(), nodes: nodes.with_entry(id, Node {}) },
+  })
+
+  claim now.is_sound()
+
+  heads_of(now.chains, now.group_ids, now.tables.groups, nodes, id)
+  node_follows_chain(
+    now.chains, now.chains, now.group_ids, now.tables.groups, nodes, now.tables.nodes, id,
+  )
+}
