@@ -71,7 +71,7 @@ fn Linker.audit_group(edit self, placed: PlacedGroup, edit reached: BitSet) {
   if placed.group.is_empty() { fail Damaged { problem: "group {placed.id} is empty" } }
 
   for direction in Direction.all {
-    neighbors = @walk_group(placed.group, direction)
+    neighbors = @walk_group(placed, direction)
     for neighbor in neighbors { reached.add(neighbor.end.rank()) }
     if neighbors.size != placed.group.chain(direction).count {
       fail Damaged { problem: "the counts of group {placed.id} are wrong" }

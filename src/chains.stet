@@ -77,8 +77,34 @@ fn Linker.unlink(edit self, chain: ChainId, edit first: End?, end: End) {
 // Lists the ends on a chain. Each has to link back to the one before it, so even a damaged chain
 // can't lead around in a circle.
 fn Linker.walk(edit self, chain: ChainId, first: End?) -> List<Neighbor> {
+  spec ends = (old @chains).ends(chain)
+  proved require if @is_faithful() { @has_sound_chains() and first == ends.first() }
+  claim if @is_faithful() {
+    succeeds
+      and are_true_neighbors(@plain, result)
+      and every end: End { has_end(result, end) == (@chains.homes.get(end) == chain) }
+  }
+
+  claim if succeeds { reads_only(@tables.visited, old @tables.visited, result) }
+  claim if first is none {
+    edge_visits(@tables.visited) == edge_visits(old @tables.visited)
+  }
+
   var found = List<Neighbor>(), previous: End? = none, current = first
   while current is some(end) {
+    invariant first is not none or (current is none and @tables.visited == old @tables.visited)
+    invariant reads_only(@tables.visited, old @tables.visited, found)
+    invariant if @is_faithful() {
+      (old self).is_faithful()
+        and starts_chain(@plain, found, ends)
+        and previous == ends.get(found.size - 1)
+        and current == ends.get(found.size)
+    }
+
+    proof if @is_faithful() {
+      end_is_in_place(@chains, @plain, @tables.edges, chain, found.size)
+    }
+
     edge = @edge(end.edge)
     link = edge.link(end.direction)
     belongs =
@@ -88,6 +114,10 @@ fn Linker.walk(edit self, chain: ChainId, first: End?) -> List<Neighbor> {
     far_node = edge.link(opposite(end.direction)).node
     found.push(Neighbor { end, type_id: edge.type_id, node: far_node })
     (previous, current) = (end, link.next)
+  }
+
+  proof if @is_faithful() {
+    walk_finds_chain(@chains, @plain, @tables.edges, chain, found)
   }
 
   found

@@ -7,7 +7,7 @@ part regroup
 part soundness
 part proofs/chain_lemmas
 part proofs/group_lemmas
-part proofs/count_lemmas
+part proofs/count_lemmas, proofs/neighbor_lemmas
 
 import bitset { BitSet }
 import cli
@@ -17,7 +17,7 @@ import ./records {
 }
 import ./store { Access, Store, Table, Tuning }
 import ./tables { Picture, Tables, Visit, broken, visits }
-import ./type_names { TypeId, TypeName }
+import ./type_names { TypeId, TypeName, TypeNames }
 
 // A change or a question that's refused has changed nothing, so the Graph can still be used. After
 // any other failure it has to be dropped.

@@ -63,6 +63,7 @@ data GroupSearch { previous: PlacedGroup?, found: PlacedGroup? }
 
 fn Linker.find_group(edit self, owner: NodeId, node: Node, type_id: TypeId) -> GroupSearch {
   proved require if @is_faithful() { @lists_groups(owner, node) }
+  claim if succeeds and result.found is some(it) { it.group.type_id == type_id }
   claim if @is_faithful() {
     succeeds
       and is_previous_group(@group_ids, @tables.groups, owner, result.previous, type_id)
@@ -288,6 +289,24 @@ fn Linker.set_next_group(edit self, edit node: Node, previous: PlacedGroup?, nex
 }
 
 // Lists the ends on one of a group's two chains.
-fn Linker.walk_group(edit self, group: Group, direction: Direction) -> List<Neighbor> {
+fn Linker.walk_group(edit self, placed: PlacedGroup, direction: Direction) -> List<Neighbor> {
+  spec chain_id = ChainId.grouped(placed.group.node, placed.group.type_id, direction)
+  proved require if @is_faithful() {
+    @is_coherent() and @tables.groups.get(placed.id) == placed.group
+  }
+
+  claim if @is_faithful() {
+    succeeds
+      and are_true_neighbors(@plain, result)
+      and every end: End { has_end(result, end) == (@chains.homes.get(end) == chain_id) }
+  }
+
+  claim if succeeds { reads_only(@tables.visited, old @tables.visited, result) }
+
+  proof if @is_faithful() {
+    group_head(@chains, @group_ids, @tables.groups, @tables.nodes, placed.id, direction)
+  }
+
+  group = placed.group
   @walk(:grouped(group.node, group.type_id, direction), group.chain(direction).first)
 }

@@ -341,3 +341,39 @@ spec fn has_same_counts(now: Nodes, before: Nodes) -> Bool {
     stored_count(now, id, direction) == stored_count(before, id, direction)
   }
 }
+
+// True if an end is at this node, and has the type and the direction that are wanted.
+spec fn is_wanted(
+  plain: PlainEdges,
+  node: NodeId,
+  types: TypeNames,
+  filter: Filter,
+  end: End,
+) -> Bool {
+  plain.get(end.edge) is some(edge)
+    and edge.node(end.direction) == node
+    and (filter.type_name is not some(name) or types.find(name) == edge.type_id)
+    and (filter.direction is not some(direction) or direction == end.direction)
+}
+
+spec fn has_end(found: [Neighbor], end: End) -> Bool {
+  any it in found { it.end == end }
+}
+
+// True if each neighbor has its edge's type and far node, and no end is there twice.
+spec fn are_true_neighbors(plain: PlainEdges, found: [Neighbor]) -> Bool {
+  every j in 0..found.size {
+    (plain.get(found[j].end.edge) is some(edge)
+        and found[j].type_id == edge.type_id
+        and found[j].node
+          == if found[j].end.direction is :outgoing { edge.target } else { edge.source })
+      and every i in 0..j { found[i].end != found[j].end }
+  }
+}
+
+// True if the only edges that have been read since `before` are those of these neighbors.
+spec fn reads_only(now: List<Visit>?, before: List<Visit>?, found: [Neighbor]) -> Bool {
+  every number in edge_visits(now) {
+    edge_visits(before).has(number) or any it in found { Int(it.end.edge) == number }
+  }
+}

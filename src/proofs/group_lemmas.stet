@@ -257,10 +257,9 @@ proof fn node_stays_coherent(before: Linker, was: Node, now: Linker, node: Node,
   )
 }
 
-// An end that's on a chain is at a node that exists, and on the chain that its layout calls for.
-proof fn end_is_at_node(linker: Linker, end: End) {
-  require linker.is_coherent(), linker.chains.homes.has(end)
-  claim linker.plain.get(end.edge) is some(edge)
+// True if an end is at a node that exists, and on a chain that the node leads to.
+spec fn is_at_node(linker: Linker, end: End) -> Bool {
+  linker.plain.get(end.edge) is some(edge)
     and linker.tables.nodes.get(edge.node(end.direction)) is some(node)
     and ((linker.chains.homes.get(end) == :mixed(edge.node(end.direction))
         and node.mixed is not none)
@@ -268,6 +267,11 @@ proof fn end_is_at_node(linker: Linker, end: End) {
           == :grouped(edge.node(end.direction), edge.type_id, end.direction)
         and node.is_crowded
         and linker.group_ids.has((edge.node(end.direction), edge.type_id))))
+}
+
+proof fn end_is_at_node(linker: Linker, end: End) {
+  require linker.is_coherent(), linker.chains.homes.has(end)
+  claim is_at_node(linker, end)
 
   home_of(linker.chains, linker.plain, linker.tables.edges, end)
   if linker.plain.get(end.edge) is some(edge) {
