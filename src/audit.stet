@@ -6,7 +6,10 @@ pub data Totals { nodes: Int, edges: Int, groups: Int }
 // Reads every record, and fails with the first thing that's wrong.
 pub fn Graph.audit(edit self) -> Totals { @linker.audit() }
 
+// Its job is to look at stores that the proofs don't cover, so nothing is claimed of its verdict.
 fn Linker.audit(edit self) -> Totals {
+  proved require if @is_faithful() { @is_coherent() }
+
   for table in Table.all { @tables.audit_free_list(table) }
 
   var reached = BitSet(), groups = 0
@@ -39,6 +42,9 @@ fn Linker.audit(edit self) -> Totals {
 
 // Adds the ends on the node's chains to `reached`, and returns how many groups it has.
 fn Linker.audit_node(edit self, id: NodeId, node: Node, edit reached: BitSet) -> Int {
+  proved require if @is_faithful() { @is_coherent() and @tables.nodes.get(id) == node }
+
+  proof if @is_faithful() { node_is_coherent(self, id, node) }
   var counts = [u32(0); 2]
   for neighbor in @walk(:mixed(id), node.mixed) {
     reached.add(neighbor.end.rank())
@@ -68,6 +74,10 @@ fn Linker.audit_node(edit self, id: NodeId, node: Node, edit reached: BitSet) ->
 }
 
 fn Linker.audit_group(edit self, placed: PlacedGroup, edit reached: BitSet) {
+  proved require if @is_faithful() {
+    @is_coherent() and @tables.groups.get(placed.id) == placed.group
+  }
+
   if placed.group.is_empty() { fail Damaged { problem: "group {placed.id} is empty" } }
 
   for direction in Direction.all {

@@ -3,11 +3,14 @@ part audit
 part chains
 part groups
 part neighbors
+part node_deletion
 part regroup
 part soundness
 part proofs/chain_lemmas
 part proofs/group_lemmas
-part proofs/count_lemmas, proofs/neighbor_lemmas
+part proofs/count_lemmas
+part proofs/neighbor_lemmas
+part proofs/deletion_lemmas
 
 import bitset { BitSet }
 import cli
@@ -126,30 +129,26 @@ pub fn Graph.add_node(edit self) -> NodeId {
 
 // Deletes a node together with its edges, and returns how many there were.
 pub fn Graph.delete_node(edit self, id: NodeId) -> Int {
+  require @access is :writable
   claim if fails Refusal { Store.write never called }
   claim Store.commit.calls.size <= 1
-
-  node = @linker.named_node(id)
-
-  // The node's own chains go with it, so only the far ends have to be unlinked.
-  var edge_count = 0
-  for neighbor in @linker.find_neighbors(id, Filter {}) {
-    end = neighbor.end
-    if neighbor.node != id {
-      @linker.detach(
-        End { edge: end.edge, direction: opposite(end.direction) },
-        @linker.edge(end.edge),
-      )
-    } else if end.direction is :incoming {
-      continue  // A loop is listed twice.
-    }
-
-    @linker.tables.remove_edge(end.edge)
-    edge_count += 1
+  claim if @is_faithful() {
+    if (old self).has_node(id) { succeeds } else { fails Refusal }
   }
 
-  for placed in @linker.all_groups(id, node) { @linker.tables.remove_group(placed.id) }
-  @linker.tables.remove_node(id)
+  // That node goes, with each edge that has an end there, and nothing else changes.
+  claim if @is_faithful() and succeeds {
+    is_without_edges_at(@edges(), old @edges(), id)
+      and result == (old @edges()).size() - @edges().size()
+      and every node: NodeId {
+        @has_node(node) == (node != id and (old self).has_node(node))
+      }
+  }
+
+  node = @linker.named_node(id)
+  neighbors = @linker.find_neighbors(id, Filter {})
+  @linker.discard_node(id, node)
+  edge_count = @linker.discard_edges(id, neighbors)
   @linker.commit()
   edge_count
 }

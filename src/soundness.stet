@@ -377,3 +377,14 @@ spec fn reads_only(now: List<Visit>?, before: List<Visit>?, found: [Neighbor]) -
     edge_visits(before).has(number) or any it in found { Int(it.end.edge) == number }
   }
 }
+
+// True if just the edges that have an end at this node are gone.
+spec fn is_without_edges_at(now: PlainEdges, before: PlainEdges, node: NodeId) -> Bool {
+  every id: EdgeId {
+    if before.get(id) is some(edge) and edge.source != node and edge.target != node {
+      now.get(id) == edge
+    } else {
+      not now.has(id)
+    }
+  }
+}
