@@ -43,6 +43,11 @@ pub type Graph { linker: Linker, access: Access }
   // Only a reader can meet a node that's half regrouped.
   claim if @linker.is_faithful() and @access is :writable { @linker.tables.regrouping.is_empty() }
 
+// True if a commit has followed each write.
+pub spec fn has_committed_writes() -> Bool {
+  after Store.write(_, _, _, _) returned _ { Store.commit returned _ }
+}
+
 spec fn Graph.is_faithful(self) -> Bool { @linker.is_faithful() }
 spec fn Graph.has_node(self, id: NodeId) -> Bool { @linker.tables.nodes.has(id) }
 spec fn Graph.edges(self) -> PlainEdges { @linker.plain }
@@ -113,6 +118,7 @@ pub fn Graph.named_node(edit self, id: NodeId) -> Node {
 
 pub fn Graph.add_node(edit self) -> NodeId {
   require @access is :writable
+  claim if succeeds { Store.commit returned _ and has_committed_writes() }
   claim identical(@edges(), old @edges())
   claim if @is_faithful() {
     succeeds
@@ -130,6 +136,7 @@ pub fn Graph.add_node(edit self) -> NodeId {
 // Deletes a node together with its edges, and returns how many there were.
 pub fn Graph.delete_node(edit self, id: NodeId) -> Int {
   require @access is :writable
+  claim if succeeds { Store.commit returned _ and has_committed_writes() }
   claim if fails Refusal { Store.write never called }
   claim Store.commit.calls.size <= 1
   claim if @is_faithful() {
@@ -156,6 +163,7 @@ pub fn Graph.delete_node(edit self, id: NodeId) -> Int {
 // Also regroups either node, if this edge crowds it.
 pub fn Graph.add_edge(edit self, source: NodeId, type_name: TypeName, target: NodeId) -> EdgeId {
   require @access is :writable
+  claim if succeeds { Store.commit returned _ and has_committed_writes() }
   claim if fails Refusal { Store.write never called }
   claim if @is_faithful() {
     if (old self).has_node(source) and (old self).has_node(target) {
@@ -191,6 +199,7 @@ pub fn Graph.add_edge(edit self, source: NodeId, type_name: TypeName, target: No
 
 pub fn Graph.delete_edge(edit self, id: EdgeId) {
   require @access is :writable
+  claim if succeeds { Store.commit returned _ and has_committed_writes() }
   claim if fails Refusal { Store.write never called }
   claim if @is_faithful() {
     if (old @edges()).has(id) { succeeds } else { fails Refusal }

@@ -25,6 +25,9 @@ table Exit    | code: u8 {
 // Changed pages are written only by a checkpoint, which syncs the journal first.
 claim never uses record_file.RecordFile.flush except [store.Store.checkpoint]
 
+// Every commit goes through the one function that requires the graph to be sound.
+claim never uses store.Store.commit except [graph.Linker.commit]
+
 fn main() -> u8 {
   options = cli.read<Options>("edges") catch e { return cli.report(e) }
   run(options.store.path(), options.command) catch e {

@@ -30,6 +30,7 @@ fn Linker.mark_if_crowded(edit self, id: NodeId) {
 fn Linker.finish_regrouping(edit self) {
   proved require if @is_faithful() { @is_sound() }
   claim identical(@plain, old @plain)
+  claim if succeeds { has_committed_writes() }
   claim if @is_faithful() {
     succeeds
       and @is_sound()

@@ -1,7 +1,7 @@
 // Running commands on a store, so that no answer is printed before its change is durable.
 import io
 import ./commands { Command }
-import ./graph { Graph, Refusal }
+import ./graph { Graph, Refusal, has_committed_writes }
 import ./store { Store, Tuning }
 
 // A batch prints its answers once it has this much of them, even if more input is ready.
@@ -15,6 +15,9 @@ pub data Stopped { line_number: Int, reason: StopReason }
 pub type StopReason = unreadable(Text) | refused(Refusal)
 
 pub fn run_one(folder: Path, command: Command) {
+  // All that's written is committed before the answer.
+  claim before print(_) { has_committed_writes() }
+
   // If anything is committed, it's before a sync, and that's before the answer.
   claim before Store.commit(_) { Store.sync never called }
   claim before print(_) { Store.commit never called or Store.sync returned _ }
@@ -35,6 +38,7 @@ pub fn run_one(folder: Path, command: Command) {
 // Runs a command from each line of standard input. All the lines that are ready share one sync.
 pub fn run_batch(folder: Path, tuning: Tuning = Tuning {}) {
   claim never uses print except [confirm]
+  claim before confirm(_, _) { has_committed_writes() }
 
   // The input may come from another command on this store, which has to get its turn first.
   var input = io.stdin()

@@ -47,6 +47,8 @@ data Entry { header: Header, writes: List<Write> = [] }
 
 Entry is Bytes { is_saved = true }
 
+claim every entry: Entry { bytes.try_decode<Entry>(bytes.encode(entry)) == entry }
+
 pub type Access = read_only | writable
 
 // Tests make these small.
@@ -193,6 +195,10 @@ pub fn Store.audit_free_list(edit self, table: Table) {
 }
 
 fn Store.write(edit self, table: Table, number: RecordNumber, words: Words) {
+  claim if succeeds {
+    @change.writes == old @change.writes + [Write { table, number, words }]
+  }
+
   @files[Int(table)].put(number, words)
   @change.writes.push(Write { table, number, words })
 }
@@ -200,6 +206,10 @@ fn Store.write(edit self, table: Table, number: RecordNumber, words: Words) {
 // Ends a transaction. A crash keeps all of its writes or none. There's no undoing one that fails
 // partway, other than by dropping the Store.
 pub fn Store.commit(edit self) {
+  // The journal gets the header and all the writes, as one entry.
+  claim any Journal.add(_, entry) returned _ { entry == bytes.encode(old @change) }
+  claim Journal.add.calls.size == 1 and @change.writes.is_empty()
+
   @scratch.clear()
   bytes.encode_to(@change, edit @scratch)
   @journal.add(@scratch)
