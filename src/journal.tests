@@ -145,3 +145,22 @@ test "entries whose sync failed aren't left for a later run to see" {
   expect journal.sync() fails io.Error { .. }
   expect read_journal() == ["a", "b"]
 }
+
+test "a power cut that garbles an entry or its receipt isn't taken for damage" {
+  var journal = Journal.create(".", "a")
+  journal.add("b")
+  journal.sync()
+
+  Disk.garbles_torn_writes = true
+  Disk.power_loss_after = each(0..6)
+  later: List<Text> = ["c".repeat(5000), "d"]
+  for entry in later { journal.add(entry) }
+  var is_synced = true
+  journal.sync() catch _ { is_synced = false }
+  _ = take journal
+  Disk.restart(each(0..16))
+
+  entries = read_journal()
+  expect entries.size >= if is_synced { 4 } else { 2 }
+  expect entries[..2] == ["a", "b"] and entries[2..] == later[..entries.size - 2]
+}

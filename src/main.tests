@@ -131,6 +131,41 @@ test "damage to any file is reported" with scenarios {
   })
 }
 
+// A command that doesn't read the damaged record may still work, but then it has to be right.
+test "whichever record is damaged, a command reports it or gives the true answer" with scenarios {
+  set_time_limit(120s)
+  (name, number) = each(
+    ("nodes", each(1..=3)),
+    ("edges", each(1..=4)),
+    ("groups", each(1, 2)),
+    ("types", each(1, 2)),
+  )
+  word = each(0..8)
+  with_store("--crowded-at 5", () => {
+    add_sample_graph()
+    questions = [
+      "counts 1",
+      "neighbors 1",
+      "neighbors 1 --type likes",
+      "neighbors 2",
+      "neighbors 3",
+    ]
+    answers = questions.map(question => answer(question))
+
+    var contents = read_file_bytes("db/{name}") else panic("init made it")
+    contents[32 * (number - 1) + 4 * word] ^= 1
+    write_file("db/{name}", contents)
+
+    message = "edges: the store is damaged: record {number} of the {name} file has a bad checksum\n"
+    reported = CommandResult { exit_code: 4, stderr: message }
+    expect run_command("db check") == reported
+    for index, question in questions {
+      outcome = run_command("db {question}")
+      expect outcome == reported or outcome == CommandResult { stdout: answers[index] }
+    }
+  })
+}
+
 test "damage to the journal that a crash left is reported, and doesn't pass for a torn end"
     with scenarios {
   (is_power_cut, quarters) = (each(true, false), each(1..=4))

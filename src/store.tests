@@ -99,11 +99,26 @@ test "whatever fails, a transaction is whole, and a synced one is kept" {
   expect saved <= nodes.size <= 3
 }
 
+// The test above has too many faults for all of them to be tried, so this takes a run at a time.
+test "whatever fails in one run, a transaction is whole, and a synced one is kept" {
+  create("db", Settings {})
+  var saved = 0
+  if each(false, true) { add_pair(edit saved) }
+  most = saved + 2
+  simulate(() => add_pair(edit saved) catch _ {})
+  add_pair(edit saved)
+  Disk.restart(Sim.below(4))
+
+  nodes = stored_values(:nodes)
+  expect nodes == stored_values(:edges) and nodes.all(value => value == 7)
+  expect saved <= nodes.size <= most
+}
+
 test "a power cut at any moment leaves a transaction whole" {
   create("db", Settings {})
   var saved = 0
   add_pair(edit saved)
-  Disk.power_loss_after = each(0..16)
+  Disk.power_loss_after = each(0..24)
   add_pair(edit saved) catch _ {}
   Disk.restart(each(0..8))
   add_pair(edit saved)
@@ -111,4 +126,28 @@ test "a power cut at any moment leaves a transaction whole" {
   nodes = stored_values(:nodes)
   expect nodes == stored_values(:edges) and nodes.all(value => value == 7)
   expect saved <= nodes.size <= 3
+}
+
+// A checkpoint rewrites whole pages, so on such a disk it can spoil a record that it didn't change,
+// which the journal can't restore. NOTES.md puts that to the owner.
+test "a power cut that garbles a write spoils only an older record, and that's reported" {
+  create("db", Settings {})
+  var saved = 0
+  add_pair(edit saved)
+  Disk.garbles_torn_writes = true
+  Disk.power_loss_after = each(0..24)
+  add_pair(edit saved) catch _ {}
+  Disk.restart(each(0..8))
+
+  var store = Store.open("db", :writable)
+  count = store.usage(:nodes).allocated
+  expect saved <= count <= 2 and store.usage(:edges).allocated == count
+  for table in [Table.nodes, Table.edges] {
+    if count == 2 { expect store.get(table, 2) == words_of(7) }
+    if Fs.files["db/{table.name}"].starts_with(record_file.encode(1, words_of(7))) {
+      expect store.get(table, 1) == words_of(7)
+    } else {
+      expect store.get(table, 1) fails Damaged { .. }
+    }
+  }
 }
