@@ -231,3 +231,32 @@ fn Linker.groups_of_type(edit self, id: NodeId, node: Node, wanted: TypeId?) -> 
 }
 
 fn allows<T: Equal>(wanted: T?, value: T) -> Bool { wanted is not some(only) or only == value }
+
+// True if an end is at this node, and has the type and the direction that are wanted.
+spec fn is_wanted(
+  plain: PlainEdges,
+  node: NodeId,
+  types: TypeNames,
+  filter: Filter,
+  end: End,
+) -> Bool {
+  plain.get(end.edge) is some(edge)
+    and edge.node(end.direction) == node
+    and (filter.type_name is not some(name) or types.find(name) == edge.type_id)
+    and (filter.direction is not some(direction) or direction == end.direction)
+}
+
+spec fn has_end(found: [Neighbor], end: End) -> Bool {
+  any it in found { it.end == end }
+}
+
+// True if each neighbor has its edge's type and far node, and no end is there twice.
+spec fn are_true_neighbors(plain: PlainEdges, found: [Neighbor]) -> Bool {
+  every j in 0..found.size {
+    (plain.get(found[j].end.edge) is some(edge)
+        and found[j].type_id == edge.type_id
+        and found[j].node
+          == if found[j].end.direction is :outgoing { edge.target } else { edge.source })
+      and every i in 0..j { found[i].end != found[j].end }
+  }
+}

@@ -112,3 +112,14 @@ fn Linker.discard_edge(edit self, id: NodeId, neighbor: Neighbor) {
 
   @remove_edge(end.edge)
 }
+
+// True if just the edges that have an end at this node are gone.
+spec fn is_without_edges_at(now: PlainEdges, before: PlainEdges, node: NodeId) -> Bool {
+  every id: EdgeId {
+    if before.get(id) is some(edge) and edge.source != node and edge.target != node {
+      now.get(id) == edge
+    } else {
+      not now.has(id)
+    }
+  }
+}

@@ -1,6 +1,39 @@
 // Why pushing and unlinking an end keep every chain linked.
 part of graph
 
+spec fn Linker.has_sound_chains(self) -> Bool { chains_agree(@chains, @plain, @tables.edges) }
+
+// No chain is as long as this test allows (see `chain_is_short`). It only keeps the list in its
+// type.
+spec fn Chains.with_first(self, chain: ChainId, end: End) -> Chains {
+  ends = @ends(chain)
+  Chains {
+    lists: @lists.with_entry(chain, if ends.size <= 1 << 32 { [end] + ends } else { ends }),
+    homes: @homes.with_entry(end, chain),
+  }
+}
+
+spec fn Chains.without(self, chain: ChainId, end: End) -> Chains {
+  ends = @ends(chain)
+  Chains {
+    lists: @lists.with_entry(
+      chain,
+      if ends.find(end) is some(at) { ends.without(at) } else { ends },
+    ),
+    homes: @homes.without(end),
+  }
+}
+
+// True if one end has joined a chain or left it, and the others are on the chains that they were.
+spec fn is_moved(now: Chains, before: Chains, end: End, chain: ChainId, has_joined: Bool) -> Bool {
+  identical(
+    now.homes,
+    if has_joined { before.homes.with_entry(end, chain) } else { before.homes.without(end) },
+  )
+    and now.ends(chain).size == before.ends(chain).size + if has_joined { 1 } else { -1 }
+    and every other: ChainId { other == chain or now.ends(other) == before.ends(other) }
+}
+
 // A chain fits in a list, since it has no end twice.
 proof fn chain_is_short(chains: Chains, chain: ChainId) {
   require is_listed(chains, chain)

@@ -1,6 +1,29 @@
 // How adding and removing an edge change the counts, and leave the chains alone.
 part of graph
 
+// True if one count of one node has changed by `amount`, and no node's layout has.
+spec fn is_recounted(
+  now: Nodes,
+  before: Nodes,
+  node: NodeId,
+  direction: Direction,
+  amount: Int,
+) -> Bool {
+  (every id: NodeId { layout_of(now, id) == layout_of(before, id) })
+    and every id: NodeId, side: Direction {
+      stored_count(now, id, side)
+        == stored_count(before, id, side)
+          + if id == node and side == direction { amount } else { 0 }
+    }
+}
+
+// True if the same nodes exist, and have the same counts.
+spec fn has_same_counts(now: Nodes, before: Nodes) -> Bool {
+  (every id: NodeId { now.has(id) == before.has(id) }) and every id: NodeId, direction: Direction {
+    stored_count(now, id, direction) == stored_count(before, id, direction)
+  }
+}
+
 proof fn degree_after_adding(plain: PlainEdges, id: EdgeId, edge: PlainEdge) {
   require not plain.has(id)
   claim every node: NodeId, direction: Direction {

@@ -1,6 +1,66 @@
 // Why each change to a group or a node leaves it holding its chains.
 part of graph
 
+// Every chain is whole, and can be reached from its node.
+spec fn Linker.is_coherent(self) -> Bool {
+  @has_sound_chains() and heads_agree(@chains, @group_ids, @tables.groups, @tables.nodes)
+}
+
+// The same, once a node that's being changed has been stored.
+spec fn Linker.is_coherent_with(self, id: NodeId, node: Node) -> Bool {
+  @has_sound_chains()
+    and heads_agree(@chains, @group_ids, @tables.groups, @tables.nodes.with_entry(id, node))
+}
+
+// True if a node's groups can be found by following the list that it starts.
+spec fn Linker.lists_groups(self, id: NodeId, node: Node) -> Bool {
+  groups_are_listed(@group_ids, @tables.groups)
+    and is_next_group(@group_ids, @tables.groups, id, 0, node.first_group)
+}
+
+spec fn is_group_of(groups: Groups, node: NodeId, placed: PlacedGroup) -> Bool {
+  groups.get(placed.id) == placed.group and placed.group.node == node
+}
+
+spec fn id_of(placed: PlacedGroup?) -> GroupId? { (try placed).id }
+
+spec fn type_rank(placed: PlacedGroup?) -> Int {
+  if placed is some(it) { Int(it.group.type_id) } else { 0 }
+}
+
+// True if `previous` is the node's last group below this type, or none if it has none.
+spec fn is_previous_group(
+  ids: GroupIds,
+  groups: Groups,
+  node: NodeId,
+  previous: PlacedGroup?,
+  type_id: TypeId,
+) -> Bool {
+  (previous is not some(it) or is_group_of(groups, node, it))
+    and type_rank(previous) < Int(type_id)
+    and has_no_group_between(ids, node, type_rank(previous), Int(type_id))
+}
+
+// True if `list` has each of the node's groups whose type is below `limit`, in order.
+spec fn are_groups_below(
+  ids: GroupIds,
+  groups: Groups,
+  node: NodeId,
+  list: [PlacedGroup],
+  limit: Int,
+) -> Bool {
+  (every j in 0..list.size {
+    is_group_of(groups, node, list[j])
+      and Int(list[j].group.type_id) < limit
+      and every i in 0..j { list[i].group.type_id < list[j].group.type_id }
+  })
+    and every type_id: TypeId {
+      if ids.has((node, type_id)) and Int(type_id) < limit {
+        any it in list { it.group.type_id == type_id }
+      }
+    }
+}
+
 proof fn heads_of(chains: Chains, ids: GroupIds, groups: Groups, nodes: Nodes, id: NodeId) {
   spec node = nodes.get(id) else Node {}
 

@@ -1,6 +1,22 @@
 // Why walking a node's chains finds each of its ends once.
 part of graph
 
+// The numbers of the edge records among some visits.
+spec fn edge_visits(visited: List<Visit>?) -> [Int] {
+  if visited is some(list) {
+    list.filter(it => it.table is :edges).map(it => it.number)
+  } else {
+    []
+  }
+}
+
+// True if the only edges that have been read since `before` are those of these neighbors.
+spec fn reads_only(now: List<Visit>?, before: List<Visit>?, found: [Neighbor]) -> Bool {
+  every number in edge_visits(now) {
+    edge_visits(before).has(number) or any it in found { Int(it.end.edge) == number }
+  }
+}
+
 // True if `found` has the first few of a chain's ends.
 spec fn starts_chain(plain: PlainEdges, found: [Neighbor], ends: [End]) -> Bool {
   found.size <= ends.size and every i in 0..found.size {
