@@ -44,7 +44,6 @@ fn Linker.audit(edit self) -> Totals {
 fn Linker.audit_node(edit self, id: NodeId, node: Node, edit reached: BitSet) -> Int {
   proved require if @is_faithful() { @is_coherent() and @tables.nodes.get(id) == node }
 
-  proof if @is_faithful() { node_is_coherent(self, id, node) }
   var counts = [u32(0); 2]
   for neighbor in @walk(:mixed(id), node.mixed) {
     reached.add(neighbor.end.rank())

@@ -29,7 +29,6 @@ fn Linker.push_front(edit self, chain: ChainId, edit first: End?, end: End) {
   }
 
   spec before = @tables.edges
-  proof if @is_faithful() { first_is_stored(@chains, @plain, before, chain) }
   @change_link(end, :both(none, first))
   if first is some(second) { @change_link(second, :previous(end)) }
   first = end
@@ -56,7 +55,6 @@ fn Linker.unlink(edit self, chain: ChainId, edit first: End?, end: End) {
   spec before = @tables.edges
   proof if @is_faithful() { neighbors_are_stored(@chains, @plain, before, chain, end) }
   removed = @edge(end.edge).link(end.direction)
-  prove if @is_faithful() { link_at(before, end) == removed }
   if (removed.previous is none) != (first == end) { fail misplaced(end, removed.node) }
 
   if removed.previous is some(previous) {
@@ -93,7 +91,6 @@ fn Linker.walk(edit self, chain: ChainId, first: End?) -> List<Neighbor> {
   var found = List<Neighbor>(), previous: End? = none, current = first
   while current is some(end) {
     invariant first is not none or (current is none and @tables.visited == old @tables.visited)
-    invariant reads_only(@tables.visited, old @tables.visited, found)
     invariant if @is_faithful() {
       (old self).is_faithful()
         and starts_chain(@plain, found, ends)

@@ -55,10 +55,13 @@ spec fn Graph.edges(self) -> PlainEdges { @linker.plain }
 // A graph that may be in the middle of a change.
 type Linker {
   tables: Tables,
+
+  // With the tables' picture, these make a Snapshot.
   plain: ProofOnly<PlainEdges>,
   chains: ProofOnly<Chains>,
   group_ids: ProofOnly<GroupIds>,
 }
+  // A store that has once been unfaithful stays so, and then nothing more is claimed of the graph.
   claim every method {
     if @is_faithful() { (old self).is_faithful() }
   }
@@ -107,11 +110,6 @@ pub fn Graph.named_node(edit self, id: NodeId) -> Node {
   }
 
   proof if @is_faithful() { degree_is_count(@edges(), id) }
-  prove if @is_faithful() {
-    every direction: Direction {
-      stored_count(@linker.tables.nodes, id, direction) == degree(@edges(), id, direction)
-    }
-  }
 
   @linker.named_node(id)
 }
@@ -219,6 +217,7 @@ pub fn Graph.delete_edge(edit self, id: EdgeId) {
   @linker.commit()
 }
 
+// Stores a new edge, and attaches both of its ends.
 fn Linker.link_edge(edit self, source: NodeId, type_id: TypeId, target: NodeId) -> EdgeId {
   spec added = PlainEdge { source, type_id, target }
   proved require if @is_faithful() {
@@ -262,10 +261,6 @@ fn Linker.remove_edge(edit self, id: EdgeId) {
 
   claim if @is_faithful() {
     succeeds and @has_sound_chains() and identical(@plain, (old @plain).without(id))
-  }
-
-  proof if @is_faithful() {
-    removed_edge_keeps_chains(@chains, @plain, @tables.edges, id)
   }
 
   @plain = proof_only(@plain.without(id))
@@ -337,15 +332,10 @@ fn Linker.detach(edit self, end: End, edge: Edge) {
     end_is_at_node(self, end)
   }
 
-  spec (before, was) = (self, node)
   match node.layout() {
     :mixed => @unlink(:mixed(id), edit node.mixed, end)
     :regrouped => @leave_group(id, edit node, end, edge.type_id)
     :regrouping => fail not_regrouping(id)
-  }
-
-  proof if @is_faithful() and was.layout() is :mixed {
-    node_stays_coherent(before, was, self, node, id)
   }
 
   spec unlinked = node

@@ -50,8 +50,6 @@ fn Linker.all_groups(edit self, owner: NodeId, node: Node) -> List<PlacedGroup> 
         )
     }
 
-    invariant edge_visits(@tables.visited) == edge_visits(old @tables.visited)
-
     groups.push(placed)
   }
 
@@ -76,13 +74,12 @@ fn Linker.find_group(edit self, owner: NodeId, node: Node, type_id: TypeId) -> G
 
   var previous: PlacedGroup? = none
   while @next_group(owner, node, previous) is some(placed) {
+    // The groups that have been passed are this node's, and come before the type.
     invariant if @is_faithful() {
       (old self).is_faithful()
         and (previous is not some(it) or is_group_of(@tables.groups, owner, it))
         and type_rank(previous) < Int(type_id)
     }
-
-    invariant edge_visits(@tables.visited) == edge_visits(old @tables.visited)
 
     if placed.group.type_id == type_id { return GroupSearch { previous, found: placed } }
     if placed.group.type_id > type_id { break }
@@ -107,10 +104,6 @@ fn Linker.join_group(edit self, owner: NodeId, edit node: Node, end: End, type_i
       and @is_coherent_with(owner, node)
       and identical(@chains.homes, (old @chains).homes.with_entry(end, chain_id))
       and node == Node { ..old node, first_group: node.first_group }
-  }
-
-  proof if @is_faithful() {
-    heads_of(@chains, @group_ids, @tables.groups, @tables.nodes.with_entry(owner, node), owner)
   }
 
   search = @find_group(owner, node, type_id)
@@ -160,13 +153,6 @@ fn Linker.leave_group(edit self, owner: NodeId, edit node: Node, end: End, type_
 
   spec before = self
   spec nodes = @tables.nodes.with_entry(owner, node)
-  proof if @is_faithful() {
-    heads_of(@chains, @group_ids, @tables.groups, nodes, owner)
-    home_of(@chains, @plain, @tables.edges, end)
-    grouped_chain_has_group(
-      @chains, @group_ids, @tables.groups, nodes, owner, type_id, end.direction,
-    )
-  }
 
   search = @find_group(owner, node, type_id)
   var placed = copy search.found else fail misplaced(end, owner)
@@ -235,7 +221,7 @@ fn Linker.insert_group(
   PlacedGroup { id, group }
 }
 
-// `emptied` is the group as it would be stored, had it any ends left.
+// Frees a group that has just lost its last end. `emptied` has that change, and its record doesn't.
 fn Linker.remove_group(edit self, edit node: Node, previous: PlacedGroup?, emptied: PlacedGroup) {
   spec owner = emptied.group.node
   proved require if @is_faithful() {

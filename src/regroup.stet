@@ -18,7 +18,6 @@ fn Linker.mark_if_crowded(edit self, id: NodeId) {
 
   proof if @is_faithful() {
     counted_node_has_ends(self, id, node)
-    node_is_coherent(self, id, node)
     node_stays_coherent(self, node, self, Node { ..node, is_crowded: true }, id)
   }
 
@@ -106,11 +105,7 @@ fn Linker.move_end(edit self, id: NodeId, edit node: Node, end: End) {
       and every other: End { @chains.homes.has(other) == (old @chains).homes.has(other) }
   }
 
-  proof if @is_faithful() {
-    heads_of(@chains, @group_ids, @tables.groups, @tables.nodes.with_entry(id, node), id)
-    first_is_stored(@chains, @plain, @tables.edges, :mixed(id))
-    home_of(@chains, @plain, @tables.edges, end)
-  }
+  proof if @is_faithful() { home_of(@chains, @plain, @tables.edges, end) }
 
   @unlink(:mixed(id), edit node.mixed, end)
   proof if @is_faithful() {

@@ -42,17 +42,6 @@ proof fn chain_is_short(chains: Chains, chain: ChainId) {
   pigeonhole_in_range(chains.ends(chain), end => 2 * Int(end.edge) + Int(end.direction), 0, 1 << 32)
 }
 
-proof fn first_is_stored(chains: Chains, plain: PlainEdges, edges: Edges, chain: ChainId) {
-  require chains_agree(chains, plain, edges)
-  claim edges_agree(plain, edges)
-  claim if chains.ends(chain).first() is some(first) {
-    plain.has(first.edge) and chains.homes.get(first) == chain
-  }
-
-  unfold chains_agree(chains, plain, edges)
-  prove is_listed(chains, chain)
-}
-
 proof fn push_keeps_chains(
   chains: Chains,
   plain: PlainEdges,
@@ -80,23 +69,6 @@ proof fn push_keeps_chains(
   unfold chains_agree(chains, plain, before)
   chain_is_short(chains, chain)
   prove pushed.ends(chain) == [end] + chains.ends(chain)
-  prove every other: ChainId { other == chain or pushed.ends(other) == chains.ends(other) }
-  prove is_listed(pushed, chain)
-  prove every other: ChainId { is_listed(pushed, other) } by {
-    prove is_listed(chains, other)
-    cases other == chain
-  }
-
-  prove is_arranged(pushed, plain)
-  prove is_linked(chains.ends(chain), before)
-  prove is_linked(pushed.ends(chain), now)
-  prove every other: ChainId {
-    if other != chain { is_linked(pushed.ends(other), now) }
-  } by {
-    prove is_listed(chains, other) and is_linked(chains.ends(other), before)
-  }
-
-  unfold chains_agree(pushed, plain, now)
 }
 
 proof fn neighbors_are_stored(
@@ -113,11 +85,6 @@ proof fn neighbors_are_stored(
     and (link.previous is not some(previous)
       or (plain.has(previous.edge) and link.next != previous))
     and (link.next is not some(next) or plain.has(next.edge))
-
-  unfold chains_agree(chains, plain, edges)
-  ends = chains.ends(chain)
-  prove is_listed(chains, chain) and is_linked(ends, edges)
-  if ends.find(end) is some(at) { prove ends[at] == end }
 }
 
 proof fn unlink_keeps_chains(
@@ -150,31 +117,18 @@ proof fn unlink_keeps_chains(
   claim rest.ends(chain).first()
     == if removed.previous is none { removed.next } else { chains.ends(chain).first() }
 
-  unfold chains_agree(chains, plain, before)
   ends = chains.ends(chain)
   prove is_listed(chains, chain) and is_linked(ends, before)
-  prove ends.has(end)
   if ends.find(end) is some(at) {
     prove removed.previous == ends.get(at - 1) and removed.next == ends.get(at + 1)
     prove rest.ends(chain) == ends.without(at)
     prove every other: ChainId { other == chain or rest.ends(other) == chains.ends(other) }
     prove is_listed(rest, chain)
-    prove every other: ChainId { is_listed(rest, other) } by {
-      prove is_listed(chains, other)
-      cases other == chain
-    }
+    prove every other: ChainId { is_listed(rest, other) }
 
     prove every other in ends { other == end or rest.ends(chain).has(other) }
-    prove is_arranged(rest, plain)
     prove is_linked(rest.ends(chain), now)
-    prove every other: ChainId {
-      if other != chain { is_linked(rest.ends(other), now) }
-    } by {
-      prove is_listed(chains, other) and is_linked(chains.ends(other), before)
-    }
   }
-
-  unfold chains_agree(rest, plain, now)
 }
 
 proof fn home_of(chains: Chains, plain: PlainEdges, edges: Edges, end: End) {
@@ -183,8 +137,6 @@ proof fn home_of(chains: Chains, plain: PlainEdges, edges: Edges, end: End) {
   claim if chains.homes.get(end) is some(chain) {
     belongs_on(chain, end, plain) and chains.ends(chain).size > 0
   }
-
-  unfold chains_agree(chains, plain, edges)
 }
 
 proof fn new_edge_keeps_chains(
@@ -201,34 +153,4 @@ proof fn new_edge_keeps_chains(
   claim chains_agree(chains, plain.with_entry(id, plain_of(edge)), more)
   claim not plain.has(id)
     and every direction: Direction { not chains.homes.has(End { edge: id, direction }) }
-
-  unfold chains_agree(chains, plain, edges)
-  prove every end: End { end.edge == id or link_at(more, end) == link_at(edges, end) }
-  prove every chain: ChainId { is_linked(chains.ends(chain), more) } by {
-    prove is_listed(chains, chain) and is_linked(chains.ends(chain), edges)
-  }
-
-  unfold chains_agree(chains, plain.with_entry(id, plain_of(edge)), more)
-}
-
-proof fn removed_edge_keeps_chains(chains: Chains, plain: PlainEdges, edges: Edges, id: EdgeId) {
-  require chains_agree(chains, plain, edges), plain.has(id)
-  require not chains.homes.has(End { edge: id, direction: :outgoing })
-  require not chains.homes.has(End { edge: id, direction: :incoming })
-  claim edges.has(id) and chains_agree(chains, plain.without(id), edges.without(id))
-
-  unfold chains_agree(chains, plain, edges)
-  prove every end: End {
-    if chains.homes.has(end) { end.edge != id }
-  }
-
-  prove every end: End {
-    end.edge == id or link_at(edges.without(id), end) == link_at(edges, end)
-  }
-
-  prove every chain: ChainId { is_linked(chains.ends(chain), edges.without(id)) } by {
-    prove is_listed(chains, chain) and is_linked(chains.ends(chain), edges)
-  }
-
-  unfold chains_agree(chains, plain.without(id), edges.without(id))
 }

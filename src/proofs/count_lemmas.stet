@@ -94,7 +94,6 @@ proof fn edge_is_counted(linker: Linker, id: EdgeId) {
       }
   }
 
-  home_of(linker.chains, linker.plain, linker.tables.edges, End { edge: id, direction: :outgoing })
   if linker.plain.get(id) is some(edge) { degree_after_removing(linker.plain, id, edge) }
 }
 
@@ -109,7 +108,6 @@ proof fn new_node_is_sound(before: Linker, now: Linker, id: NodeId) {
 
   claim now.is_sound()
 
-  heads_of(now.chains, now.group_ids, now.tables.groups, nodes, id)
   node_follows_chain(
     now.chains, now.chains, now.group_ids, now.tables.groups, nodes, now.tables.nodes, id,
   )

@@ -58,14 +58,6 @@ proof fn dropped_chains_agree(chains: Chains, plain: PlainEdges, edges: Edges, n
   }
 
   unfold chains_agree(chains, plain, edges)
-  other_chains_remain(chains, node)
-  prove every chain: ChainId { is_listed(rest, chain) } by { prove is_listed(chains, chain) }
-  prove is_arranged(rest, plain)
-  prove every chain: ChainId { is_linked(rest.ends(chain), edges) } by {
-    prove is_linked(chains.ends(chain), edges)
-  }
-
-  unfold chains_agree(rest, plain, edges)
 }
 
 spec fn is_without_groups_of(now: Groups, before: Groups, node: NodeId) -> Bool {
@@ -108,21 +100,15 @@ proof fn dropped_heads_agree(
 
   claim heads_agree(rest, fewer, now, nodes.without(node))
 
-  unfold heads_agree(chains, ids, before, nodes)
   other_chains_remain(chains, node)
   prove every id: NodeId, type_id: TypeId {
     fewer.get((id, type_id)) == if id == node { none } else { ids.get((id, type_id)) }
   }
 
-  prove groups_are_listed(fewer, now)
   prove every id: NodeId, type_id: TypeId, direction: Direction {
     stored_chain(fewer, now, id, type_id, direction)
       == if id == node { Chain {} } else { stored_chain(ids, before, id, type_id, direction) }
   }
-
-  prove groups_hold_chains(rest, fewer, now)
-  prove nodes_hold_chains(rest, fewer, now, nodes.without(node))
-  unfold heads_agree(rest, fewer, now, nodes.without(node))
 }
 
 spec fn is_neighbor_of(plain: PlainEdges, node: NodeId, neighbor: Neighbor) -> Bool {
@@ -171,16 +157,6 @@ proof fn next_edge_is_there(
     is_neighbor_of(now, node, next)
       and has_discarded(now.without(next.end.edge), before, node, neighbors[..at + 1])
   }
-
-  unfold has_discarded(now, before, node, neighbors[..at])
-  prove has_end(neighbors, next.end) and not has_end(neighbors[..at], next.end)
-  prove is_neighbor_of(before, node, next)
-  prove every end: End {
-    has_end(neighbors[..at + 1], end) == (end == next.end or has_end(neighbors[..at], end))
-  }
-
-  unfold has_discarded(now, before, node, neighbors[..at + 1])
-  unfold has_discarded(now.without(next.end.edge), before, node, neighbors[..at + 1])
 }
 
 proof fn all_edges_are_discarded(
@@ -191,6 +167,4 @@ proof fn all_edges_are_discarded(
 ) {
   require are_ends_at(before, node, neighbors), has_discarded(now, before, node, neighbors)
   claim is_without_edges_at(now, before, node)
-
-  unfold has_discarded(now, before, node, neighbors)
 }

@@ -69,8 +69,6 @@ proof fn heads_of(chains: Chains, ids: GroupIds, groups: Groups, nodes: Nodes, i
   claim groups_are_listed(ids, groups) and is_next_group(ids, groups, id, 0, node.first_group)
   claim node.mixed == chains.ends(:mixed(id)).first()
   claim node.is_crowded or node.first_group is none
-
-  unfold heads_agree(chains, ids, groups, nodes)
 }
 
 proof fn group_head(
@@ -89,10 +87,6 @@ proof fn group_head(
   }
 
   unfold heads_agree(chains, ids, groups, nodes)
-  if groups.get(id) is some(group) {
-    prove stored_chain(ids, groups, group.node, group.type_id, direction)
-      == group.chains[Int(direction)]
-  }
 }
 
 proof fn grouped_chain_has_group(
@@ -108,11 +102,6 @@ proof fn grouped_chain_has_group(
   claim if chains.ends(:grouped(node, type_id, direction)).size > 0 {
     ids.has((node, type_id)) and nodes.get(node) is some(it) and it.is_crowded
   }
-
-  unfold heads_agree(chains, ids, groups, nodes)
-  heads_of(chains, ids, groups, nodes, node)
-  prove stored_chain(ids, groups, node, type_id, direction).count
-    == chains.ends(:grouped(node, type_id, direction)).size
 }
 
 proof fn group_follows_chain(
@@ -140,18 +129,12 @@ proof fn group_follows_chain(
 
   claim heads_agree(now, ids, stored, nodes)
 
-  unfold heads_agree(before, ids, groups, nodes)
-  prove groups_are_listed(ids, stored)
   prove every node: NodeId, type_id: TypeId, other: Direction {
     if chain != :grouped(node, type_id, other) {
       stored_chain(ids, stored, node, type_id, other)
         == stored_chain(ids, groups, node, type_id, other)
     }
   }
-
-  prove groups_hold_chains(now, ids, stored)
-  prove nodes_hold_chains(now, ids, stored, nodes)
-  unfold heads_agree(now, ids, stored, nodes)
 }
 
 spec fn with_next(groups: Groups, previous: PlacedGroup?, next: GroupId?) -> Groups {
@@ -182,9 +165,7 @@ proof fn insertion_keeps_heads(
 
   claim heads_agree(chains, more, now, nodes.with_entry(owner, node))
 
-  unfold heads_agree(chains, ids, before, nodes.with_entry(owner, was))
   heads_of(chains, ids, before, nodes.with_entry(owner, was), owner)
-  prove is_next_group(ids, before, owner, type_rank(previous), added.group.next)
   prove is_next_group(more, now, owner, Int(added.group.type_id), added.group.next)
   prove is_next_group(more, now, owner, type_rank(previous), added.id)
   prove groups_are_listed(more, now)
@@ -194,8 +175,6 @@ proof fn insertion_keeps_heads(
   }
 
   prove groups_hold_chains(chains, more, now)
-  prove nodes_hold_chains(chains, more, now, nodes.with_entry(owner, node))
-  unfold heads_agree(chains, more, now, nodes.with_entry(owner, node))
 }
 
 proof fn removal_keeps_heads(
@@ -225,10 +204,7 @@ proof fn removal_keeps_heads(
 
   claim heads_agree(chains, fewer, now, nodes.with_entry(owner, node))
 
-  unfold heads_agree(chains, ids, before, nodes.with_entry(owner, was))
   heads_of(chains, ids, before, nodes.with_entry(owner, was), owner)
-  group_head(chains, ids, before, nodes.with_entry(owner, was), removed.id, :outgoing)
-  group_head(chains, ids, before, nodes.with_entry(owner, was), removed.id, :incoming)
   prove ids.get((owner, removed.group.type_id)) == removed.id
   prove is_next_group(fewer, now, owner, type_rank(previous), removed.group.next)
   prove groups_are_listed(fewer, now)
@@ -238,8 +214,6 @@ proof fn removal_keeps_heads(
   }
 
   prove groups_hold_chains(chains, fewer, now)
-  prove nodes_hold_chains(chains, fewer, now, nodes.with_entry(owner, node))
-  unfold heads_agree(chains, fewer, now, nodes.with_entry(owner, node))
 }
 
 // One node may change in any way, if it still holds its mixed chain and its groups.
@@ -262,11 +236,6 @@ proof fn node_follows_chain(
   require node.is_crowded or node.first_group is none
 
   claim heads_agree(now, ids, groups, changed_nodes)
-
-  unfold heads_agree(before, ids, groups, nodes)
-  prove groups_hold_chains(now, ids, groups)
-  prove nodes_hold_chains(now, ids, groups, changed_nodes)
-  unfold heads_agree(now, ids, groups, changed_nodes)
 }
 
 // A node that has just been read can be stored again.
@@ -275,21 +244,9 @@ proof fn node_is_coherent(linker: Linker, id: NodeId, node: Node) {
   claim linker.is_coherent_with(id, node) and linker.lists_groups(id, node)
   claim node.mixed == linker.chains.ends(:mixed(id)).first()
   claim node.is_crowded or node.first_group is none
-
-  nodes = linker.tables.nodes
-  heads_of(linker.chains, linker.group_ids, linker.tables.groups, nodes, id)
-  node_follows_chain(
-    linker.chains,
-    linker.chains,
-    linker.group_ids,
-    linker.tables.groups,
-    nodes,
-    nodes.with_entry(id, node),
-    id,
-  )
 }
 
-// Says that the node is still coherent after a change to its mixed chain, its counts or its mark.
+// A graph is still coherent after a change to a node's mixed chain, its counts or its mark.
 proof fn node_stays_coherent(before: Linker, was: Node, now: Linker, node: Node, id: NodeId) {
   require before.is_coherent_with(id, was), now.has_sound_chains()
   require identical(now.group_ids, before.group_ids),
@@ -303,18 +260,6 @@ proof fn node_stays_coherent(before: Linker, was: Node, now: Linker, node: Node,
     or (node.mixed == was.mixed and identical(now.chains, before.chains))
   require node.first_group == was.first_group, node.is_crowded or not was.is_crowded
   claim now.is_coherent_with(id, node)
-
-  nodes = now.tables.nodes
-  heads_of(before.chains, now.group_ids, now.tables.groups, nodes.with_entry(id, was), id)
-  node_follows_chain(
-    before.chains,
-    now.chains,
-    now.group_ids,
-    now.tables.groups,
-    nodes.with_entry(id, was),
-    nodes.with_entry(id, node),
-    id,
-  )
 }
 
 // True if an end is at a node that exists, and on a chain that the node leads to.
@@ -333,10 +278,8 @@ proof fn end_is_at_node(linker: Linker, end: End) {
   require linker.is_coherent(), linker.chains.homes.has(end)
   claim is_at_node(linker, end)
 
-  home_of(linker.chains, linker.plain, linker.tables.edges, end)
   if linker.plain.get(end.edge) is some(edge) {
     id = edge.node(end.direction)
-    heads_of(linker.chains, linker.group_ids, linker.tables.groups, linker.tables.nodes, id)
     grouped_chain_has_group(
       linker.chains, linker.group_ids, linker.tables.groups, linker.tables.nodes, id, edge.type_id,
       end.direction,

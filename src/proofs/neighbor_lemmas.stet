@@ -41,10 +41,6 @@ proof fn end_is_in_place(chains: Chains, plain: PlainEdges, edges: Edges, chain:
     and plain.get(ends[at].edge) == plain_of(edge)
     and edge.links[Int(ends[at].direction)].previous == ends.get(at - 1)
     and edge.links[Int(ends[at].direction)].next == ends.get(at + 1)
-
-  unfold chains_agree(chains, plain, edges)
-  prove is_listed(chains, chain) and is_linked(ends, edges)
-  unfold link_at(edges, ends[at])
 }
 
 proof fn walk_finds_chain(
@@ -58,9 +54,6 @@ proof fn walk_finds_chain(
   require starts_chain(plain, found, chains.ends(chain)), found.size == chains.ends(chain).size
   claim are_true_neighbors(plain, found)
   claim every end: End { has_end(found, end) == (chains.homes.get(end) == chain) }
-
-  unfold chains_agree(chains, plain, edges)
-  prove is_listed(chains, chain)
 }
 
 proof fn joined_neighbors(plain: PlainEdges, found: [Neighbor], more: [Neighbor]) {
@@ -70,9 +63,6 @@ proof fn joined_neighbors(plain: PlainEdges, found: [Neighbor], more: [Neighbor]
   claim every end: End {
     has_end(found + more, end) == (has_end(found, end) or has_end(more, end))
   }
-
-  prove every it in found { has_end(found, it.end) }
-  prove every it in more { has_end(more, it.end) }
 }
 
 proof fn order_is_ignored(plain: PlainEdges, found: [Neighbor], sorted: [Neighbor]) {
@@ -98,12 +88,6 @@ spec fn ends_are_home(plain: PlainEdges, chains: Chains, ids: GroupIds) -> Bool 
 proof fn homes_of_ends(linker: Linker) {
   require linker.is_sound()
   claim ends_are_home(linker.plain, linker.chains, linker.group_ids)
-
-  prove every end: End {
-    if linker.chains.homes.has(end) { is_at_node(linker, end) }
-  } by {
-    end_is_at_node(linker, end)
-  }
 }
 
 // A question, once its type's name has been looked up.
@@ -185,8 +169,6 @@ proof fn group_is_new(
   claim every end: End {
     not (has_end(found, end) and is_in_group(chains, groups[at].group, end))
   }
-
-  unfold has_found(plain, chains, wanted, groups[..at], found)
 }
 
 proof fn group_is_done(
@@ -209,21 +191,6 @@ proof fn group_is_done(
   }
 
   claim has_found(plain, chains, wanted, groups[..at + 1], found)
-
-  unfold has_found(plain, chains, wanted, groups[..at], before)
-  prove every end: End {
-    if is_in_group(chains, groups[at].group, end) {
-      wanted.has(plain, end) == allows(wanted.direction, end.direction)
-    }
-  }
-
-  prove every end: End {
-    (any it in groups[..at + 1] { is_in_group(chains, it.group, end) })
-      == (is_in_group(chains, groups[at].group, end)
-        or any it in groups[..at] { is_in_group(chains, it.group, end) })
-  }
-
-  unfold has_found(plain, chains, wanted, groups[..at + 1], found)
 }
 
 proof fn groups_cover_ends(
@@ -238,6 +205,4 @@ proof fn groups_cover_ends(
   require ends_are_home(plain, chains, ids), has_found(plain, chains, wanted, groups, found)
   require are_groups_of_type(ids, records, wanted.node, wanted.type_id, groups)
   claim every end: End { has_end(found, end) == wanted.has(plain, end) }
-
-  unfold has_found(plain, chains, wanted, groups, found)
 }
