@@ -53,6 +53,11 @@ pub fn Journal.open<E>(
   will_write: Bool,
   replay: fn([u8]) fails E,
 ) -> (Journal, Bool) {
+  // It never opens a journal that has fewer whole entries than its receipt calls for.
+  claim if succeeds {
+    any read_receipt(_, _) returned size { size <= result.0.synced_size }
+  }
+
   path = journal_path(folder)
   contents = io.read(path)
   if contents.size < head_bytes or not contents.starts_with(magic) {

@@ -17,6 +17,7 @@ pub data Neighborhood { neighbors: List<Neighbor>, visited: List<Visit> }
 
 pub fn Graph.neighbors(edit self, id: NodeId, filter: Filter) -> Neighborhood {
   spec types = (old @linker).tables.types
+  claim identical(@edges(), old @edges()) and Store.write never called
   claim if @is_faithful() {
     if @has_node(id) { succeeds } else { fails Refusal }
   }
