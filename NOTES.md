@@ -7,6 +7,7 @@ The spec leaves these open. Each has the answer that the program gives today.
 - **What does deleting a node do to its edges?** It deletes them too, all in one change.
 - **Does a loop count once or twice?** Twice. It has two ends like any edge, so it's counted and listed once as outgoing and once as incoming.
 - **May a deleted node's or edge's number be used again?** Yes. A number is a record's position in its file, and the next addition takes the record that was freed last. So don't keep a number after deleting what it named.
+- **Does the store have to survive a disk that garbles the block it was writing when the power failed?** The spec asks only about a kill. A checkpoint rewrites whole pages, so such a disk can spoil older records that share a page with a changed one. They're reported as damaged (rule 6), but can't be restored, so rules 1 and 5 rely on a disk that doesn't do this. Restoring them would mean writing each changed page twice.
 
 ## Rules that must always hold
 1. I can reach an edge from both of its ends or from neither, even after a kill or a power cut.
@@ -22,7 +23,9 @@ The spec leaves these open. Each has the answer that the program gives today.
 - Asking for a type that no edge has ever had isn't an error, and finds nothing.
 - Type names are compared byte for byte, and are kept after their last edge is deleted. One that starts with a dash has to come after `--`, or be written as `--type=-x`.
 - A store holds up to 2,147,483,647 records in each file. An addition past that exits with 3.
-- `init` refuses a folder that has a journal, or a record file with anything in it.
+- `init` refuses a folder that has a journal, or a record file or a receipt with anything in it.
+- If the journal is damaged or cut anywhere in what had been synced and answered, every command that opens the store exits with 4 and changes nothing. There's no command that repairs it.
+- A `receipt` that's missing or damaged is ignored, since it holds none of the graph, and the next change writes a new one. Until then, damage to the journal can't be told from a torn end, so copy a store's folder whole.
 - Readers share a store, and a writer has it alone. A command waits for its turn for as long as that takes.
 - A batch holds the store from its first input until its last, so its output mustn't be piped to another command on the same store. It answers all the lines that it has read before it waits for more.
 - A batch isn't one transaction. It skips blank lines, and stops at the first line that's mistaken or refused, keeping the lines before it. A crash keeps the lines up to some point, including all that were answered.

@@ -67,7 +67,9 @@ Each change is one entry in `journal`, and so is each step of a regrouping. The 
 written only from a synced journal (src/store.stet). After a crash, a reader replays the journal in
 memory, even into a half-regrouped node, and the next writer repairs the files and finishes the steps.
 Before a change is answered, `receipt` records how much of the journal has been synced. So damage to
-that much is reported, and can't pass for an end that a crash tore.
+that much is reported, and can't pass for an end that a crash tore. That takes a second
+sync, which a bulk load hardly notices, but a batch that's fed a line at a time runs at half the speed
+that it would with one.
 
 On a 4-core Linux machine, a batch loaded 10 million edges among a million nodes in 25 s and 300 MB.
 Deleting a node is one transaction, which took 4 s and 1.2 GB for a node with 2 million edges. Finding
@@ -75,26 +77,53 @@ a type at a regrouped node walks its groups, so that slows down if one node has 
 
 ## What's proved, and what's tested
 
-Proved:
-- Every node, edge and group decodes from its 32 bytes to what was encoded.
-- Adding an edge commits nothing until the code that links an end has run for both directions, and
-  deleting one commits nothing until the code that unlinks has. Deleting a node commits at most once.
+The proofs about the graph take one thing for granted: that the store gives back each record as it
+was last written, and never hands out a number that's in use (src/tables.stet). They say nothing
+more about a run once a read or a write has failed. Given that, these are proved of the real code:
+
+- A new store is sound, and a sound one stays so at every commit, including each step of a
+  regrouping. Sound means that every edge is on exactly one chain at each of its ends, that each
+  chain can be reached from its node, that a group's chain has only its type and direction, and that
+  every node's and group's counts are exact (src/soundness.stet).
+- Adding a node or an edge adds just that one, and deleting an edge removes just that one. Deleting a
+  node removes it and just the edges that touch it, in one commit, and says how many there were.
+- Regrouping loses, repeats and changes no edge. Once a writer has opened the store or finished a
+  change, no node is left half regrouped.
+- `neighbors` finds each edge end that's asked for once, with its type and far node, and no other,
+  even at a half-regrouped node. At a regrouped node it reads only the edges that it lists, and so
+  never one of another type.
+- A change, `neighbors` or `counts` is refused only if its node or edge doesn't exist. None of them
+  reports a sound store as damaged.
+
+These are proved without that assumption:
+
+- Every node, edge and group decodes from its 32 bytes to what was encoded, and so does what a
+  journal entry holds.
 - A change that's refused for a missing node or edge writes no record.
-- From a node's groups, a question picks only chains of the type and direction that it asks for.
-- No answer to a change is printed before the journal is synced.
+- A change is answered only after all its writes have been committed, and the journal synced. A commit
+  hands the journal its writes as one entry.
+- A receipt follows each sync of new entries, and a journal that's whole for less than its receipt
+  says isn't opened.
 - Changed pages are written only by a checkpoint, which syncs the journal first, and replaces it only
   after every record file has been flushed.
 
 Only tested:
-- That linking, unlinking and regrouping are right. So it's tested, and not proved, that each edge
-  can be reached from both ends, that the counts are exact and that a group's chain has only its own
-  type. The tests compare the store with a plain list of edges.
-- Recovery. The tests simulate kills, power cuts and failing disks, cut the journal short throughout a
+
+- What the graph's proofs take for granted, which covers the page cache and the free lists. The tests
+  compare the tables with plain maps, and the whole graph with a plain list of edges.
+- Recovery: that after a crash, the store opens as some commit left it, with every change that was
+  answered. So "even after a kill" rests on these tests, together with the proof that every commit is
+  sound. They simulate kills, power cuts and failing disks, cut the journal short throughout a
   regrouping, and kill the real program.
-- The page cache, the free lists and the journal's format.
+- That damage is noticed, in a record or in the journal, and the format of the journal and its receipt.
+- That a node is regrouped just when it becomes crowded, that it stays so, and that the steps come to
+  an end. That an empty group is freed.
+- That each type name keeps a number of its own. The proofs are about those numbers.
+- Reading a command and printing its answer, the order of neighbors, and the verdict of `check`.
 - That commands which run at the same time take turns.
 
-Checked at run time: each record's checksum when it's read, and each end's node, back link and, in a
-group, type and direction when a chain is walked.
+Checked at run time: each record's checksum when it's read, each end's node, back link and, in a
+group, type and direction when a chain is walked, and that only a writer makes a change.
 
-The store assumes that a power cut doesn't change bytes that a write left as they were.
+The store assumes that a power cut doesn't change bytes that a write left as they were. NOTES.md says
+what happens on a disk that does.
