@@ -87,13 +87,13 @@ more about a run once a read or a write has failed. Given that, these are proved
   every node's and group's counts are exact (src/soundness.stet).
 - Adding a node or an edge adds just that one, and deleting an edge removes just that one. Deleting a
   node removes it and just the edges that touch it, in one commit, and says how many there were.
-- Regrouping loses, repeats and changes no edge. Once a writer has opened the store or finished a
-  change, no node is left half regrouped.
+- Adding an edge regroups each node that it crowds, and no other. Regrouping loses, repeats and changes
+  no edge. Once a writer has opened the store or finished a change, no node is left half regrouped.
 - `neighbors` finds each edge end that's asked for once, with its type and far node, and no other,
   even at a half-regrouped node. At a regrouped node it reads only the edges that it lists, and so
   never one of another type.
 - A change, `neighbors` or `counts` is refused only if its node or edge doesn't exist. None of them
-  reports a sound store as damaged.
+  reports a sound store's links or counts as damaged.
 
 These are proved without that assumption:
 
@@ -116,8 +116,8 @@ Only tested:
   sound. They simulate kills, power cuts and failing disks, cut the journal short throughout a
   regrouping, and kill the real program.
 - That damage is noticed, in a record or in the journal, and the format of the journal and its receipt.
-- That a node is regrouped just when it becomes crowded, that it stays so, and that the steps come to
-  an end. That an empty group is freed.
+- That a regrouping's steps come to an end, that a node stays regrouped as its edges are deleted, and
+  that an empty group is freed.
 - That each type name keeps a number of its own. The proofs are about those numbers.
 - Reading a command and printing its answer, the order of neighbors, and the verdict of `check`.
 - That commands which run at the same time take turns.

@@ -50,6 +50,11 @@ pub spec fn has_committed_writes() -> Bool {
 
 spec fn Graph.is_faithful(self) -> Bool { @linker.is_faithful() }
 spec fn Graph.has_node(self, id: NodeId) -> Bool { @linker.tables.nodes.has(id) }
+
+spec fn Graph.is_regrouped(self, id: NodeId) -> Bool {
+  layout_of(@linker.tables.nodes, id) == :regrouped
+}
+
 spec fn Graph.edges(self) -> PlainEdges { @linker.plain }
 
 // A graph that may be in the middle of a change.
@@ -180,6 +185,16 @@ pub fn Graph.add_edge(edit self, source: NodeId, type_name: TypeName, target: No
         (old @edges()).with_entry(result, PlainEdge { source, type_id, target }),
       )
       and every id: NodeId { @has_node(id) == (old self).has_node(id) }
+  }
+
+  // A node is regrouped as soon as an edge crowds it, and not before.
+  claim if @is_faithful() and succeeds {
+    every id: NodeId {
+      @is_regrouped(id)
+        == ((old self).is_regrouped(id)
+          or ((id == source or id == target)
+            and end_total(@linker.tables.nodes, id) >= @linker.tables.crowded_at))
+    }
   }
 
   _ = @linker.named_node(source)

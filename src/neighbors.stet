@@ -30,17 +30,14 @@ pub fn Graph.neighbors(edit self, id: NodeId, filter: Filter) -> Neighborhood {
   }
 
   // At a regrouped node, each edge that's read is one that's listed.
-  claim if @is_faithful() and succeeds and layout_of(@linker.tables.nodes, id) == :regrouped {
+  claim if @is_faithful() and succeeds and @is_regrouped(id) {
     every visit in result.visited {
       visit.table is not :edges or any it in result.neighbors { Int(it.end.edge) == visit.number }
     }
   }
 
   // So asking it for one type never walks an edge of another.
-  claim if @is_faithful()
-      and succeeds
-      and layout_of(@linker.tables.nodes, id) == :regrouped
-      and filter.type_name is some(name) {
+  claim if @is_faithful() and succeeds and @is_regrouped(id) and filter.type_name is some(name) {
     every number: EdgeId {
       if result.visited.has(Visit { table: :edges, number: Int(number) }) {
         @edges().get(number) is some(edge) and types.find(name) == edge.type_id

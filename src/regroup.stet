@@ -13,8 +13,16 @@ fn Linker.mark_if_crowded(edit self, id: NodeId) {
     succeeds and @is_sound() and has_same_counts(@tables.nodes, old @tables.nodes)
   }
 
+  claim if @is_faithful() {
+    every other: NodeId {
+      is_marked(@tables.nodes, other)
+        == (is_marked(old @tables.nodes, other)
+          or (other == id and end_total(@tables.nodes, id) >= @tables.crowded_at))
+    }
+  }
+
   node = @node(id)
-  if node.is_crowded or node.end_count() < @tables.store.settings().crowded_at { return }
+  if node.is_crowded or node.end_count() < @tables.crowded_at { return }
 
   proof if @is_faithful() {
     counted_node_has_ends(self, id, node)
@@ -34,12 +42,16 @@ fn Linker.finish_regrouping(edit self) {
     succeeds
       and @is_sound()
       and @tables.regrouping.is_empty()
+      and has_same_marks(@tables.nodes, old @tables.nodes)
       and has_same_counts(@tables.nodes, old @tables.nodes)
   }
 
   while @tables.last_regrouping() is some(id) {
     invariant if @is_faithful() {
-      (old self).is_faithful() and @is_sound() and has_same_counts(@tables.nodes, old @tables.nodes)
+      (old self).is_faithful()
+        and @is_sound()
+        and has_same_counts(@tables.nodes, old @tables.nodes)
+        and has_same_marks(@tables.nodes, old @tables.nodes)
     }
 
     spec before = @tables

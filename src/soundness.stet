@@ -91,6 +91,14 @@ spec fn layout_of(nodes: Nodes, id: NodeId) -> Layout? {
   if node.is_crowded { :regrouping } else { :mixed }
 }
 
+spec fn is_marked(nodes: Nodes, id: NodeId) -> Bool {
+  layout_of(nodes, id) is some(:regrouping | :regrouped)
+}
+
+spec fn end_total(nodes: Nodes, id: NodeId) -> Int {
+  stored_count(nodes, id, :outgoing) + stored_count(nodes, id, :incoming)
+}
+
 // The edge records form these chains.
 spec fn chains_agree(chains: Chains, plain: PlainEdges, edges: Edges) -> Bool {
   opaque

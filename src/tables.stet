@@ -8,7 +8,7 @@
 // tables.tests.
 import ./record_file { Damaged, RecordNumber, Words }
 import ./records { Edge, EdgeId, Group, GroupId, Node, NodeId }
-import ./store { Access, Store, Table, Tuning }
+import ./store { Access, Positive, Store, Table, Tuning }
 import ./type_names { TypeId, TypeName, TypeNames }
 
 pub data Visit { table: Table, number: Int }
@@ -24,6 +24,7 @@ pub spec data Picture {
 pub type Tables {
   pub readonly store: Store,
   pub readonly types: TypeNames,
+  pub readonly crowded_at: Positive,  // The store's setting, where a proof can see that it's fixed.
   pub readonly visited: List<Visit>? = none,  // The records read since `start_visits`.
 
   // The picture is kept in parts, so that a proof can see which ones a function leaves alone.
@@ -49,9 +50,11 @@ pub fn Tables.open(
 
   var store = Store.open(folder, access, tuning)
   types = TypeNames.load(edit store)
+  crowded_at = store.settings().crowded_at
   Tables {
     store,
     types,
+    crowded_at,
     nodes: proof_only(held.nodes),
     edges: proof_only(held.edges),
     groups: proof_only(held.groups),

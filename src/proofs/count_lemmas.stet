@@ -24,6 +24,10 @@ spec fn has_same_counts(now: Nodes, before: Nodes) -> Bool {
   }
 }
 
+spec fn has_same_marks(now: Nodes, before: Nodes) -> Bool {
+  every id: NodeId { is_marked(now, id) == is_marked(before, id) }
+}
+
 proof fn degree_after_adding(plain: PlainEdges, id: EdgeId, edge: PlainEdge) {
   require not plain.has(id)
   claim every node: NodeId, direction: Direction {
