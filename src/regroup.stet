@@ -54,10 +54,7 @@ fn Linker.finish_regrouping(edit self) {
         and has_same_marks(@tables.nodes, old @tables.nodes)
     }
 
-    spec before = @tables
-    prove if @is_faithful() { @tables.regrouping.has(id) }
     if @move_some_ends(id) is :regrouped { @tables.pop_regrouping() }
-    prove if @is_faithful() { regrouping_is_listed(@tables.regrouping, @tables.nodes) }
     @commit()
   }
 }
@@ -85,7 +82,6 @@ fn Linker.move_some_ends(edit self, id: NodeId) -> Layout {
   var node = @node(id)
   if node.layout() is not :regrouping { fail not_regrouping(id) }
 
-  proof if @is_faithful() { node_is_coherent(self, id, node) }
   spec counts = node.counts
   for _ in 0..@tables.store.settings().step_size {
     invariant if @is_faithful() {

@@ -101,9 +101,6 @@ proof fn dropped_heads_agree(
   claim heads_agree(rest, fewer, now, nodes.without(node))
 
   other_chains_remain(chains, node)
-  prove every id: NodeId, type_id: TypeId {
-    fewer.get((id, type_id)) == if id == node { none } else { ids.get((id, type_id)) }
-  }
 
   prove every id: NodeId, type_id: TypeId, direction: Direction {
     stored_chain(fewer, now, id, type_id, direction)

@@ -166,7 +166,6 @@ proof fn insertion_keeps_heads(
   claim heads_agree(chains, more, now, nodes.with_entry(owner, node))
 
   heads_of(chains, ids, before, nodes.with_entry(owner, was), owner)
-  prove is_next_group(more, now, owner, Int(added.group.type_id), added.group.next)
   prove is_next_group(more, now, owner, type_rank(previous), added.id)
   prove groups_are_listed(more, now)
   prove every id: NodeId, type_id: TypeId, direction: Direction {
