@@ -93,11 +93,9 @@ test "a crowded node is regrouped, and a question then walks only the chains it 
   })
 }
 
-fn store_files() -> List<List<u8>?> {
-  ["journal", "receipt", "nodes", "edges", "groups", "types"].map(
-    name => read_file_bytes("db/{name}")
-  )
-}
+const file_names: List<Text> = ["journal", "receipt", "nodes", "edges", "groups", "types"]
+
+fn store_files() -> List<List<u8>?> { file_names.map(name => read_file_bytes("db/{name}")) }
 
 test "a refused command changes nothing" with scenarios {
   with_store("", () => {
@@ -321,6 +319,27 @@ test "a batch takes no lock until it has input, and answers before it waits for 
     expect process.stdout() == "2\n"
     power_loss()
     expect answer("check") == "ok: 2 nodes, 0 edges, 0 groups\n"
+  })
+}
+
+test "a backup that's restored while a batch waits for input is left as it is" with scenarios {
+  with_store("", () => {
+    add_sample_graph()
+    backup = store_files()
+    _ = answer("delete-node 1")
+
+    process = start_command("db batch")
+    process.type_text("counts 2\n")
+    wait(1s)
+    for index, name in file_names {
+      write_file("db/{name}", backup[index] else panic("it's there"))
+    }
+
+    process.close_input()
+    exit_code = process.wait_for_exit(1m)
+
+    expect answer("check") == "ok: 3 nodes, 4 edges, 0 groups\n" and store_files() == backup
+    expect exit_code == 3
   })
 }
 
