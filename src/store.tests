@@ -151,3 +151,56 @@ test "a power cut that garbles a write spoils only an older record, and that's r
     }
   }
 }
+
+// What someone who takes no lock may do to a store that a writer has open.
+type Meddling = swap_folder | overwrite_all | swap_file(Text) | remove_file(Text)
+
+fn meddle(meddling: Meddling) {
+  match meddling {
+    :swap_folder => {
+      io.rename("db", "aside")
+      io.rename("other", "db")
+    }
+    :overwrite_all => for name in io.list_names("other") {
+      Fs.files["db/{name}"] = copy Fs.files["other/{name}"]
+    }
+    :swap_file(name) => {
+      io.rename("db/{name}", "aside")
+      io.copy_file("aside", "db/{name}")
+      if name == "journal" { io.copy_file("other/journal", "db/journal") }
+    }
+    :remove_file(name) => io.rename("db/{name}", "aside")
+  }
+}
+
+test "a writer whose files have been replaced saves nothing more, and says so" {
+  name: Text = each("journal", "nodes", "edges", "groups", "types")
+  meddling: Meddling = each(:swap_folder, :overwrite_all, :swap_file(name), :remove_file(name))
+
+  create("other", Settings {})
+  var other = Store.open("other", :writable), store = new_store()
+  for table in Table.all { _ = other.insert(table, words_of(8)) }
+  other.commit()
+  other.checkpoint()
+  _ = take other
+
+  _ = store.insert(:nodes, words_of(7))
+  store.commit()
+  if each(false, true) { store.sync() }
+  if each(false, true) { store.checkpoint() }
+
+  meddle(meddling)
+  before = copy Fs.files
+  if each(false, true) {
+    _ = store.insert(:edges, words_of(7))
+    store.commit()
+  }
+
+  if each(false, true) {
+    expect store.sync() fails io.Error { reason: :changed, .. }
+  } else {
+    expect store.checkpoint() fails io.Error { reason: :changed, .. }
+  }
+
+  expect Fs.files == before
+}
