@@ -36,7 +36,7 @@ pub fn receipt_path(folder: Path) -> Path { "{folder}/receipt" }
 // Replaces any journal in `folder` with one that holds just `first_entry`, durably and all at once.
 pub fn Journal.create(folder: Path, first_entry: [u8]) -> Journal {
   salt = Random.bytes(4).load_le32(0)
-  var contents = concat([magic, salt.le_bytes()])
+  var contents = head(salt)
   last_checksum = append_entry(edit contents, salt, first_entry)
   io.save(journal_path(folder), contents)
   Journal { folder, salt, synced_size: contents.size, last_checksum }
@@ -93,6 +93,12 @@ pub fn Journal.open<E>(
   (journal, has_more)
 }
 
+// True if the folder's journal is still this one, as it was last synced.
+pub fn Journal.is_in_place(self) -> Bool {
+  file = io.open(journal_path(@folder)) catch io.Error { reason: :missing, .. } { return false }
+  file.size() == @synced_size and file.read_exact(0, head_bytes) == head(@salt)
+}
+
 // Adds an entry in memory. It isn't written until `sync`.
 pub fn Journal.add(edit self, entry: [u8]) {
   @last_checksum = append_entry(edit @unsynced, @last_checksum, entry)
@@ -145,6 +151,8 @@ fn read_receipt(folder: Path, salt: u32) -> Size {
   size = Size.of(saved.le_i64(0) else return 0) else return 0
   if saved.starts_with(receipt(salt, size)) { size } else { 0 }
 }
+
+fn head(salt: u32) -> List<u8> { concat([magic, salt.le_bytes()]) }
 
 fn framed_size(entry: [u8]) -> Int { size_bytes + entry.size + checksum_bytes }
 

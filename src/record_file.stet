@@ -44,6 +44,11 @@ pub fn RecordFile.new(
   RecordFile { file, name, flushed_count: count, count, max_clean_pages }
 }
 
+// True if `path` leads to the file that this has open.
+pub fn RecordFile.is_at(self, path: Path) -> Bool {
+  io.stat(path) is some(stat) and stat.is_same_file(@file.stat())
+}
+
 pub fn RecordFile.get(edit self, number: RecordNumber) -> Words {
   if number > @count {
     fail Damaged { problem: "the {@name} file has no record {number}" }

@@ -220,7 +220,18 @@ pub fn Store.commit(edit self) {
 pub fn Store.sync(edit self) {
   claim if succeeds { Journal.sync returned _ }
 
+  @fail_if_replaced()
   @journal.sync()
+}
+
+// The lock keeps out other commands, but not someone who moves the folder or restores a backup.
+// The journal is written by its name, so going on would ruin whichever store is there now.
+fn Store.fail_if_replaced(self) {
+  if not @journal.is_in_place() { fail io.error(journal_path(@folder), :changed) }
+  for table in Table.all {
+    path = table_path(@folder, table)
+    if not @files[Int(table)].is_at(path) { fail io.error(path, :changed) }
+  }
 }
 
 pub fn Store.is_checkpoint_due(self) -> Bool {
@@ -238,7 +249,10 @@ pub fn Store.checkpoint(edit self) {
     RecordFile.flush.calls.size == old @files.size and RecordFile.flush never failed
   }
 
-  @journal.sync()
+  @sync()
   for edit file in @files { file.flush() }
+
+  // Flushing can take seconds.
+  @fail_if_replaced()
   @journal = Journal.create(@folder, bytes.encode(@change))
 }
