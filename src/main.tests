@@ -192,6 +192,25 @@ test "damage to the journal that a crash left is reported, and doesn't pass for 
   })
 }
 
+test "a journal that's older than the record files is reported, and they aren't cut to fit it"
+    with scenarios {
+  with_store("", () => {
+    _ = answer("add-node")
+    older = read_file_bytes("db/journal") else panic("init made it")
+    for _ in 0..3 { _ = answer("add-node") }
+    write_file("db/journal", older)
+
+    before = store_files()
+    message =
+      "edges: the store is damaged: the nodes file has more records than the journal knows of\n"
+    for command in ["check", "counts 3", "add-node"] {
+      expect run_command("db {command}") == CommandResult { exit_code: 4, stderr: message }
+    }
+
+    expect store_files() == before
+  })
+}
+
 test "only init makes a store, and only once" with scenarios {
   with_store("", () => {
     expect run_command("db init") == refused("that folder already has a store's files")
