@@ -62,6 +62,28 @@ test "a checkpoint is due when the journal or the changed pages reach their limi
   expect not store.is_checkpoint_due()
 }
 
+test "a store doesn't open if a file has more or fewer records than its journal says" {
+  (table, count) = (each(Table.all), each(0, 1, 128))
+  var store = new_store()
+  for _ in 0..count { _ = store.insert(table, words_of(7)) }
+  store.commit()
+  store.checkpoint()
+  older = copy Fs.files
+
+  for _ in 0..2 {
+    _ = store.insert(table, words_of(8))
+    store.commit()
+    store.checkpoint()
+  }
+
+  _ = take store
+  path = "db/{each("journal", table.name)}"
+  Fs.files[path] = copy older[path]
+  before = copy Fs.files
+  expect Store.open("db", each(Access.all)) fails Damaged { .. }
+  expect Fs.files == before
+}
+
 test "creating a store overwrites nothing" {
   name = each("journal", "receipt", "edges")
   Fs.write_file("db/{name}", "mine")
