@@ -44,6 +44,14 @@ pub fn RecordFile.new(
   RecordFile { file, name, flushed_count: count, count, max_clean_pages }
 }
 
+// A file only grows by records that have been journaled. So once the journal has been replayed, any
+// others mean that it's out of date, and a flush would cut them off.
+pub fn RecordFile.fail_if_too_long(self) {
+  if @file.size() > @count * record_bytes {
+    fail Damaged { problem: "the {@name} file has more records than the journal knows of" }
+  }
+}
+
 // True if `path` leads to the file that this has open.
 pub fn RecordFile.is_at(self, path: Path) -> Bool {
   io.stat(path) is some(stat) and stat.is_same_file(@file.stat())

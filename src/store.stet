@@ -108,6 +108,8 @@ pub fn Store.open(folder: Path, access: Access, tuning: Tuning = Tuning {}) -> S
     header = entry.header
   })
 
+  for file in files { file.fail_if_too_long() }
+
   var store = Store { _lock: lock, folder, tuning, journal, files, change: Entry { header } }
   if access is :writable and was_interrupted { store.checkpoint() }
   store

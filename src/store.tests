@@ -16,6 +16,10 @@ fn stored_values(table: Table) -> List<u32?> {
   List.filled_by(store.usage(table).allocated, index => store.get(table, index + 1).map(w => w[1]))
 }
 
+fn folder_contents() -> List<(Text, List<u8>)> {
+  io.list_names("db").map(name => (name, io.read("db/{name}")))
+}
+
 test "the record that was freed last is used first" {
   var store = new_store()
   for value in 1..=3 { expect store.insert(:edges, words_of(u32(value))) == value }
@@ -79,9 +83,9 @@ test "a store doesn't open if a file has more or fewer records than its journal 
   _ = take store
   path = "db/{each("journal", table.name)}"
   Fs.files[path] = copy older[path]
-  before = copy Fs.files
+  before = folder_contents()
   expect Store.open("db", each(Access.all)) fails Damaged { .. }
-  expect Fs.files == before
+  expect folder_contents() == before
 }
 
 test "creating a store overwrites nothing" {
