@@ -1,0 +1,33 @@
+import system { FakeDisk, FakeStdin, FakeStdout }
+import ./store { Settings }
+
+with Fs, Disk, FileInfo, FileControl = FakeDisk.new()
+with Stdin = FakeStdin.new(""), Stdout, Console = FakeStdout.new()
+
+fn node_count() -> Int { Store.open("db", :read_only).usage(:nodes).live }
+
+test "whichever answer is lost, a batch says truly how far it got" {
+  store.create("db", Settings {})
+
+  // The input comes in pieces of two lines, and each piece is answered separately.
+  (piece_count, printed_count) = (each(1..=3), each(0..3))
+  if printed_count >= piece_count { return }
+  last_line = each("add-node", "delete-edge 1", "nonsense")
+  for piece in 1..=piece_count {
+    Stdin.after(1s, "add-node\n{if piece == piece_count { last_line } else { "add-node" }}\n")
+  }
+
+  for _ in 0..printed_count { Stdout.write_unbuffered.answer_next(:done) }
+  Stdout.write_unbuffered.answer_next(:failed(:full))
+
+  var lines_run: Int? = none
+  run_batch("db") catch e {
+    match e {
+      OutputLost(_) => lines_run = 2 * piece_count
+      Stopped(stop) => lines_run = stop.line_number - 1
+      else => {}
+    }
+  }
+
+  expect lines_run == node_count() and node_count() > 2 * printed_count
+}
