@@ -32,4 +32,5 @@ The spec leaves these open. Each has the answer that the program gives today.
 - A batch holds the store from its first input until its last, so its output mustn't be piped to another command on the same store. It answers all the lines that it has read before it waits for more.
 - A batch isn't one transaction. It skips blank lines, and stops at the first line that's mistaken or refused, keeping the lines before it. A crash keeps the lines up to some point, including all that were answered.
 - If a change reaches the journal but the record files can't then be updated, the command warns and still succeeds. A batch with more input to run stops with 3 instead.
-- A closed output pipe ends a command quietly, with 141.
+- A batch whose answers can't be printed stops. It exits with 5 only if it had run all of its lines, and otherwise with 3 and the number of the first line that it didn't.
+- A closed output pipe ends a command quietly, with 141. A batch stops there too, so `| head` leaves a load unfinished.

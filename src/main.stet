@@ -36,6 +36,11 @@ fn main() -> u8 {
       session.Stopped(stop) => match stop.reason {
         :refused(refusal) => report(:refused, "line {stop.line_number}: {refusal}")
         :unreadable(why) => report(:usage, "line {stop.line_number}: {why}")
+        :answers_lost(error) => report(
+          :io_error,
+          "line {stop.line_number}: stopped here. The lines before it were saved, but answers "
+            + "were lost: {error}",
+        )
       }
       session.OutputLost(lost) => if lost.error.reason is :closed {
         Exit.closed_pipe.code

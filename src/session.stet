@@ -7,12 +7,12 @@ import ./store { Store, Tuning }
 // A batch prints its answers once it has this much of them, even if more input is ready.
 const max_held_bytes = 1 << 20
 
-// What was asked for has been done, but the answer couldn't be printed.
+// The answer couldn't be printed. All that was asked for has been done, unless a pipe was closed.
 pub data OutputLost { error: io.Error }
 
-// A batch stopped at this line. The lines before it have been saved and answered.
+// A batch stopped at this line, which changed nothing. The lines before it have been saved.
 pub data Stopped { line_number: Int, reason: StopReason }
-pub type StopReason = unreadable(Text) | refused(Refusal)
+pub type StopReason = unreadable(Text) | refused(Refusal) | answers_lost(io.Error)
 
 pub fn run_one(folder: Path, command: Command) {
   // All that's written is committed before the answer.
@@ -52,13 +52,18 @@ pub fn run_batch(folder: Path, tuning: Tuning = Tuning {}) {
       stopped = Stopped { line_number, reason }
     }
 
-    if answers.size >= max_held_bytes or not input.buffered().has('\n') {
-      confirm(edit graph, edit answers)
+    if stopped is not none or answers.size >= max_held_bytes or not input.buffered().has('\n') {
+      confirm(edit graph, edit answers) catch OutputLost(lost) {
+        if lost.error.reason is :closed or (stopped is none and input.fill(1) == 0) { fail lost }
+        first_not_run = stopped?.line_number else (line_number + 1)
+        stopped = Stopped { line_number: first_not_run, reason: :answers_lost(lost.error) }
+      }
+
       if graph.is_checkpoint_due() { graph.checkpoint() }
     }
   }
 
-  confirm(edit graph, edit answers)
+  graph.sync()
   close(graph)
   if stopped is some(failure) { fail failure }
 }

@@ -14,7 +14,10 @@ test "whichever answer is lost, a batch says truly how far it got" {
   if printed_count >= piece_count { return }
   last_line = each("add-node", "delete-edge 1", "nonsense")
   for piece in 1..=piece_count {
-    Stdin.after(1s, "add-node\n{if piece == piece_count { last_line } else { "add-node" }}\n")
+    Stdin.after(
+      1s * piece,
+      "add-node\n{if piece == piece_count { last_line } else { "add-node" }}\n",
+    )
   }
 
   for _ in 0..printed_count { Stdout.write_unbuffered.answer_next(:done) }
