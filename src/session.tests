@@ -1,4 +1,4 @@
-import system { FakeDisk, FakeStdin, FakeStdout }
+import system { FakeDisk, FakeLog, FakeStdin, FakeStdout }
 import ./store { Settings }
 
 with Fs, Disk, FileInfo, FileControl = FakeDisk.new()
@@ -33,4 +33,15 @@ test "whichever answer is lost, a batch says truly how far it got" {
   }
 
   expect lines_run == node_count() and node_count() > 2 * printed_count
+}
+
+test "a batch that has run all its lines succeeds, though the record files can't be updated"
+    with Log = FakeLog.new() {
+  store.create("db", Settings {})
+  Stdin.after(1s, "add-node\n")
+  Disk.resize.answer_next(:failed(:full))  // Each flush begins with this call.
+  run_batch("db", Tuning { checkpoint_pages: 1 })
+
+  expect Log.lines.size == 1 and Log.lines[0].contains("saved, but only in the journal")
+  expect Stdout.out == "1\n".bytes and node_count() == 1
 }
