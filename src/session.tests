@@ -45,3 +45,27 @@ test "a batch that has run all its lines succeeds, though the record files can't
   expect Log.lines.size == 1 and Log.lines[0].contains("saved, but only in the journal")
   expect Stdout.out == "1\n".bytes and node_count() == 1
 }
+
+test "whichever checkpoint fails, it stops a batch only if there's more to run" {
+  store.create("db", Settings {})
+  (piece_count, flushed_count) = (each(1..=3), each(0..3))
+  if flushed_count >= piece_count { return }
+  last_line = each("", "delete-edge 1\n")
+  for piece in 1..=piece_count {
+    Stdin.after(1s * piece, "add-node\n{if piece == piece_count { last_line } else { "" }}")
+  }
+
+  for _ in 0..flushed_count { Disk.resize.answer_next(:done) }
+  Disk.resize.answer_next(:failed(:full))
+
+  tuning = Tuning { checkpoint_pages: 1 }
+  if flushed_count + 1 < piece_count {
+    expect run_batch("db", tuning) fails io.Error { reason: :full, .. }
+  } else if last_line != "" {
+    expect run_batch("db", tuning) fails Stopped { reason: :refused(_), .. }
+  } else {
+    run_batch("db", tuning)
+  }
+
+  expect node_count() == flushed_count + 1 and Stdout.out.count(c => c == '\n') == node_count()
+}
