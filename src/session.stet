@@ -47,6 +47,9 @@ pub fn run_batch(folder: Path, tuning: Tuning = Tuning {}) {
   var graph = Graph.open(folder, :writable, tuning), answers = "", line_number = 0
   var stopped: Stopped? = none
   while stopped is none and input.read_line() is some(line) {
+    // This waits for the next line, so that a failure stops only a batch that has more to run.
+    if answers.is_empty() and graph.is_checkpoint_due() { graph.checkpoint() }
+
     line_number += 1
     run_line(edit graph, line, edit answers) catch StopReason(reason) {
       stopped = Stopped { line_number, reason }
@@ -58,8 +61,6 @@ pub fn run_batch(folder: Path, tuning: Tuning = Tuning {}) {
         first_not_run = stopped?.line_number else (line_number + 1)
         stopped = Stopped { line_number: first_not_run, reason: :answers_lost(lost.error) }
       }
-
-      if graph.is_checkpoint_due() { graph.checkpoint() }
     }
   }
 
