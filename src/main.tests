@@ -1,7 +1,7 @@
 // These tests run the real main on a simulated machine.
 import server/scenarios {
   CommandResult, check_all_or_nothing, check_concurrent, kill, power_loss, read_file_bytes,
-  run_command, start_command, wait, write_file,
+  remove_file, run_command, start_command, wait, write_file,
 }
 
 // Runs a scene on a machine that has an empty store in the folder db.
@@ -208,6 +208,17 @@ test "a journal that's older than the record files is reported, and they aren't 
     }
 
     expect store_files() == before
+  })
+}
+
+test "a store that has lost its journal is reported as damaged" with scenarios {
+  with_store("", () => {
+    add_sample_graph()
+    remove_file("db/journal")
+    expect run_command("db counts 1") == CommandResult {
+      exit_code: 4,
+      stderr: "edges: the store is damaged: the journal is missing\n",
+    }
   })
 }
 
