@@ -99,6 +99,32 @@ test "a folder with no journal isn't a store" {
   expect Store.open("db", :writable) fails NoStore {}
 }
 
+test "a folder with no journal is either free for a new store, or a damaged one" {
+  var store = new_store()
+  for table in Table.all { _ = store.insert(table, words_of(7)) }
+  store.commit()
+  store.checkpoint()
+  _ = take store
+
+  io.remove("db/journal")
+  var has_data_left = false
+  for name in ["receipt", "nodes", "edges", "groups", "types"] {
+    match each("kept", "emptied", "removed") {
+      "kept" => has_data_left = true
+      "emptied" => io.save("db/{name}", "")
+      else => io.remove("db/{name}")
+    }
+  }
+
+  if has_data_left {
+    expect Store.open("db", each(Access.all)) fails Damaged { .. }
+    expect create("db", Settings {}) fails AlreadyExists {}
+  } else {
+    expect Store.open("db", each(Access.all)) fails NoStore {}
+    create("db", Settings {})
+  }
+}
+
 // Adds a record to each of two tables, and returns once that's durable.
 fn add_pair(edit saved: Int) {
   var store = Store.open("db", :writable)
