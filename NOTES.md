@@ -23,7 +23,7 @@ The spec leaves these open. Each has the answer that the program gives today.
 - Asking for a type that no edge has ever had isn't an error, and finds nothing.
 - Type names are compared byte for byte, and are kept after their last edge is deleted. One that starts with a dash has to come after `--`, or be written as `--type=-x`.
 - A store holds up to 2,147,483,647 records in each file. An addition past that exits with 3.
-- `init` refuses a folder that has a journal, or a record file or a receipt with anything in it.
+- A folder has a store if it has a journal, or a record file or a receipt with anything in it. `init` refuses such a folder. If its journal or a record file is missing, other commands exit with 4.
 - If the journal is damaged or cut anywhere in what had been synced and answered, every command that opens the store exits with 4 and changes nothing. There's no command that repairs it.
 - A record file with more or fewer records than the journal says is damaged too, and is left as it is.
 - A `receipt` that's missing or damaged is ignored, since it holds none of the graph, and the next change writes a new one. Until then, damage to the journal can't be told from a torn end, so copy a store's folder whole.

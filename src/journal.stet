@@ -59,7 +59,10 @@ pub fn Journal.open<E>(
   }
 
   path = journal_path(folder)
-  contents = io.read(path)
+  contents = io.read(path) catch io.Error { reason: :missing, .. } {
+    fail Damaged { problem: "the journal is missing" }
+  }
+
   if contents.size < head_bytes or not contents.starts_with(magic) {
     fail Damaged { problem: "the journal isn't in a format that this program knows" }
   }

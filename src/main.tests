@@ -211,14 +211,14 @@ test "a journal that's older than the record files is reported, and they aren't 
   })
 }
 
-test "a store that has lost its journal is reported as damaged" with scenarios {
+test "a store that has lost its journal or a record file is reported as damaged" with scenarios {
+  name = each("journal", "nodes", "edges", "groups", "types")
   with_store("", () => {
     add_sample_graph()
-    remove_file("db/journal")
-    expect run_command("db counts 1") == CommandResult {
-      exit_code: 4,
-      stderr: "edges: the store is damaged: the journal is missing\n",
-    }
+    remove_file("db/{name}")
+    lost = if name == "journal" { "the journal" } else { "the {name} file" }
+    expect run_command("db counts 1")
+      == CommandResult { exit_code: 4, stderr: "edges: the store is damaged: {lost} is missing\n" }
   })
 }
 

@@ -80,14 +80,17 @@ fn table_path(folder: Path, table: Table) -> Path { "{folder}/{table.name}" }
 pub fn create(folder: Path, settings: Settings) {
   io.make_folders(folder)
   _lock = io.lock("{folder}/")
-  if io.exists(journal_path(folder))
-      or has_data(receipt_path(folder))
-      or Table.all.any(table => has_data(table_path(folder, table))) {
-    fail AlreadyExists {}
-  }
+  if has_store(folder) { fail AlreadyExists {} }
 
   for table in Table.all { io.open_to_write(table_path(folder, table)).sync() }
   _ = Journal.create(folder, bytes.encode(Entry { header: Header { settings } }))
+}
+
+// True even of a store that has lost some of its files.
+fn has_store(folder: Path) -> Bool {
+  io.exists(journal_path(folder))
+    or has_data(receipt_path(folder))
+    or Table.all.any(table => has_data(table_path(folder, table)))
 }
 
 fn has_data(path: Path) -> Bool { io.stat(path) is some(stat) and stat.size > 0 }
@@ -95,7 +98,7 @@ fn has_data(path: Path) -> Bool { io.stat(path) is some(stat) and stat.size > 0 
 // Waits for its turn, which readers can share. After a crash a writer repairs the files, while a
 // reader only replays the journal into its cache.
 pub fn Store.open(folder: Path, access: Access, tuning: Tuning = Tuning {}) -> Store {
-  if not io.exists(journal_path(folder)) { fail NoStore {} }
+  if not has_store(folder) { fail NoStore {} }
 
   lock = io.lock("{folder}/", shared: access is :read_only)
   var files = List<RecordFile>(), header = Header { settings: Settings {} }
@@ -117,14 +120,21 @@ pub fn Store.open(folder: Path, access: Access, tuning: Tuning = Tuning {}) -> S
 
 fn open_tables(folder: Path, access: Access, header: Header, tuning: Tuning) -> List<RecordFile> {
   Table.all.map(table => {
-    path = table_path(folder, table)
-    file = match access {
+    file = open_table(folder, table, access)
+    RecordFile(file, table.name, header.usage[Int(table)].allocated, tuning.max_clean_pages)
+  })
+}
+
+fn open_table(folder: Path, table: Table, access: Access) -> io.File {
+  path = table_path(folder, table)
+  {
+    match access {
       :read_only => io.open(path)
       :writable => io.open_to_write(path, create: false)
     }
-
-    RecordFile(file, table.name, header.usage[Int(table)].allocated, tuning.max_clean_pages)
-  })
+  } catch io.Error { reason: :missing, .. } {
+    fail Damaged { problem: "the {table.name} file is missing" }
+  }
 }
 
 pub fn Store.settings(self) -> Settings { @change.header.settings }
