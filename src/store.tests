@@ -1,5 +1,6 @@
 import sim
 import system { FakeDisk }
+import tasks
 
 with Fs, Disk, FileInfo, FileControl = FakeDisk.new()
 
@@ -255,4 +256,33 @@ test "a writer whose files have been replaced saves nothing more, and says so" {
   }
 
   expect Fs.files == before
+}
+
+// Holds the store for `turn` at a time, over and over for a minute.
+fn keep_reading(delay: Duration, turn: Duration) {
+  _ = tasks.sleep(delay)
+  start = Clock.monotonic()
+  while Clock.monotonic() - start < 1m {
+    _store = Store.open("db", :read_only)
+    _ = tasks.sleep(turn)
+  }
+}
+
+// Returns how long a writer that comes after `delay` has to wait for the store.
+fn writer_wait(delay: Duration) -> Duration {
+  _ = tasks.sleep(delay)
+  start = Clock.monotonic()
+  _ = Store.open("db", :writable)
+  Clock.monotonic() - start
+}
+
+test "two readers whose turns overlap don't keep a writer out" {
+  create("db", Settings {})
+  (_, _, waited) = tasks.all(
+    () => keep_reading(0s, turn: 2s),
+    () => keep_reading(1s, turn: 2s),
+    () => writer_wait(5500ms),
+  )
+
+  expect waited <= 2s
 }
