@@ -286,3 +286,18 @@ test "two readers whose turns overlap don't keep a writer out" {
 
   expect waited <= 2s
 }
+
+type Millis = Int where 100 <= it <= 3000
+type Readers = List<(Millis, Millis)> where it.size <= 4
+
+test "a writer waits only for the readers that came before it" (readers: Readers, arrival: Millis) {
+  create("db", Settings {})
+  (_, waited) = tasks.all(
+    () => tasks.map(readers, ((delay, turn)) => keep_reading(1ms * delay, 1ms * turn)),
+    () => writer_wait(1ms * arrival),
+  )
+
+  // One that's waiting looks again every 64 ms.
+  longest_turn = readers.map(reader => reader.1).max() else 0
+  expect waited <= 1ms * longest_turn + 100ms
+}
