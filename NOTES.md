@@ -27,7 +27,7 @@ The spec leaves these open. Each has the answer that the program gives today.
 - If the journal is damaged or cut anywhere in what had been synced and answered, every command that opens the store exits with 4 and changes nothing. There's no command that repairs it.
 - A record file with more or fewer records than the journal says is damaged too, and is left as it is.
 - A `receipt` that's missing or damaged is ignored, since it holds none of the graph, and the next change writes a new one. Until then, damage to the journal can't be told from a torn end, so copy a store's folder whole.
-- Readers share a store, and a writer has it alone. A command waits for its turn for as long as that takes.
+- Readers share a store, and a writer has it alone. A command waits for its turn for as long as that takes, but new readers wait behind a writer that's already waiting.
 - A writer that finds its store moved or replaced, as by a restored backup, saves nothing more and exits with 3. It looks just before it saves, so to be safe from a writer that's busy, take the store's lock: `flock db cp backup/* db`. Take it to make a backup, too.
 - A batch holds the store from its first input until its last, so its output mustn't be piped to another command on the same store. It answers all the lines that it has read before it waits for more.
 - A batch isn't one transaction. It skips blank lines, and stops at the first line that's mistaken or refused, keeping the lines before it. A crash keeps the lines up to some point, including all that were answered.

@@ -100,7 +100,7 @@ fn has_data(path: Path) -> Bool { io.stat(path) is some(stat) and stat.size > 0 
 pub fn Store.open(folder: Path, access: Access, tuning: Tuning = Tuning {}) -> Store {
   if not has_store(folder) { fail NoStore {} }
 
-  lock = io.lock("{folder}/", shared: access is :read_only)
+  lock = take_turn(folder, access)
   var files = List<RecordFile>(), header = Header { settings: Settings {} }
   (journal, was_interrupted) = Journal.open(folder, access is :writable, encoded => {
     entry = bytes.try_decode<Entry>(encoded)
@@ -116,6 +116,18 @@ pub fn Store.open(folder: Path, access: Access, tuning: Tuning = Tuning {}) -> S
   var store = Store { _lock: lock, folder, tuning, journal, files, change: Entry { header } }
   if access is :writable and was_interrupted { store.checkpoint() }
   store
+}
+
+// The folder's lock lets a reader join other readers for ever, even while a writer waits. So each
+// command holds a second lock just while it waits, and a writer's keeps later readers back. That
+// one is on the nodes file, which is never replaced.
+fn take_turn(folder: Path, access: Access) -> io.Lock {
+  shared = access is :read_only
+  gate = open_table(folder, :nodes, access)
+  gate.lock(shared: shared)
+  lock = io.lock("{folder}/", shared: shared)
+  gate.unlock()
+  lock
 }
 
 fn open_tables(folder: Path, access: Access, header: Header, tuning: Tuning) -> List<RecordFile> {
