@@ -273,7 +273,8 @@ pub fn Store.checkpoint(edit self) {
     RecordFile.flush.calls.size == old @files.size and RecordFile.flush never failed
   }
 
-  @sync()
+  @fail_if_replaced()
+  @journal.sync()
   for edit file in @files { file.flush() }
 
   // Flushing can take seconds.
