@@ -4,6 +4,7 @@ import io
 import system
 import ./commands { Command }
 import ./graph { Refusal }
+import ./journal
 import ./record_file { Damaged }
 import ./session
 import ./store
@@ -24,6 +25,16 @@ table Exit    | code: u8 {
 
 // Changed pages are written only by a checkpoint, which syncs the journal first.
 claim never uses record_file.RecordFile.flush except [store.Store.checkpoint]
+
+// Nothing else writes into a record file, not even to make room in the cache.
+claim never uses io.File.write_at except [
+  record_file.RecordFile.flush,
+  journal.Journal.open,
+  journal.Journal.sync,
+]
+
+// Only a checkpoint starts a new journal, once the store has been made.
+claim never uses journal.Journal.create except [store.create, store.Store.checkpoint]
 
 // Every commit goes through the one function that requires the graph to be sound.
 claim never uses store.Store.commit except [graph.Linker.commit]

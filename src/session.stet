@@ -1,5 +1,6 @@
 // Running commands on a store, so that no answer is printed before its change is durable.
 import io
+import system { Stdout }
 import ./commands { Command }
 import ./graph { Graph, Refusal, has_committed_writes }
 import ./store { Store, Tuning }
@@ -15,6 +16,8 @@ pub data Stopped { line_number: Int, reason: StopReason }
 pub type StopReason = unreadable(Text) | refused(Refusal) | answers_lost(io.Error)
 
 pub fn run_one(folder: Path, command: Command) {
+  claim never uses Stdout except [print]
+
   // All that's written is committed before the answer.
   claim before print(_) { has_committed_writes() }
 
@@ -37,6 +40,7 @@ pub fn run_one(folder: Path, command: Command) {
 
 // Runs a command from each line of standard input. All the lines that are ready share one sync.
 pub fn run_batch(folder: Path, tuning: Tuning = Tuning {}) {
+  claim never uses Stdout except [print]
   claim never uses print except [confirm]
   claim before confirm(_, _) { has_committed_writes() }
 
