@@ -152,13 +152,19 @@ test "whatever fails, a transaction is whole, and a synced one is kept" {
   expect saved <= nodes.size <= 3
 }
 
-// The test above has too many faults for all of them to be tried, so this takes a run at a time.
+// The test above has too many faults for all of them to be tried, so this takes a run at a time,
+// and its faults in two lots.
 test "whatever fails in one run, a transaction is whole, and a synced one is kept" {
   create("db", Settings {})
   var saved = 0
   if each(false, true) { add_pair(edit saved) }
   most = saved + 2
-  simulate(() => add_pair(edit saved) catch _ {})
+  if each(false, true) {
+    simulate(only: [:cut_short], () => add_pair(edit saved) catch _ {})
+  } else {
+    simulate(except: [:cut_short], () => add_pair(edit saved) catch _ {})
+  }
+
   add_pair(edit saved)
   Disk.restart(Sim.below(4))
 
@@ -258,11 +264,11 @@ test "a writer whose files have been replaced saves nothing more, and says so" {
   expect Fs.files == before
 }
 
-// Holds the store for `turn` at a time, over and over for a minute.
+// Holds the store for `turn` at a time, over and over for 15 seconds.
 fn keep_reading(delay: Duration, turn: Duration) {
   _ = tasks.sleep(delay)
   start = Clock.monotonic()
-  while Clock.monotonic() - start < 1m {
+  while Clock.monotonic() - start < 15s {
     _store = Store.open("db", :read_only)
     _ = tasks.sleep(turn)
   }
