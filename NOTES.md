@@ -8,6 +8,11 @@ The spec leaves these open. Each has the answer that the program gives today.
 - **Does a loop count once or twice?** Twice. It has two ends like any edge, so it's counted and listed once as outgoing and once as incoming.
 - **May a deleted node's or edge's number be used again?** Yes. A number is a record's position in its file, and the next addition takes the record that was freed last. So don't keep a number after deleting what it named.
 - **Does the store have to survive a disk that garbles the block it was writing when the power failed?** The spec asks only about a kill. A checkpoint rewrites whole pages, so such a disk can spoil older records that share a page with a changed one. They're reported as damaged (rule 6), but can't be restored, so rules 1 and 5 rely on a disk that doesn't do this. Restoring them would mean writing each changed page twice.
+- **Must every command notice a record that's whole, but out of date or from another file?** Today it doesn't, which is a gap in rule 6. A checksum covers a record's contents and number, but not its age or its file. With an older copy of `nodes` of the same length, `neighbors` left out an edge and exited with 0, though `check` reported it. Noticing that would take a new file format.
+- **May a node have tens of thousands of edge types?** Yes, but each change there walks the node's list of groups. Loading 10,000 types at one node took 5 s, and 40,000 took 81 s. A tree of groups would mend that, with a new file format and new proofs.
+- **Should a batch let go of the store while it waits for input?** It doesn't, so that no other command's change comes between its lines. The price is that a loop of `neighbors` commands that's piped into a batch on the same store can wait for ever.
+- **Should a batch run a last line that has no newline?** It does, since files often end so. But if the program that feeds it is killed, `delete-node 12` may arrive as `delete-node 1`, and be run. The alternative is to refuse such a line.
+- **Should a store that has lost its `receipt` still open?** It does, as stores from before receipts must. If its journal is damaged as well, answered changes are dropped without a word, which is a gap in rule 5.
 
 ## Rules that must always hold
 1. I can reach an edge from both of its ends or from neither, even after a kill or a power cut.
@@ -26,10 +31,10 @@ The spec leaves these open. Each has the answer that the program gives today.
 - A folder has a store if it has a journal, or a record file or a receipt with anything in it. `init` refuses such a folder. If its journal or a record file is missing, other commands exit with 4.
 - If the journal is damaged or cut anywhere in what had been synced and answered, every command that opens the store exits with 4 and changes nothing. There's no command that repairs it.
 - A record file with more or fewer records than the journal says is damaged too, and is left as it is.
-- A `receipt` that's missing or damaged is ignored, since it holds none of the graph, and the next change writes a new one. Until then, damage to the journal can't be told from a torn end, so copy a store's folder whole.
+- A `receipt` that's missing or damaged is ignored, and the next change writes a new one.
 - Readers share a store, and a writer has it alone. A command waits for its turn for as long as that takes, but new readers wait behind a writer that's already waiting.
-- A writer that finds its store moved or replaced, as by a restored backup, saves nothing more and exits with 3. It looks just before it saves, so to be safe from a writer that's busy, take the store's lock: `flock db cp backup/* db`. Take it to make a backup, too.
-- A batch holds the store from its first input until its last, so its output mustn't be piped to another command on the same store. It answers all the lines that it has read before it waits for more.
+- A writer that finds its store moved or replaced, as by a restored backup, saves nothing more and exits with 3. It looks just before it saves, so to be safe from a writer that's busy, take the store's lock: `flock db cp backup/* db`. Take it to make a backup too, and copy the folder whole.
+- A batch holds the store from its first input until its last, so another command on the same store mustn't read its output, and only one may feed it. Otherwise go through a file. It answers all the lines that it has read before it waits for more.
 - A batch isn't one transaction. It skips blank lines, and stops at the first line that's mistaken or refused, keeping the lines before it. A crash keeps the lines up to some point, including all that were answered.
 - If a change reaches the journal but the record files can't then be updated, the command warns and still succeeds. A batch with more input to run stops with 3 instead.
 - A batch whose answers can't be printed stops. It exits with 5 only if it had run all of its lines, and otherwise with 3 and the number of the first line that it didn't.

@@ -53,9 +53,9 @@ A change is on disk before its answer is printed. The number of a deleted node o
 |-|-|
 | 1 | Refused, as for a node that doesn't exist. That command changed nothing. |
 | 2 | A mistake in the command. |
-| 3 | A file couldn't be read or written. A change that wasn't answered is made whole or not at all. |
+| 3 | A file couldn't be read or written, or was replaced while in use. A change that wasn't answered is made whole or not at all. |
 | 4 | The store is damaged. |
-| 5 | The work was done, but its answer couldn't be printed. |
+| 5 | All the work was done, but its answer couldn't be printed. |
 
 ## How it works
 
@@ -115,12 +115,15 @@ Only tested:
   answered. So "even after a kill" rests on these tests, together with the proof that every commit is
   sound. They simulate kills, power cuts and failing disks, cut the journal short throughout a
   regrouping, and kill the real program.
-- That damage is noticed, in a record or in the journal, and the format of the journal and its receipt.
+- That damage is noticed, in a record or in the journal, and so is a file that's missing, the wrong
+  length or replaced while in use. NOTES.md lists the kinds that aren't noticed.
+- The format of the journal and its receipt.
 - That a regrouping's steps come to an end, that a node stays regrouped as its edges are deleted, and
   that an empty group is freed.
 - That each type name keeps a number of its own. The proofs are about those numbers.
 - Reading a command and printing its answer, the order of neighbors, and the verdict of `check`.
-- That commands which run at the same time take turns.
+- That a batch which stops says truly how far it got.
+- That commands which run at the same time take turns, and that readers can't keep a writer out.
 
 Checked at run time: each record's checksum when it's read, each end's node, back link and, in a
 group, type and direction when a chain is walked, and that only a writer makes a change.
