@@ -337,6 +337,30 @@ test "a batch stops at a bad line, and keeps the lines before it" with scenarios
   })
 }
 
+fn cut_off(line_number: Int, stdout: Str) -> CommandResult {
+  stderr = "edges: line {line_number}: it has no newline, so it may have been cut off\n"
+  CommandResult { exit_code: 2, stdout, stderr }
+}
+
+test "a last line with no newline isn't run" with scenarios {
+  with_store("--crowded-at 3", () => {
+    input = "{"add-node\n".repeat(12)}add-edge 1 knows 12\ndelete-node 1"
+    expect run_command("db batch", input)
+      == cut_off(14, "1\n2\n3\n4\n5\n6\n7\n8\n9\n10\n11\n12\n1\n")
+    expect run_command("db batch", "counts 1\ncheck\n")
+      == CommandResult { stdout: "node 1: 1 out, 0 in, mixed\nok: 12 nodes, 1 edge, 0 groups\n" }
+    expect run_command("db batch", "add-edge 1 likes 1") == cut_off(1, "")
+    expect run_command("db batch", "counts 1\n\ncounts 12")
+      == cut_off(3, "node 1: 1 out, 0 in, mixed\n")
+    expect run_command("db batch", "add-edge 1 likes 1\ncounts 1\n  ")
+      == CommandResult { stdout: "2\nnode 1: 2 out, 1 in, regrouped\n" }
+    expect run_command("db batch", "delete-node 99\ndelete-node 1")
+      == refused("line 1: there's no node 99")
+    expect run_command("db batch", "delete-node 12\ncheck\n")
+      == CommandResult { stdout: "deleted node 12 and 1 edge\nok: 11 nodes, 1 edge, 1 group\n" }
+  })
+}
+
 test "a batch takes no lock until it has input, and answers before it waits for more"
     with scenarios {
   with_store("", () => {
