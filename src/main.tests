@@ -361,6 +361,24 @@ test "a last line with no newline isn't run" with scenarios {
   })
 }
 
+test "wherever its input is cut, a batch does just what the whole lines ask" with scenarios {
+  script = "\u{feff}add-node\n \nadd-edge 1 né 1\r\n counts 1\ndelete-edge 1\ndelete-node 1\n"
+  input = script.bytes[..each(0..=script.size)]
+  whole = input[..input.find_last('\n').map(at => at + 1) else 0]
+  is_rest_blank = input[whole.size..].utf8() is some(rest) and rest.is_blank()
+
+  with_store("", () => {
+    expect run_command("other init") == CommandResult {}
+    expected = run_command("other batch", whole)
+    expect expected.exit_code == 0
+
+    line_number = whole.count(byte => byte == '\n') + 1
+    expect run_command("db batch", input)
+      == if is_rest_blank { expected } else { cut_off(line_number, expected.stdout) }
+    expect answer("check") == run_command("other check").stdout
+  })
+}
+
 test "a batch takes no lock until it has input, and answers before it waits for more"
     with scenarios {
   with_store("", () => {
