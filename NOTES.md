@@ -11,7 +11,6 @@ The spec leaves these open. Each has the answer that the program gives today.
 - **Must every command notice a record that's whole, but out of date or from another file?** Today it doesn't, which is a gap in rule 6. A checksum covers a record's contents and number, but not its age or its file. With an older copy of `nodes` of the same length, `neighbors` left out an edge and exited with 0, though `check` reported it. Noticing that would take a new file format.
 - **May a node have tens of thousands of edge types?** Yes, but each change there walks the node's list of groups. Loading 10,000 types at one node took 5 s, and 40,000 took 81 s. A tree of groups would mend that, with a new file format and new proofs.
 - **Should a batch let go of the store while it waits for input?** It doesn't, so that no other command's change comes between its lines. The price is that a loop of `neighbors` commands that's piped into a batch on the same store can wait for ever.
-- **Should a batch run a last line that has no newline?** It does, since files often end so. But if the program that feeds it is killed, `delete-node 12` may arrive as `delete-node 1`, and be run. The alternative is to refuse such a line.
 - **Should a store that has lost its `receipt` still open?** It does, as stores from before receipts must. If its journal is damaged as well, answered changes are dropped without a word, which is a gap in rule 5.
 
 ## Rules that must always hold
@@ -22,6 +21,7 @@ The spec leaves these open. Each has the answer that the program gives today.
 5. A change that I was told about is never lost, and one that was refused changes nothing.
 6. A damaged record is reported, and never given to me as an answer.
 7. Commands that run at the same time act as if they had taken turns.
+8. A batch never runs a line that it didn't get whole.
 
 ## Other rules
 - Neighbors are listed by edge number, and visits in the order they were made. A loop's record is visited once for each end that's walked. Type names are loaded when the store is opened, and aren't listed as visits.

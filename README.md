@@ -49,10 +49,14 @@ A loop gives node 1 two more edge ends, which crowds it. The same question then 
 
 A change is on disk before its answer is printed. The number of a deleted node or edge is used again.
 
+Each line of a batch has to end with a newline. A last line without one may have been cut off, so it
+isn't run: the batch saves and answers the lines before it, and exits with 2. If that line has only
+blanks, it's skipped.
+
 | Exit code | Meaning |
 |-|-|
 | 1 | Refused, as for a node that doesn't exist. That command changed nothing. |
-| 2 | A mistake in the command. |
+| 2 | A mistake in the command, or a batch's last line has no newline. |
 | 3 | A file couldn't be read or written, or was replaced while in use. A change that wasn't answered is made whole or not at all. |
 | 4 | The store is damaged. |
 | 5 | All the work was done, but its answer couldn't be printed. |

@@ -305,7 +305,7 @@ test "two commands at once act as if one ran after the other" (
 
 test "a batch answers each line, and later lines see the earlier ones" with scenarios {
   with_store("", () => {
-    input = "add-node\n\n  add-edge 1 is 1\r\nneighbors 1 --direction in\ndelete-edge 1"
+    input = "add-node\n\n  add-edge 1 is 1\r\nneighbors 1 --direction in\ndelete-edge 1\n"
     expect run_command("db batch", input).stdout == """
       1
       1

@@ -8,6 +8,8 @@ import ./store { Store, Tuning }
 // A batch prints its answers once it has this much of them, even if more input is ready.
 const max_held_bytes = 1 << 20
 
+const byte_order_mark = "\u{feff}"
+
 // The answer couldn't be printed. All that was asked for has been done, unless a pipe was closed.
 pub data OutputLost { error: io.Error }
 
@@ -42,6 +44,7 @@ pub fn run_one(folder: Path, command: Command) {
 pub fn run_batch(folder: Path, tuning: Tuning = Tuning {}) {
   claim never uses Stdout except [print]
   claim never uses print except [confirm]
+  claim never uses commands.execute except [run_line]
   claim before confirm(_, _) { has_committed_writes() }
 
   // The input may come from another command on this store, which has to get its turn first.
@@ -50,14 +53,17 @@ pub fn run_batch(folder: Path, tuning: Tuning = Tuning {}) {
 
   var graph = Graph.open(folder, :writable, tuning), answers = "", line_number = 0
   var stopped: Stopped? = none
-  while stopped is none and input.read_line() is some(line) {
+  while stopped is none and wait_for_line(edit input) {
     // This waits for the next line, so that a failure stops only a batch that has more to run.
     if answers.is_empty() and graph.is_checkpoint_due() { graph.checkpoint() }
 
     line_number += 1
-    run_line(edit graph, line, edit answers) catch StopReason(reason) {
+    line = first_line(input.buffered())
+    run_line(edit graph, line, is_first: line_number == 1, edit answers) catch StopReason(reason) {
       stopped = Stopped { line_number, reason }
     }
+
+    input.skip(line.size)
 
     if stopped is not none or answers.size >= max_held_bytes or not input.buffered().has('\n') {
       confirm(edit graph, edit answers) catch OutputLost(lost) {
@@ -73,10 +79,31 @@ pub fn run_batch(folder: Path, tuning: Tuning = Tuning {}) {
   if stopped is some(failure) { fail failure }
 }
 
-fn run_line(edit graph: Graph, line: [u8], edit answers: Text) {
-  text = line.utf8() else fail StopReason.unreadable("it isn't UTF-8")
-  if text.is_blank() { return }
+// Waits until a whole line is buffered, or the input has ended. Returns false if nothing is left.
+fn wait_for_line(edit input: io.Reader) -> Bool {
+  var searched = 0
+  while not input.buffered()[searched..].has('\n') {
+    searched = input.buffered().size
+    if input.fill(searched + 1) == searched { return searched > 0 }
+  }
 
+  true
+}
+
+// The line keeps its newline, if it has one.
+fn first_line(bytes: [u8]) -> [u8] { bytes.first_items(bytes.find_or_end('\n') + 1) }
+
+fn run_line(edit graph: Graph, line: [u8], is_first: Bool, edit answers: Text) {
+  claim before commands.execute(_, _, _) { line.ends_with("\n") }
+
+  decoded = line.utf8()
+  if decoded is some(text) and text.is_blank() { return }
+  if not line.ends_with("\n") {
+    fail StopReason.unreadable("it has no newline, so it may have been cut off")
+  }
+
+  var text = decoded else fail StopReason.unreadable("it isn't UTF-8")
+  if is_first { text = text.trim_prefix(byte_order_mark) }
   command = commands.parse(text.words().list()) catch e { fail StopReason.unreadable("{e}") }
 
   if command is :init(_) | :batch {
