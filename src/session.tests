@@ -1,4 +1,5 @@
 import system { FakeDisk, FakeLog, FakeStdin, FakeStdout }
+import tasks
 import ./store { Settings }
 
 with Fs, Disk, FileInfo, FileControl = FakeDisk.new()
@@ -68,4 +69,44 @@ test "whichever checkpoint fails, it stops a batch only if there's more to run" 
   }
 
   expect node_count() == flushed_count + 1 and Stdout.out.count(c => c == '\n') == node_count()
+}
+
+// Standard output, with a reader that takes this long over each write.
+data SlowReader { delay: Duration }
+
+SlowReader is Stdout {
+  fn write(self, _data: [u8]) {}
+  fn flush(self) -> Stdout.flush { :done }
+
+  fn write_unbuffered(self, _data: [u8], _more_ms: Int) -> Stdout.write_unbuffered {
+    _ = tasks.sleep(@delay)
+    :done
+  }
+}
+
+type Millis = Int where 0 <= it <= 3000
+
+// Returns how long a command that comes after `delay` has to wait for the store.
+fn wait_for_store(delay: Duration, access: store.Access) -> Duration {
+  _ = tasks.sleep(delay)
+  start = Clock.monotonic()
+  _ = Store.open("db", access)
+  Clock.monotonic() - start
+}
+
+test "however slowly a batch is fed or its answers are read, nobody else waits for that" (
+  byte_gap: Millis,
+  read_delay: Millis,
+  arrival: Millis,
+  access: store.Access,
+) {
+  store.create("db", Settings {})
+  for index, byte in "add-node\n".repeat(5).bytes { Stdin.after(1ms * byte_gap * index, [byte]) }
+
+  (_, waited) = tasks.all(
+    () => with Stdout = SlowReader { delay: 1ms * read_delay } { run_batch("db") },
+    () => wait_for_store(3ms * arrival, access),
+  )
+
+  expect waited <= 1s and node_count() == 5
 }
