@@ -10,7 +10,6 @@ The spec leaves these open. Each has the answer that the program gives today.
 - **Does the store have to survive a disk that garbles the block it was writing when the power failed?** The spec asks only about a kill. A checkpoint rewrites whole pages, so such a disk can spoil older records that share a page with a changed one. They're reported as damaged (rule 6), but can't be restored, so rules 1 and 5 rely on a disk that doesn't do this. Restoring them would mean writing each changed page twice.
 - **Must every command notice a record that's whole, but out of date or from another file?** Today it doesn't, which is a gap in rule 6. A checksum covers a record's contents and number, but not its age or its file. With an older copy of `nodes` of the same length, `neighbors` left out an edge and exited with 0, though `check` reported it. Noticing that would take a new file format.
 - **May a node have tens of thousands of edge types?** Yes, but each change there walks the node's list of groups. Loading 10,000 types at one node took 5 s, and 40,000 took 81 s. A tree of groups would mend that, with a new file format and new proofs.
-- **Should a batch let go of the store while it waits for input?** It doesn't, so that no other command's change comes between its lines. The price is that a loop of `neighbors` commands that's piped into a batch on the same store can wait for ever.
 - **Should a store that has lost its `receipt` still open?** It does, as stores from before receipts must. If its journal is damaged as well, answered changes are dropped without a word, which is a gap in rule 5.
 
 ## Rules that must always hold
@@ -20,8 +19,9 @@ The spec leaves these open. Each has the answer that the program gives today.
 4. Regrouping never loses, repeats or changes an edge, wherever it's interrupted.
 5. A change that I was told about is never lost, and one that was refused changes nothing.
 6. A damaged record is reported, and never given to me as an answer.
-7. Commands that run at the same time act as if they had taken turns.
+7. However commands and batches overlap, they act as if they had taken turns, a line at a time, and no answered change is lost.
 8. A batch never runs a line that it didn't get whole.
+9. A batch that's only waiting never locks me out of my store.
 
 ## Other rules
 - Neighbors are listed by edge number, and visits in the order they were made. A loop's record is visited once for each end that's walked. Type names are loaded when the store is opened, and aren't listed as visits.
@@ -33,8 +33,9 @@ The spec leaves these open. Each has the answer that the program gives today.
 - A record file with more or fewer records than the journal says is damaged too, and is left as it is.
 - A `receipt` that's missing or damaged is ignored, and the next change writes a new one.
 - Readers share a store, and a writer has it alone. A command waits for its turn for as long as that takes, but new readers wait behind a writer that's already waiting.
-- A writer that finds its store moved or replaced, as by a restored backup, saves nothing more and exits with 3. It looks just before it saves, so to be safe from a writer that's busy, take the store's lock: `flock db cp backup/* db`. Take it to make a backup too, and copy the folder whole.
-- A batch holds the store from its first input until its last, so another command on the same store mustn't read its output, and only one may feed it. Otherwise go through a file. It answers all the lines that it has read before it waits for more.
+- A writer that finds its store moved or replaced during its turn, as by a restored backup, saves nothing more and exits with 3. It looks just before it saves, so to be safe from a writer that's busy, take the store's lock: `flock db cp backup/* db`. Take it to make a backup too, and copy the folder whole.
+- A batch's turn lasts for the whole lines that it has read, or until it has 1 MB of answers. It then lets go of the store and prints them. It takes no turn before its first line is whole or its input has ended, and it takes a last one to bring the record files up to date, unless another writer has been there since.
+- A batch whose store is gone when its next line comes exits with 3.
 - A batch isn't one transaction. It skips blank lines, and stops at the first line that's mistaken or refused, keeping the lines before it. A crash keeps the lines up to some point, including all that were answered.
 - If a change reaches the journal but the record files can't then be updated, the command warns and still succeeds. A batch with more input to run stops with 3 instead.
 - A batch whose answers can't be printed stops. It exits with 5 only if it had run all of its lines, and otherwise with 3 and the number of the first line that it didn't.

@@ -53,6 +53,17 @@ Each line of a batch has to end with a newline. A last line without one may have
 isn't run: the batch saves and answers the lines before it, and exits with 2. If that line has only
 blanks, it's skipped.
 
+A batch lets go of the store whenever it waits, for input or for its answers to be read. So commands
+on the same store can feed it, or read from it:
+
+    for n in 1 2 3; do
+      edges db neighbors $n --direction out | awk '/^out/ {print "delete-edge", $6}'
+    done | edges db batch
+
+Another command's change may come between two lines, but never within one, and the later line sees
+all of it. If that command was killed, the batch recovers the store first. If a backup is restored
+while a batch waits, the batch goes on with the restored store.
+
 | Exit code | Meaning |
 |-|-|
 | 1 | Refused, as for a node that doesn't exist. That command changed nothing. |
@@ -74,6 +85,10 @@ Before a change is answered, `receipt` records how much of the journal has been 
 that much is reported, and can't pass for an end that a crash tore. That takes a second
 sync, which a bulk load hardly notices, but a batch that's fed a line at a time runs at half the speed
 that it would with one.
+
+A batch that waits leaves its changes in the journal, where other commands replay them as they would
+after a crash. At its next turn it keeps its cache if the journal and the files are as it left them,
+and otherwise opens the store again.
 
 On a 4-core Linux machine, a batch loaded 10 million edges among a million nodes in 25 s and 300 MB.
 Deleting a node is one transaction, which took 4 s and 1.2 GB for a node with 2 million edges. Finding

@@ -103,6 +103,22 @@ pub fn Graph.is_checkpoint_due(self) -> Bool { @linker.tables.store.is_checkpoin
 pub fn Graph.checkpoint(edit self) { @linker.tables.checkpoint() }
 pub fn Graph.type_name(self, id: TypeId) -> Str { @linker.tables.types.name(id) }
 
+// A graph that has let go of its store, so that other commands can have their turns. It keeps its
+// cache, but can't be used until it's resumed.
+pub type PausedGraph { graph: Graph }
+
+// Call this only after a sync.
+pub fn Graph.pause(take self) -> PausedGraph {
+  @linker.tables.pause()
+  PausedGraph { graph: self }
+}
+
+// Waits for another turn. Returns none if the store has changed meanwhile, and has to be opened
+// again.
+pub fn PausedGraph.resume(take self) -> Graph? {
+  if @graph.linker.tables.resume() { take @graph } else { none }
+}
+
 pub fn Graph.named_node(edit self, id: NodeId) -> Node {
   claim if @is_faithful() {
     if @has_node(id) { succeeds } else { fails Refusal }

@@ -26,6 +26,7 @@ pub type Journal {
   receipt_file: io.File? = none,
 
   pub readonly synced_size: Size,
+  synced_checksum: u32,
   unsynced: List<u8> = [],
   last_checksum: u32,
 }
@@ -39,7 +40,13 @@ pub fn Journal.create(folder: Path, first_entry: [u8]) -> Journal {
   var contents = head(salt)
   last_checksum = append_entry(edit contents, salt, first_entry)
   io.save(journal_path(folder), contents)
-  Journal { folder, salt, synced_size: contents.size, last_checksum }
+  Journal {
+    folder,
+    salt,
+    synced_size: contents.size,
+    synced_checksum: last_checksum,
+    last_checksum,
+  }
 }
 
 // Passes each whole entry to `replay`, in order. There's always at least one. Also returns whether
@@ -85,7 +92,14 @@ pub fn Journal.open<E>(
     fail Damaged { problem: "the journal has lost changes that were saved, from byte {at} on" }
   }
 
-  var journal = Journal { folder, salt, synced_size: at, last_checksum }
+  var journal = Journal {
+    folder,
+    salt,
+    synced_size: at,
+    synced_checksum: last_checksum,
+    last_checksum,
+  }
+
   if has_more and will_write {
     io.save(path, contents[..at])
     journal.save_receipt()
@@ -96,11 +110,19 @@ pub fn Journal.open<E>(
   (journal, has_more)
 }
 
-// True if the folder's journal is still this one, as it was last synced.
+// True if the folder's journal is still this one, as it was last synced. Its last checksum stands
+// for the salt and every entry. A copy, as a writer saves when it recovers, doesn't count once this
+// has the file open.
 pub fn Journal.is_in_place(self) -> Bool {
   file = io.open(journal_path(@folder)) catch io.Error { reason: :missing, .. } { return false }
-  file.size() == @synced_size and file.read_exact(0, head_bytes) == head(@salt)
+  stat = file.stat()
+  if @file is some(appender) and not stat.is_same_file(appender.file.stat()) { return false }
+
+  stat.size == @synced_size
+    and file.read_exact(@synced_size - checksum_bytes, checksum_bytes)?.le32(0) == @synced_checksum
 }
+
+pub fn Journal.is_synced(self) -> Bool { @unsynced.is_empty() }
 
 // Adds an entry in memory. It isn't written until `sync`.
 pub fn Journal.add(edit self, entry: [u8]) {
@@ -122,13 +144,22 @@ pub fn Journal.sync(edit self) {
 
   if @unsynced.is_empty() { return }
 
-  var file = @file.take() else io.open_appender(journal_path(@folder))
+  var file = @file.take() else open_to_append(@folder)
   file.add(@unsynced)
   file.sync()
   @file = file
   @synced_size += @unsynced.size
+  @synced_checksum = @last_checksum
   @unsynced.clear()
   @save_receipt()
+}
+
+// The store's lock keeps other writers out. An Appender's own would go on doing so during a pause,
+// if a backup were copied over the file.
+fn open_to_append(folder: Path) -> io.Appender {
+  appender = io.open_appender(journal_path(folder))
+  appender.file.unlock()
+  appender
 }
 
 fn Journal.save_receipt(edit self) {

@@ -504,7 +504,7 @@ test "a backup that's restored while a batch waits for input is left as it is" w
     exit_code = process.wait_for_exit(1m)
 
     expect answer("check") == "ok: 3 nodes, 4 edges, 0 groups\n" and store_files() == backup
-    expect exit_code == 3
+    expect exit_code == 0
   })
 }
 

@@ -1,8 +1,8 @@
 // Running commands on a store, so that no answer is printed before its change is durable.
 import io
-import system { Stdout }
+import system { Stdin, Stdout }
 import ./commands { Command }
-import ./graph { Graph, Refusal, has_committed_writes }
+import ./graph { Graph, PausedGraph, Refusal, has_committed_writes }
 import ./store { Store, Tuning }
 
 // A batch prints its answers once it has this much of them, even if more input is ready.
@@ -40,43 +40,84 @@ pub fn run_one(folder: Path, command: Command) {
   print(answer)
 }
 
-// Runs a command from each line of standard input. All the lines that are ready share one sync.
+type Batch {
+  input: io.Reader,
+  line_number: Int = 0,
+  answers: Text = "",  // These haven't been printed yet.
+  stopped: Stopped? = none,
+}
+
+// Runs a command from each line of standard input. All the lines that are ready share one turn at
+// the store, and one sync. Either end of a pipe may be a command that needs the store, so it's let
+// go before each wait.
 pub fn run_batch(folder: Path, tuning: Tuning = Tuning {}) {
   claim never uses Stdout except [print]
-  claim never uses print except [confirm]
   claim never uses commands.execute except [run_line]
-  claim before confirm(_, _) { has_committed_writes() }
+  claim before print(_) { has_committed_writes() and has_synced_commits() }
 
-  // The input may come from another command on this store, which has to get its turn first.
-  var input = io.stdin()
-  _ = input.fill(1)
+  var batch = Batch { input: io.stdin() }
+  _ = wait_for_line(edit batch.input)
+  var paused = batch.take_turn(Graph.open(folder, :writable, tuning))
+  batch.print_answers()
+  while batch.stopped is none and wait_for_line(edit batch.input) {
+    paused = batch.take_turn(paused.resume() else reopen(folder, tuning))
+    batch.print_answers()
+  }
 
-  var graph = Graph.open(folder, :writable, tuning), answers = "", line_number = 0
-  var stopped: Stopped? = none
-  while stopped is none and wait_for_line(edit input) {
-    // This waits for the next line, so that a failure stops only a batch that has more to run.
-    if answers.is_empty() and graph.is_checkpoint_due() { graph.checkpoint() }
+  // If another writer has been here since, the checkpoint was its job.
+  {
+    if paused.resume() is some(graph) { close(graph) }
+  } catch e {
+    warn_of_checkpoint(e)
+  }
 
-    line_number += 1
-    line = first_line(input.buffered())
-    run_line(edit graph, line, is_first: line_number == 1, edit answers) catch StopReason(reason) {
-      stopped = Stopped { line_number, reason }
+  if batch.stopped is some(failure) { fail failure }
+}
+
+spec fn has_synced_commits() -> Bool {
+  after Store.commit(_) returned _ { Store.sync returned _ }
+}
+
+fn reopen(folder: Path, tuning: Tuning) -> Graph {
+  Graph.open(folder, :writable, tuning) catch store.NoStore(_) { fail io.error(folder, :changed) }
+}
+
+// Runs the lines that have arrived, and saves their changes.
+fn Batch.take_turn(edit self, take graph: Graph) -> PausedGraph {
+  claim never uses Stdin
+  claim never uses Stdout
+
+  // This waits for the next line, so that a failure stops only a batch that has more to run.
+  if graph.is_checkpoint_due() { graph.checkpoint() }
+
+  while @stopped is none and not @input.buffered().is_empty() {
+    @line_number += 1
+    line = first_line(@input.buffered())
+    run_line(
+      edit graph,
+      line,
+      is_first: @line_number == 1,
+      edit @answers,
+    ) catch StopReason(reason) {
+      @stopped = Stopped { line_number: @line_number, reason }
     }
 
-    input.skip(line.size)
-
-    if stopped is not none or answers.size >= max_held_bytes or not input.buffered().has('\n') {
-      confirm(edit graph, edit answers) catch OutputLost(lost) {
-        if lost.error.reason is :closed or (stopped is none and input.fill(1) == 0) { fail lost }
-        first_not_run = stopped?.line_number else (line_number + 1)
-        stopped = Stopped { line_number: first_not_run, reason: :answers_lost(lost.error) }
-      }
-    }
+    @input.skip(line.size)
+    if @answers.size >= max_held_bytes or not @input.buffered().has('\n') { break }
   }
 
   graph.sync()
-  close(graph)
-  if stopped is some(failure) { fail failure }
+  graph.pause()
+}
+
+fn Batch.print_answers(edit self) {
+  print(@answers) catch OutputLost(lost) {
+    if lost.error.reason is :closed or (@stopped is none and @input.fill(1) == 0) { fail lost }
+    first_not_run = @stopped?.line_number else (@line_number + 1)
+    @stopped = Stopped { line_number: first_not_run, reason: :answers_lost(lost.error) }
+  }
+
+  @answers.clear()
 }
 
 // Waits until a whole line is buffered, or the input has ended. Returns false if nothing is left.
@@ -115,19 +156,13 @@ fn run_line(edit graph: Graph, line: [u8], is_first: Bool, edit answers: Text) {
   }
 }
 
-fn confirm(edit graph: Graph, edit answers: Text) {
-  claim before print(_) { Store.sync returned _ and Store.commit never called }
-
-  graph.sync()
-  print(answers)
-  answers.clear()
+fn close(take graph: Graph) {
+  graph.checkpoint() catch e { warn_of_checkpoint(e) }
 }
 
-// The journal already has every change, so a failure here loses nothing.
-fn close(take graph: Graph) {
-  graph.checkpoint() catch e {
-    Log.line("edges: saved, but only in the journal for now: {e}")
-  }
+// The journal already has every change, so this failure loses nothing.
+fn warn_of_checkpoint(error: io.Error) {
+  Log.line("edges: saved, but only in the journal for now: {error}")
 }
 
 fn print(text: Str) {

@@ -2,8 +2,8 @@
 //
 // `commit` turns the writes since the last commit into one journal entry, and `sync` makes the
 // entries durable. Only a checkpoint writes to the tables' files, after which it starts a new
-// journal. So a journal with more than its first entry is one whose run didn't finish, and opening
-// the store replays it.
+// journal. So a journal with more than its first entry is one whose run has paused or didn't
+// finish, and opening the store replays it.
 import bytes { Bytes }
 import cli
 import io
@@ -65,7 +65,8 @@ pub data AlreadyExists {}
 pub data TableFull { table: Table }
 
 pub type Store {
-  _lock: io.Lock,
+  gate: io.File,
+  lock: io.Lock?,  // This is none during a pause.
   folder: Path,
   tuning: Tuning,
   journal: Journal,
@@ -100,7 +101,8 @@ fn has_data(path: Path) -> Bool { io.stat(path) is some(stat) and stat.size > 0 
 pub fn Store.open(folder: Path, access: Access, tuning: Tuning = Tuning {}) -> Store {
   if not has_store(folder) { fail NoStore {} }
 
-  lock = take_turn(folder, access)
+  gate = open_table(folder, :nodes, access)
+  lock = take_turn(folder, gate, access)
   var files = List<RecordFile>(), header = Header { settings: Settings {} }
   (journal, was_interrupted) = Journal.open(folder, access is :writable, encoded => {
     entry = bytes.try_decode<Entry>(encoded)
@@ -113,21 +115,40 @@ pub fn Store.open(folder: Path, access: Access, tuning: Tuning = Tuning {}) -> S
 
   for file in files { file.fail_if_too_long() }
 
-  var store = Store { _lock: lock, folder, tuning, journal, files, change: Entry { header } }
+  var store = Store { gate, lock, folder, tuning, journal, files, change: Entry { header } }
   if access is :writable and was_interrupted { store.checkpoint() }
   store
 }
 
 // The folder's lock lets a reader join other readers for ever, even while a writer waits. So each
 // command holds a second lock just while it waits, and a writer's keeps later readers back. That
-// one is on the nodes file, which is never replaced.
-fn take_turn(folder: Path, access: Access) -> io.Lock {
+// one is on `gate`, the nodes file, which is never replaced.
+fn take_turn(folder: Path, gate: io.File, access: Access) -> io.Lock {
   shared = access is :read_only
-  gate = open_table(folder, :nodes, access)
   gate.lock(shared: shared)
   lock = io.lock("{folder}/", shared: shared)
   gate.unlock()
   lock
+}
+
+// Ends a writer's turn. There's no checkpoint, so others find the store as a kill would leave it.
+pub fn Store.pause(edit self) {
+  require @change.writes.is_empty() and @journal.is_synced()
+
+  @lock = none
+}
+
+// Waits for a writer's next turn, and returns true if the store is still as it was left. If not,
+// this Store is out of date, and has to be dropped. No change can escape notice, since each one
+// either adds to the journal or replaces it.
+pub fn Store.resume(edit self) -> Bool {
+  lock = take_turn(@folder, @gate, :writable) catch io.Error { reason: :missing, .. } {
+    return false
+  }
+
+  if @replaced_file() is not none { return false }
+  @lock = lock
+  true
 }
 
 fn open_tables(folder: Path, access: Access, header: Header, tuning: Tuning) -> List<RecordFile> {
@@ -251,11 +272,17 @@ pub fn Store.sync(edit self) {
 // The lock keeps out other commands, but not someone who moves the folder or restores a backup.
 // The journal is written by its name, so going on would ruin whichever store is there now.
 fn Store.fail_if_replaced(self) {
-  if not @journal.is_in_place() { fail io.error(journal_path(@folder), :changed) }
+  if @replaced_file() is some(path) { fail io.error(path, :changed) }
+}
+
+fn Store.replaced_file(self) -> Path? {
+  if not @journal.is_in_place() { return journal_path(@folder) }
   for table in Table.all {
     path = table_path(@folder, table)
-    if not @files[Int(table)].is_at(path) { fail io.error(path, :changed) }
+    if not @files[Int(table)].is_at(path) { return path }
   }
+
+  none
 }
 
 pub fn Store.is_checkpoint_due(self) -> Bool {

@@ -68,6 +68,8 @@ fn Tables.doubt(edit self) -> ProofOnly<Bool> { replace(edit @is_faithful, proof
 pub fn Tables.commit(edit self) { @store.commit() }
 pub fn Tables.sync(edit self) { @store.sync() }
 pub fn Tables.checkpoint(edit self) { @store.checkpoint() }
+pub fn Tables.pause(edit self) { @store.pause() }
+pub fn Tables.resume(edit self) -> Bool { @store.resume() }
 pub fn Tables.audit_free_list(edit self, table: Table) { @store.audit_free_list(table) }
 
 pub fn Tables.start_visits(edit self) { @visited = List<Visit>() }
