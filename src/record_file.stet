@@ -25,6 +25,7 @@ type Page { bytes: List<u8>, is_dirty: Bool = false }
 
 pub type RecordFile {
   file: io.File,
+  stat_at_open: io.Stat,
   name: Text,
   flushed_count: RecordCount,  // Anything in the file past this many records is left from a crash.
   pub readonly count: RecordCount,
@@ -40,8 +41,9 @@ pub fn RecordFile.new(
   count: RecordCount,
   max_clean_pages: Size,
 ) -> RecordFile {
-  if file.size() < count * record_bytes { fail Damaged { problem: "the {name} file is too short" } }
-  RecordFile { file, name, flushed_count: count, count, max_clean_pages }
+  stat = file.stat()
+  if stat.size < count * record_bytes { fail Damaged { problem: "the {name} file is too short" } }
+  RecordFile { file, stat_at_open: stat, name, flushed_count: count, count, max_clean_pages }
 }
 
 // A file only grows by records that have been journaled. So once the journal has been replayed, any
@@ -54,7 +56,7 @@ pub fn RecordFile.fail_if_too_long(self) {
 
 // True if `path` leads to the file that this has open.
 pub fn RecordFile.is_at(self, path: Path) -> Bool {
-  io.stat(path) is some(stat) and stat.is_same_file(@file.stat())
+  io.stat(path) is some(stat) and stat.is_same_file(@stat_at_open)
 }
 
 pub fn RecordFile.get(edit self, number: RecordNumber) -> Words {

@@ -110,3 +110,11 @@ test "however slowly a batch is fed or its answers are read, nobody else waits f
 
   expect waited <= 1s and node_count() == 5
 }
+
+test "a batch that has the store to itself keeps its cache, and makes just one checkpoint" {
+  store.create("db", Settings {})
+  for piece in 1..=5 { Stdin.after(1m * piece, "add-node\ncounts 1\n") }
+  run_batch("db")
+
+  expect Disk.resize.calls.size == 1 and node_count() == 5
+}

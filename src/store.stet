@@ -73,6 +73,7 @@ pub type Store {
   files: List<RecordFile>,
   change: Entry,  // The header as it is now, and the writes that haven't been committed.
   scratch: List<u8> = [],
+  is_as_resumed: Bool = false,  // Nothing has been committed since `resume` looked at the files.
 }
 
 fn table_path(folder: Path, table: Table) -> Path { "{folder}/{table.name}" }
@@ -148,6 +149,7 @@ pub fn Store.resume(edit self) -> Bool {
 
   if @replaced_file() is not none { return false }
   @lock = lock
+  @is_as_resumed = true
   true
 }
 
@@ -259,13 +261,15 @@ pub fn Store.commit(edit self) {
   bytes.encode_to(@change, edit @scratch)
   @journal.add(@scratch)
   @change.writes.clear()
+  @is_as_resumed = false
 }
 
 // Makes the committed transactions durable.
 pub fn Store.sync(edit self) {
   claim if succeeds { Journal.sync returned _ }
 
-  @fail_if_replaced()
+  // Looking takes longer than a question does, so a turn with nothing to save doesn't look twice.
+  if not @is_as_resumed { @fail_if_replaced() }
   @journal.sync()
 }
 

@@ -264,6 +264,31 @@ test "a writer whose files have been replaced saves nothing more, and says so" {
   expect Fs.files == before
 }
 
+test "a writer notices files that were replaced during a pause, or in the turn after it" {
+  name: Text = each("journal", "nodes", "edges", "groups", "types")
+  meddling: Meddling = each(:swap_folder, :overwrite_all, :swap_file(name), :remove_file(name))
+
+  create("other", Settings { step_size: 1 })
+  var store = new_store()
+  _ = store.insert(:nodes, words_of(7))
+  store.commit()
+  store.sync()
+  store.pause()
+
+  if each(false, true) {
+    meddle(meddling)
+    expect not store.resume()
+  } else {
+    expect store.resume()
+    meddle(meddling)
+    before = copy Fs.files
+    _ = store.insert(:edges, words_of(7))
+    store.commit()
+    expect store.sync() fails io.Error { reason: :changed, .. }
+    expect Fs.files == before
+  }
+}
+
 // Holds the store for `turn` at a time, over and over for 15 seconds.
 fn keep_reading(delay: Duration, turn: Duration) {
   _ = tasks.sleep(delay)
