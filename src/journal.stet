@@ -154,12 +154,15 @@ pub fn Journal.sync(edit self) {
   @save_receipt()
 }
 
-// The store's lock keeps other writers out. An Appender's own would go on doing so during a pause,
-// if a backup were copied over the file.
+// An Appender locks its file, and a paused writer keeps its own, since a new one costs another
+// sync. That's seldom in the way, because recovery replaces a journal that has been added to. But a
+// backup may have been copied over it, and then this replaces it in the same way.
 fn open_to_append(folder: Path) -> io.Appender {
-  appender = io.open_appender(journal_path(folder))
-  appender.file.unlock()
-  appender
+  path = journal_path(folder)
+  io.open_appender(path, wait: 0s) catch io.Error { reason: :busy, .. } {
+    io.save(path, io.read(path))
+    io.open_appender(path)
+  }
 }
 
 fn Journal.save_receipt(edit self) {

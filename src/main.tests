@@ -496,15 +496,57 @@ test "a backup that's restored while a batch waits for input is left as it is" w
     process = start_command("db batch")
     process.type_text("counts 2\n")
     wait(1s)
-    for index, name in file_names {
-      write_file("db/{name}", backup[index] else panic("it's there"))
-    }
-
+    restore(backup)
     process.close_input()
     exit_code = process.wait_for_exit(1m)
 
     expect answer("check") == "ok: 3 nodes, 4 edges, 0 groups\n" and store_files() == backup
     expect exit_code == 0
+  })
+}
+
+// Copies a backup over the store, as `cp backup/* db` does.
+fn restore(backup: [List<u8>?]) {
+  for index, name in file_names {
+    if backup[index] is some(contents) { write_file("db/{name}", contents) }
+  }
+}
+
+fn send(batch: HostProcess, lines: Str) {
+  batch.type_text(lines)
+  wait(1s)
+}
+
+test "after a restore, two batches still take turns, and tell journals of one size apart"
+    with scenarios {
+  with_store("", () => {
+    add_sample_graph()
+    original = store_files()
+    (first, second) = (start_command("db batch"), start_command("db batch"))
+    send(first, "add-edge 2 knows 3\n")
+    backup = store_files()
+
+    restore(original)
+    send(second, "add-edge 3 knows 2\n")
+    expect second.stdout() == "5\n" and store_files()[0]?.size == backup[0]?.size
+    if each(false, true) {
+      send(first, "counts 3\n")
+      expect first.stdout() == "5\nnode 3: 2 out, 0 in, mixed\n"
+    } else {
+      restore(backup)
+      send(second, "counts 3\n")
+      expect second.stdout() == "5\nnode 3: 1 out, 1 in, mixed\n"
+    }
+  })
+}
+
+test "a batch whose store is removed while it waits exits with 3" with scenarios {
+  with_store("", () => {
+    batch = start_command("db batch")
+    send(batch, "add-node\n")
+    for name in file_names { remove_file("db/{name}") }
+    send(batch, "add-node\n")
+    expect batch.exit_code() == 3 and store_files().all(file => file is none)
   })
 }
 
