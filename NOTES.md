@@ -31,7 +31,7 @@ The spec leaves these open. Each has the answer that the program gives today.
 - A folder has a store if it has a journal, or a record file or a receipt with anything in it. `init` refuses such a folder. If its journal or a record file is missing, other commands exit with 4.
 - If the journal is damaged or cut anywhere in what had been synced and answered, every command that opens the store exits with 4 and changes nothing. There's no command that repairs it.
 - A record file with more or fewer records than the journal says is damaged too, and is left as it is.
-- A `receipt` that's missing or damaged is ignored, and the next change writes a new one.
+- A `receipt` that's missing or damaged is ignored, and the next change writes a new one. `init` makes an empty one, and so does a writer that finds none.
 - Readers share a store, and a writer has it alone. A command waits for its turn for as long as that takes, but new readers wait behind a writer that's already waiting.
 - A writer that finds its store moved or replaced during its turn, as by a restored backup, saves nothing more and exits with 3. It looks just before it saves, so to be safe from a writer that's busy, take the store's lock: `flock db cp backup/* db`. Take it to make a backup too, and copy the folder whole.
 - A batch's turn lasts for the whole lines that it has read, or until it has 1 MB of answers. It then lets go of the store and prints them. It takes no turn before its first line is whole or its input has ended, and it takes a last one to bring the record files up to date, unless another writer has been there since.

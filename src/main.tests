@@ -517,6 +517,29 @@ fn send(batch: HostProcess, lines: Str) {
   wait(1s)
 }
 
+test "whenever a backup was made, a waiting batch goes on with it once it's restored"
+    with scenarios {
+  with_store("", () => {
+    if each(false, true) { _ = answer("add-node") }
+    if each(false, true) and read_file_bytes("db/receipt") is not none { remove_file("db/receipt") }
+
+    batch = start_command("db batch")
+    for _ in 0..each(0..=2) { send(batch, each("check\n", "add-node\n")) }
+    backup = store_files()
+    expected = answer("check")
+    for _ in 0..each(0..=2) { send(batch, "add-node\n") }
+
+    restore(backup)
+    before = batch.stdout()
+    send(batch, "check\n")
+    expect batch.stdout() == before + expected
+
+    send(batch, "add-node\ncheck\n")
+    power_loss()
+    expect batch.stdout().ends_with(answer("check")) and answer("check") != expected
+  })
+}
+
 test "after a restore, two batches still take turns, and tell journals of one size apart"
     with scenarios {
   with_store("", () => {

@@ -85,6 +85,7 @@ pub fn create(folder: Path, settings: Settings) {
   if has_store(folder) { fail AlreadyExists {} }
 
   for table in Table.all { io.open_to_write(table_path(folder, table)).sync() }
+  _ = io.open_to_write(receipt_path(folder))
   _ = Journal.create(folder, bytes.encode(Entry { header: Header { settings } }))
 }
 
@@ -117,8 +118,20 @@ pub fn Store.open(folder: Path, access: Access, tuning: Tuning = Tuning {}) -> S
   for file in files { file.fail_if_too_long() }
 
   var store = Store { gate, lock, folder, tuning, journal, files, change: Entry { header } }
-  if access is :writable and was_interrupted { store.checkpoint() }
+  if access is :writable {
+    if was_interrupted { store.checkpoint() }
+    if not io.exists(receipt_path(folder)) { store.start_receipts() }
+  }
+
   store
+}
+
+// Restoring a backup that has no receipt leaves the present one in place. If that were for the same
+// journal, the backup would seem to have lost changes. So the journal gets a new salt, and later
+// backups get a receipt, if only an empty one.
+fn Store.start_receipts(edit self) {
+  @checkpoint()
+  _ = io.open_to_write(receipt_path(@folder))
 }
 
 // The folder's lock lets a reader join other readers for ever, even while a writer waits. So each
