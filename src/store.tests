@@ -136,14 +136,22 @@ fn add_pair(edit saved: Int) {
   store.checkpoint()
 }
 
-test "whatever fails, a transaction is whole, and a synced one is kept" {
+fn try_pairs(count: Int, edit saved: Int) {
+  for _ in 0..count {
+    add_pair(edit saved) catch _ {}
+  }
+}
+
+type Runs = first | second | both
+
+// Makes two runs, and lets those in `faulty` fail. They have more faults than one simulation tries,
+// so the tests below take them in lots, which together leave none out.
+fn expect_whole_and_kept(faulty: Runs, only: [sim.FaultKind], except: [sim.FaultKind] = []) {
   create("db", Settings {})
   var saved = 0
-  simulate(
-    () => for _ in 0..2 {
-      add_pair(edit saved) catch _ {}
-    }
-  )
+  if faulty is :second { add_pair(edit saved) }
+  simulate(only: only, except: except, () => try_pairs(1 + Int(faulty is :both), edit saved))
+  if faulty is :first { try_pairs(1, edit saved) }
   add_pair(edit saved)
   Disk.restart(Sim.below(4))
 
@@ -152,8 +160,27 @@ test "whatever fails, a transaction is whole, and a synced one is kept" {
   expect saved <= nodes.size <= 3
 }
 
-// The test above has too many faults for all of them to be tried, so this takes a run at a time,
-// and its faults in two lots.
+test "whatever fails, a transaction is whole, and a synced one is kept: an error in run 1" {
+  expect_whole_and_kept(:first, [:error])
+}
+
+test "whatever fails, a transaction is whole, and a synced one is kept: an error in run 2" {
+  expect_whole_and_kept(:second, [:error])
+}
+
+test "whatever fails, a transaction is whole, and a synced one is kept: an outage" {
+  expect_whole_and_kept(:both, [:outage])
+}
+
+test "whatever fails, a transaction is whole, and a synced one is kept: the rest in run 1" {
+  expect_whole_and_kept(:first, sim.FaultKind.all, except: [:error, :outage])
+}
+
+test "whatever fails, a transaction is whole, and a synced one is kept: the rest in run 2" {
+  expect_whole_and_kept(:second, sim.FaultKind.all, except: [:error, :outage])
+}
+
+// This has the faults in just one run, which may be the store's first or not.
 test "whatever fails in one run, a transaction is whole, and a synced one is kept" {
   create("db", Settings {})
   var saved = 0
