@@ -505,6 +505,27 @@ test "a backup that's restored while a batch waits for input is left as it is" w
   })
 }
 
+test "wherever another command is killed, a waiting batch recovers the store" with scenarios {
+  with_store("--crowded-at 6 --step-size 2", () => {
+    add_sample_graph()
+    batch = start_command("db batch")
+    send(batch, each("counts 2\n", "add-node\n"))
+    before = batch.stdout()
+    outcome = simulate(only: [:process_crash, :error], () => run_command("db add-edge 1 hates 3"))
+    if batch.exit_code() is not none { return }  // The batch was killed in its place.
+
+    is_added = neighbor_lines(3).has("in hates node 1 edge 5")
+    expect is_added or outcome.stdout == ""
+    send(batch, "counts 1\nadd-edge 2 hates 3\n")
+    after = if is_added { "4 out, 2 in, regrouped\n6\n" } else { "3 out, 2 in, mixed\n5\n" }
+    expect batch.stdout() == "{before}node 1: {after}"
+
+    power_loss()
+    expect answer("check").starts_with("ok")
+    expect answer("counts 2") == "node 2: 1 out, 2 in, mixed\n"
+  })
+}
+
 // Copies a backup over the store, as `cp backup/* db` does.
 fn restore(backup: [List<u8>?]) {
   for index, name in file_names {
