@@ -1,16 +1,7 @@
 # Notes
 
 ## Open questions about the spec
-The spec leaves these open. Each has the answer that the program gives today.
-
-- **When is a node crowded?** When it has 50 edge ends, or the number that its store was created with. A regrouped node stays regrouped, however few edges it has later.
-- **What does deleting a node do to its edges?** It deletes them too, all in one change.
-- **Does a loop count once or twice?** Twice. It has two ends like any edge, so it's counted and listed once as outgoing and once as incoming.
-- **May a deleted node's or edge's number be used again?** Yes. A number is a record's position in its file, and the next addition takes the record that was freed last. So don't keep a number after deleting what it named.
-- **Does the store have to survive a disk that garbles the block it was writing when the power failed?** The spec asks only about a kill. A checkpoint rewrites whole pages, so such a disk can spoil older records that share a page with a changed one. They're reported as damaged (rule 6), but can't be restored, so rules 1 and 5 rely on a disk that doesn't do this. Restoring them would mean writing each changed page twice.
-- **Must every command notice a record that's whole, but out of date or from another file?** Today it doesn't, which is a gap in rule 6. A checksum covers a record's contents and number, but not its age or its file. With an older copy of `nodes` of the same length, `neighbors` left out an edge and exited with 0, though `check` reported it. Noticing that would take a new file format.
-- **May a node have tens of thousands of edge types?** Yes, but each change there walks the node's list of groups. Loading 10,000 types at one node took 5 s, and 40,000 took 81 s. A tree of groups would mend that, with a new file format and new proofs.
-- **Should a store that has lost its `receipt` still open?** It does, as stores from before receipts must. If its journal is damaged as well, answered changes are dropped without a word, which is a gap in rule 5.
+None.
 
 ## Rules that must always hold
 1. I can reach an edge from both of its ends or from neither, even after a kill or a power cut.
@@ -23,7 +14,14 @@ The spec leaves these open. Each has the answer that the program gives today.
 8. A batch never runs a line that it didn't get whole.
 9. A batch that's only waiting never locks me out of my store.
 
+Rules 1, 5 and 6 hold within the limits that README.md gives.
+
 ## Other rules
+- A node is crowded when it has 50 edge ends, or the number that its store was created with. A regrouped node stays regrouped, however few edges it has later.
+- Deleting a node deletes its edges too, all in one change.
+- A loop has two ends like any edge, so it's counted and listed once as outgoing and once as incoming.
+- Numbers are used again: the next addition takes the one that was freed last. So don't keep a number after deleting what it named.
+- A change is answered only after its receipt has been synced too. A store without a receipt still opens.
 - Neighbors are listed by edge number, and visits in the order they were made. A loop's record is visited once for each end that's walked. Type names are loaded when the store is opened, and aren't listed as visits.
 - Asking for a type that no edge has ever had isn't an error, and finds nothing.
 - Type names are compared byte for byte, and are kept after their last edge is deleted. One that starts with a dash has to come after `--`, or be written as `--type=-x`.

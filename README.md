@@ -72,6 +72,23 @@ while a batch waits, the batch goes on with the restored store.
 | 4 | The store is damaged. |
 | 5 | All the work was done, but its answer couldn't be printed. |
 
+To make a backup, copy the folder whole. Hold the store's lock for that, and to restore one, so that
+no command is at work meanwhile. Run `check` after restoring a backup.
+
+    flock db cp -r db backup
+    flock db cp backup/* db
+    edges db check
+
+## Limits
+
+- A disk that garbles the block it's writing when the power fails can spoil older records that share
+  a page with a changed one. They're reported as damaged, but can't be restored.
+- A whole record that's stale, or from another file, passes its checksum. A command can then give a
+  wrong answer and exit with 0. That's the reason to run `check` after a restore.
+- If `receipt` is lost and the journal is damaged as well, answered changes are dropped without a word.
+- A node with thousands of types is slow, since finding a type there walks its groups. Loading 10,000
+  types at one node took 5 s, and 40,000 took 81 s.
+
 ## How it works
 
 The files `nodes`, `edges`, `groups` and `types` hold 32-byte records, each with a checksum
@@ -91,8 +108,7 @@ after a crash. At its next turn it keeps its cache if the journal and the files 
 and otherwise opens the store again.
 
 On a 4-core Linux machine, a batch loaded 10 million edges among a million nodes in 25 s and 300 MB.
-Deleting a node is one transaction, which took 4 s and 1.2 GB for a node with 2 million edges. Finding
-a type at a regrouped node walks its groups, so that slows down if one node has thousands of types.
+Deleting a node is one transaction, which took 4 s and 1.2 GB for a node with 2 million edges.
 
 ## What's proved, and what's tested
 
@@ -121,6 +137,7 @@ These are proved without that assumption:
 - A change that's refused for a missing node or edge writes no record.
 - A change is answered only after all its writes have been committed, and the journal synced. A commit
   hands the journal its writes as one entry.
+- A batch runs a line only if it ends with a newline. Splitting the input into lines is only tested.
 - A receipt follows each sync of new entries, and a journal that's whole for less than its receipt
   says isn't opened.
 - Changed pages are written only by a checkpoint, which syncs the journal first, and replaces it only
@@ -135,17 +152,16 @@ Only tested:
   sound. They simulate kills, power cuts and failing disks, cut the journal short throughout a
   regrouping, and kill the real program.
 - That damage is noticed, in a record or in the journal, and so is a file that's missing, the wrong
-  length or replaced while in use. NOTES.md lists the kinds that aren't noticed.
+  length or replaced while in use. The kinds that aren't noticed are under Limits.
 - The format of the journal and its receipt.
 - That a regrouping's steps come to an end, that a node stays regrouped as its edges are deleted, and
   that an empty group is freed.
 - That each type name keeps a number of its own. The proofs are about those numbers.
 - Reading a command and printing its answer, the order of neighbors, and the verdict of `check`.
 - That a batch which stops says truly how far it got.
-- That commands which run at the same time take turns, and that readers can't keep a writer out.
+- That commands and batches which run at the same time take turns, a line at a time, and that neither
+  readers nor a waiting batch can keep a command out.
+- That a batch notices whatever was done to the store while it waited, and recovers it if need be.
 
 Checked at run time: each record's checksum when it's read, each end's node, back link and, in a
 group, type and direction when a chain is walked, and that only a writer makes a change.
-
-The store assumes that a power cut doesn't change bytes that a write left as they were. NOTES.md says
-what happens on a disk that does.

@@ -215,7 +215,7 @@ test "a power cut at any moment leaves a transaction whole" {
 }
 
 // A checkpoint rewrites whole pages, so on such a disk it can spoil a record that it didn't change,
-// which the journal can't restore. NOTES.md puts that to the owner.
+// which the journal can't restore. README.md gives that as a limit.
 test "a power cut that garbles a write spoils only an older record, and that's reported" {
   create("db", Settings {})
   var saved = 0
