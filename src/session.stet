@@ -47,6 +47,9 @@ type Batch {
   stopped: Stopped? = none,
 }
 
+// A checkpoint's failure is kept for the next turn, so it stops only a batch that has more to run.
+type BetweenTurns = paused(PausedGraph) | checkpoint_failed(io.Error)
+
 // Runs a command from each line of standard input. All the lines that are ready share one turn at
 // the store, and one sync. Either end of a pipe may be a command that needs the store, so it's let
 // go before each wait.
@@ -57,16 +60,16 @@ pub fn run_batch(folder: Path, tuning: Tuning = Tuning {}) {
 
   var batch = Batch { input: io.stdin() }
   _ = wait_for_line(edit batch.input)
-  var paused = batch.take_turn(Graph.open(folder, :writable, tuning))
+  var between = batch.take_turn(Graph.open(folder, :writable, tuning))
   batch.print_answers()
   while batch.stopped is none and wait_for_line(edit batch.input) {
-    paused = batch.take_turn(paused.resume() else reopen(folder, tuning))
+    between = batch.take_turn(resume(between) else reopen(folder, tuning))
     batch.print_answers()
   }
 
   // If another writer has been here since, the checkpoint was its job.
   {
-    if paused.resume() is some(graph) { close(graph) }
+    if resume(between) is some(graph) { close(graph) }
   } catch e {
     warn_of_checkpoint(e)
   }
@@ -78,17 +81,21 @@ spec fn has_synced_commits() -> Bool {
   after Store.commit(_) returned _ { Store.sync returned _ }
 }
 
+fn resume(take between: BetweenTurns) -> Graph? {
+  match take between {
+    :paused(graph) => graph.resume()
+    :checkpoint_failed(error) => fail error
+  }
+}
+
 fn reopen(folder: Path, tuning: Tuning) -> Graph {
   Graph.open(folder, :writable, tuning) catch store.NoStore(_) { fail io.error(folder, :changed) }
 }
 
 // Runs the lines that have arrived, and saves their changes.
-fn Batch.take_turn(edit self, take graph: Graph) -> PausedGraph {
+fn Batch.take_turn(edit self, take graph: Graph) -> BetweenTurns {
   claim never uses Stdin
   claim never uses Stdout
-
-  // This waits for the next line, so that a failure stops only a batch that has more to run.
-  if graph.is_checkpoint_due() { graph.checkpoint() }
 
   while @stopped is none and not @input.buffered().is_empty() {
     @line_number += 1
@@ -107,7 +114,13 @@ fn Batch.take_turn(edit self, take graph: Graph) -> PausedGraph {
   }
 
   graph.sync()
-  graph.pause()
+
+  // Other commands have to replay the journal that's left, so it mustn't be a long one.
+  if graph.is_checkpoint_due() {
+    graph.checkpoint() catch error { return :checkpoint_failed(error) }
+  }
+
+  :paused(graph.pause())
 }
 
 fn Batch.print_answers(edit self) {

@@ -118,3 +118,19 @@ test "a batch that has the store to itself keeps its cache, and makes just one c
 
   expect Disk.resize.calls.size == 1 and node_count() == 5
 }
+
+test "a batch doesn't leave a long journal for others to replay while it waits" {
+  store.create("db", Settings {})
+  Stdin.after(1s, "add-node\n".repeat(50))
+  Stdin.after(1m, "add-node\n")
+
+  (_, size) = tasks.all(
+    () => run_batch("db", Tuning { checkpoint_bytes: 1000 }),
+    () => {
+      _ = tasks.sleep(30s)
+      io.read("db/journal").size
+    },
+  )
+
+  expect size < 1000 and node_count() == 51
+}
