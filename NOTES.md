@@ -13,8 +13,12 @@ None.
 7. However commands and batches overlap, they act as if they had taken turns, a line at a time, and no answered change is lost.
 8. A batch never runs a line that it didn't get whole.
 9. A batch that's only waiting never locks me out of my store.
+10. A name leads to exactly the node that has it, and no two nodes share one, even after a kill or when commands overlap.
+11. An edge and the nodes created for it are added together or not at all.
+12. A command does the same to the graph whether I give a node's name or its number.
+13. Damage to the names never passes for a name that no node has.
 
-Rules 1, 5 and 6 hold within the limits that README.md gives.
+Rules 1, 5, 6, 10 and 13 hold within the limits that README.md gives.
 
 ## Other rules
 - A node is crowded when it has 50 edge ends, or the number that its store was created with. A regrouped node stays regrouped, however few edges it has later.
@@ -25,6 +29,10 @@ Rules 1, 5 and 6 hold within the limits that README.md gives.
 - Neighbors are listed by edge number, and visits in the order they were made. A loop's record is visited once for each end that's walked. Type names are loaded when the store is opened, and aren't listed as visits.
 - Asking for a type that no edge has ever had isn't an error, and finds nothing.
 - Type names are compared byte for byte, and are kept after their last edge is deleted. One that starts with a dash has to come after `--`, or be written as `--type=-x`.
+- A node that's given as digits, with or without a `+`, is a number. One that no node could have, such as 0, is a mistake (exit 2), even with `--create`.
+- If both of an edge's nodes are missing, the refusal names the source. If `name-node` is given a missing node and a name that's taken, it names the node.
+- A store from before names gets its two name files when a node is first named. Until then, any that a restore left in its folder are ignored, and that first name empties them.
+- The name files never shrink. They keep the size that the most names at one time needed.
 - A store holds up to 2,147,483,647 records in each file. An addition past that exits with 3.
 - A folder has a store if it has a journal, or a record file or a receipt with anything in it. `init` refuses such a folder. If its journal or a record file is missing, other commands exit with 4.
 - If the journal is damaged or cut anywhere in what had been synced and answered, every command that opens the store exits with 4 and changes nothing. There's no command that repairs it.
