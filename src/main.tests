@@ -93,7 +93,9 @@ test "a crowded node is regrouped, and a question then walks only the chains it 
   })
 }
 
-const file_names: List<Text> = ["journal", "receipt", "nodes", "edges", "groups", "types"]
+const file_names: List<Text> = [
+  "journal", "receipt", "nodes", "edges", "groups", "types", "names", "buckets",
+]
 
 fn store_files() -> List<List<u8>?> { file_names.map(name => read_file_bytes("db/{name}")) }
 
@@ -212,7 +214,7 @@ test "a journal that's older than the record files is reported, and they aren't 
 }
 
 test "a store that has lost its journal or a record file is reported as damaged" with scenarios {
-  name = each("journal", "nodes", "edges", "groups", "types")
+  name = each("journal", "nodes", "edges", "groups", "types", "names", "buckets")
   with_store("", () => {
     add_sample_graph()
     remove_file("db/{name}")
@@ -637,5 +639,34 @@ test "a reader that goes away ends the tool quietly" with scenarios {
     process = start_command("db check")
     process.close_output()
     expect process.wait_for_exit(1m) == 141 and process.stderr() == ""
+  })
+}
+
+// The program wrote these before nodes had names. Each has the sample graph, crowded at 5, and a
+// kill left most of the second in its journal.
+const closed_old_store = embed "../test/old_stores/closed/"
+const killed_old_store = embed "../test/old_stores/killed/"
+
+fn copy_old_store(was_killed: Bool) {
+  if was_killed {
+    for (name, contents) in killed_old_store { write_file("db/{name}", contents) }
+  } else {
+    for (name, contents) in closed_old_store { write_file("db/{name}", contents) }
+  }
+}
+
+fn with_old_store(was_killed: Bool, scene: fn()) {
+  scenarios.run(main, autostart: false, () => {
+    copy_old_store(was_killed)
+    scene()
+  })
+}
+
+test "a store from before names opens, and needs no name files" with scenarios {
+  with_old_store(was_killed: each(false, true), () => {
+    expect answer("check") == "ok: 3 nodes, 4 edges, 2 groups\n"
+    expect answer("add-node") == "4\n"
+    expect answer("check") == "ok: 4 nodes, 4 edges, 2 groups\n"
+    expect read_file_bytes("db/names") is none
   })
 }

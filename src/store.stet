@@ -15,7 +15,12 @@ pub table Table | noun: Str {
   edges         | "edge"
   groups        | "group"
   types         | "type"
+  names         | "name"
+  buckets       | "bucket"
 }
+
+// A store that was made before nodes had names lacks these, until it's given a name.
+const name_tables: List<Table> = [:names, :buckets]
 
 pub type Positive = Int where it >= 1, "has to be 1 or more"
 
@@ -35,10 +40,13 @@ pub data Usage {
   first_free: RecordNumber? = none,
 }
 
+// There's one for each table that the store has.
+pub type Usages = List<Usage> where it.size == 4 or it.size == 6
+
 // All that's stored outside the tables. Each journal entry has the whole of it.
 pub data Header {
   settings: Settings,
-  usage: [Usage; 4] = [Usage {}; 4],
+  usage: Usages = [Usage {}, Usage {}, Usage {}, Usage {}],
   regrouping: List<RecordNumber> = [],  // The nodes whose regrouping has begun and not finished.
 }
 
@@ -86,7 +94,8 @@ pub fn create(folder: Path, settings: Settings) {
 
   for table in Table.all { io.open_to_write(table_path(folder, table)).sync() }
   _ = io.open_to_write(receipt_path(folder))
-  _ = Journal.create(folder, bytes.encode(Entry { header: Header { settings } }))
+  header = Header { settings, usage: Table.all.map(_ => Usage {}) }
+  _ = Journal.create(folder, bytes.encode(Entry { header }))
 }
 
 // True even of a store that has lost some of its files.
@@ -110,7 +119,14 @@ pub fn Store.open(folder: Path, access: Access, tuning: Tuning = Tuning {}) -> S
     entry = bytes.try_decode<Entry>(encoded)
       else fail Damaged { problem: "the journal has an entry that can't be read" }
 
-    if files.is_empty() { files = open_tables(folder, access, entry.header, tuning) }
+    // The first entry says what the files hold. A table that a later one adds began empty.
+    is_first = files.is_empty()
+    for table in Table.all[files.size..entry.header.usage.size] {
+      count = if is_first { entry.header.usage[Int(table)].allocated } else { 0 }
+      file = open_table(folder, table, access)
+      files.push(RecordFile(file, table.name, count, tuning.max_clean_pages))
+    }
+
     for write in entry.writes { files[Int(write.table)].put(write.number, write.words) }
     header = entry.header
   })
@@ -166,13 +182,6 @@ pub fn Store.resume(edit self) -> Bool {
   true
 }
 
-fn open_tables(folder: Path, access: Access, header: Header, tuning: Tuning) -> List<RecordFile> {
-  Table.all.map(table => {
-    file = open_table(folder, table, access)
-    RecordFile(file, table.name, header.usage[Int(table)].allocated, tuning.max_clean_pages)
-  })
-}
-
 fn open_table(folder: Path, table: Table, access: Access) -> io.File {
   path = table_path(folder, table)
   {
@@ -187,7 +196,29 @@ fn open_table(folder: Path, table: Table, access: Access) -> io.File {
 
 pub fn Store.settings(self) -> Settings { @change.header.settings }
 pub fn Store.regrouping(self) -> edit List<RecordNumber> { @change.header.regrouping }
-pub fn Store.usage(self, table: Table) -> Usage { @change.header.usage[Int(table)] }
+
+// A table that the store lacks reads as an empty one.
+pub fn Store.usage(self, table: Table) -> Usage {
+  if Int(table) < @files.size { @change.header.usage[Int(table)] } else { Usage {} }
+}
+
+pub fn Store.has_name_tables(self) -> Bool { @files.size == Table.all.size }
+
+// The tables become part of the store with the current transaction. Their files may be there
+// already, since restoring a backup that lacks them doesn't remove them.
+pub fn Store.add_name_tables(edit self) {
+  require not @has_name_tables()
+
+  @fail_if_replaced()
+  for table in name_tables {
+    file = io.open_to_write(table_path(@folder, table))
+    file.resize(0)
+    file.sync()
+    @files.push(RecordFile(file, table.name, 0, @tuning.max_clean_pages))
+  }
+
+  @change.header.usage = @change.header.usage + name_tables.map(_ => Usage {})
+}
 
 // Returns none if the record is free, or has never been used.
 pub fn Store.get(edit self, table: Table, number: RecordNumber) -> Words? {
@@ -294,7 +325,7 @@ fn Store.fail_if_replaced(self) {
 
 fn Store.replaced_file(self) -> Path? {
   if not @journal.is_in_place() { return journal_path(@folder) }
-  for table in Table.all {
+  for table in Table.all[..@files.size] {
     path = table_path(@folder, table)
     if not @files[Int(table)].is_at(path) { return path }
   }

@@ -109,7 +109,7 @@ test "a folder with no journal is either free for a new store, or a damaged one"
 
   io.remove("db/journal")
   var has_data_left = false
-  for name in ["receipt", "nodes", "edges", "groups", "types"] {
+  for name in ["receipt", "nodes", "edges", "groups", "types", "names", "buckets"] {
     match each("kept", "emptied", "removed") {
       "kept" => has_data_left = true
       "emptied" => io.save("db/{name}", "")
@@ -260,7 +260,7 @@ fn meddle(meddling: Meddling) {
 }
 
 test "a writer whose files have been replaced saves nothing more, and says so" {
-  name: Text = each("journal", "nodes", "edges", "groups", "types")
+  name: Text = each("journal", "nodes", "edges", "groups", "types", "names", "buckets")
   meddling: Meddling = each(:swap_folder, :overwrite_all, :swap_file(name), :remove_file(name))
 
   create("other", Settings {})
@@ -292,7 +292,7 @@ test "a writer whose files have been replaced saves nothing more, and says so" {
 }
 
 test "a writer notices files that were replaced during a pause, or in the turn after it" {
-  name: Text = each("journal", "nodes", "edges", "groups", "types")
+  name: Text = each("journal", "nodes", "edges", "groups", "types", "names", "buckets")
   meddling: Meddling = each(:swap_folder, :overwrite_all, :swap_file(name), :remove_file(name))
 
   create("other", Settings { step_size: 1 })
@@ -358,4 +358,52 @@ test "a writer waits only for the readers that came before it" (readers: Readers
   // One that's waiting looks again every 64 ms.
   longest_turn = readers.map(reader => reader.1).max() else 0
   expect waited <= 1ms * longest_turn + 100ms
+}
+
+// Makes an empty store as the program did before nodes had names.
+fn create_without_names() {
+  create("db", Settings {})
+  _ = Journal.create("db", bytes.encode(Entry { header: Header { settings: Settings {} } }))
+  for table in name_tables { io.remove(table_path("db", table)) }
+}
+
+fn add_name_pair(edit saved: Int) {
+  var store = Store.open("db", :writable)
+  if not store.has_name_tables() { store.add_name_tables() }
+  for table in name_tables { _ = store.insert(table, words_of(7)) }
+  store.commit()
+  store.sync()
+  saved += 1
+  store.checkpoint()
+}
+
+test "wherever the power is cut, added name tables hold nothing that a restore left behind" {
+  create_without_names()
+  if each(false, true) {
+    var left = List<u8>()
+    for number in 1..=3 { left.extend(record_file.encode(number, words_of(8))) }
+    for table in name_tables { io.save(table_path("db", table), left) }
+  }
+
+  expect stored_values(:names).is_empty()
+  var saved = 0
+  Disk.power_loss_after = each(0..32)
+  add_name_pair(edit saved) catch _ {}
+  Disk.restart(each(0..8))
+  add_name_pair(edit saved)
+
+  names = stored_values(:names)
+  expect names == stored_values(:buckets) and names.all(value => value == 7)
+  expect saved <= names.size <= 2
+}
+
+test "a writer whose store has been replaced doesn't empty the new one's name files" {
+  create("other", Settings {})
+  io.save("other/names", "theirs")
+  create_without_names()
+  var store = Store.open("db", :writable)
+  meddle(each(:swap_folder, :overwrite_all))
+
+  expect store.add_name_tables() fails io.Error { reason: :changed, .. }
+  expect io.read("db/names") == "theirs".bytes
 }

@@ -68,7 +68,7 @@ fn take_step(edit tables: Tables, edit model: Model, step: Step) {
       tables.pop_regrouping()
       _ = model.regrouping.pop()
     }
-    :remove(_, :types) | :commit | :reopen(_) => {}
+    :remove(_, :types | :names | :buckets) | :commit | :reopen(_) => {}
   }
 }
 
