@@ -18,8 +18,8 @@ import ./record_file { Damaged }
 import ./records {
   Chain, Direction, Edge, EdgeId, End, Group, GroupId, Layout, Link, Node, NodeId, opposite,
 }
-import ./store { Access, Store, Table, Tuning }
-import ./tables { Picture, Tables, Visit, broken, visits }
+import ./store { Access, Store, Table, Tuning, broken }
+import ./tables { Picture, Tables, Visit, visits }
 import ./type_names { TypeId, TypeName, TypeNames }
 
 // A change or a question that's refused has changed nothing, so the Graph can still be used. After

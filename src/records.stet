@@ -10,6 +10,9 @@ pub type NodeId = distinct Int where 1 <= it <= max_records
 pub type EdgeId = distinct Int where 1 <= it <= max_records
 pub type GroupId = distinct Int where 1 <= it <= max_records
 
+// A word of 0 stands for no name.
+pub type NameHash = u32 where it >= 1
+
 // An edge is outgoing at its source, and incoming at its target.
 pub table Direction | word: Str {
   outgoing          | "out"
@@ -36,6 +39,7 @@ pub data Node {
   mixed: End? = none,        // The first end on the chain that has all types and both directions.
   first_group: GroupId? = none,
   counts: [u32; 2] = [0, 0],
+  name_hash: NameHash? = none,  // This leads to its name, if it has one. See node_names.stet.
 }
 
 pub data Chain { first: End? = none, count: u32 = 0 }
@@ -62,7 +66,7 @@ pub fn Group.chain(self, direction: Direction) -> edit Chain { @chains[Int(direc
 
 pub fn Node.words(self) -> Words {
   kind: u32 = if @is_crowded { 2 } else { 1 }
-  [kind, end_word(@mixed), group_word(@first_group), @counts[0], @counts[1], 0, 0]
+  [kind, end_word(@mixed), group_word(@first_group), @counts[0], @counts[1], @name_hash else 0, 0]
 }
 
 pub fn Node.of_words(words: Words) -> Node? {
@@ -73,6 +77,7 @@ pub fn Node.of_words(words: Words) -> Node? {
     mixed: try end_of(words[1]),
     first_group: try group_of(words[2]),
     counts: [words[3], words[4]],
+    name_hash: NameHash.of(words[5]),
   }
 }
 

@@ -72,6 +72,10 @@ pub data NoStore {}
 pub data AlreadyExists {}
 pub data TableFull { table: Table }
 
+pub fn broken(table: Table, number: Int) -> Damaged {
+  Damaged { problem: "{table.noun} {number} is missing or malformed" }
+}
+
 pub type Store {
   gate: io.File,
   lock: io.Lock?,  // This is none during a pause.

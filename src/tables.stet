@@ -6,9 +6,9 @@
 // store `is_faithful` to that picture: no read or write has failed, each read gave what was last
 // written, and each insert took a number that wasn't in use. That a store does so is tested, in
 // tables.tests.
-import ./record_file { Damaged, RecordNumber, Words }
+import ./record_file { RecordNumber, Words }
 import ./records { Edge, EdgeId, Group, GroupId, Node, NodeId }
-import ./store { Access, Positive, Store, Table, Tuning }
+import ./store { Access, Positive, Store, Table, Tuning, broken }
 import ./type_names { TypeId, TypeName, TypeNames }
 
 pub data Visit { table: Table, number: Int }
@@ -128,10 +128,6 @@ fn Tables.decode<T: Owned>(
 ) -> T? {
   if edit @visited is some(visited) { visited.push(Visit { table, number }) }
   of_words(try @store.get(table, number)) else fail broken(table, number)
-}
-
-pub fn broken(table: Table, number: Int) -> Damaged {
-  Damaged { problem: "{table.noun} {number} is missing or malformed" }
 }
 
 pub fn Tables.insert_node(edit self, node: Node) -> NodeId {

@@ -13,7 +13,7 @@ pub type TypeId = distinct Int where 1 <= it <= max_records
 // A name is one word in a line of input or output.
 pub type TypeName = Text where is_word(it), "has to be one word of printable text"
 
-fn is_word(text: Str) -> Bool {
+pub fn is_word(text: Str) -> Bool {
   not text.is_empty() and text.chars.all(c => not c.is_space() and not c.is_unsafe_to_print())
 }
 
