@@ -61,7 +61,7 @@ pub fn execute(edit graph: Graph, command: Command, edit out: Text) {
     }
     :neighbors(id, filter) => print_neighbors(edit graph, id, filter, edit out)
     :counts(id) => {
-      node = graph.named_node(id)
+      node = graph.given_node(id)
       out.add("node {id}: {node.counts[0]} out, {node.counts[1]} in, {node.layout().name}\n")
     }
     :check => {

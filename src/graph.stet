@@ -119,7 +119,7 @@ pub fn PausedGraph.resume(take self) -> Graph? {
   if @graph.linker.tables.resume() { take @graph } else { none }
 }
 
-pub fn Graph.named_node(edit self, id: NodeId) -> Node {
+pub fn Graph.given_node(edit self, id: NodeId) -> Node {
   claim if @is_faithful() {
     if @has_node(id) { succeeds } else { fails Refusal }
   }
@@ -132,7 +132,7 @@ pub fn Graph.named_node(edit self, id: NodeId) -> Node {
 
   proof if @is_faithful() { degree_is_count(@edges(), id) }
 
-  @linker.named_node(id)
+  @linker.given_node(id)
 }
 
 pub fn Graph.add_node(edit self) -> NodeId {
@@ -171,7 +171,7 @@ pub fn Graph.delete_node(edit self, id: NodeId) -> Int {
       }
   }
 
-  node = @linker.named_node(id)
+  node = @linker.given_node(id)
   neighbors = @linker.find_neighbors(id, Filter {})
   @linker.discard_node(id, node)
   edge_count = @linker.discard_edges(id, neighbors)
@@ -213,8 +213,8 @@ pub fn Graph.add_edge(edit self, source: NodeId, type_name: TypeName, target: No
     }
   }
 
-  _ = @linker.named_node(source)
-  _ = @linker.named_node(target)
+  _ = @linker.given_node(source)
+  _ = @linker.given_node(target)
 
   type_id = @linker.tables.find_or_add_type(type_name)
   id = @linker.link_edge(source, type_id, target)
@@ -392,8 +392,8 @@ fn count_down(edit count: u32, node: NodeId) {
   count -= 1
 }
 
-// Reads a node that the user named, which may well not exist.
-fn Linker.named_node(edit self, id: NodeId) -> Node {
+// Reads a node that the user gave, which may well not exist.
+fn Linker.given_node(edit self, id: NodeId) -> Node {
   claim if @is_faithful() {
     if @tables.nodes.has(id) { succeeds and @tables.nodes.get(id) == result } else { fails Refusal }
   }

@@ -43,7 +43,7 @@ fn expect_agreement(edit graph: Graph, model: Model) {
   expect totals.nodes == model.nodes.size and totals.edges == model.edges.size
 
   for id in model.nodes {
-    node = graph.named_node(id)
+    node = graph.given_node(id)
     expect node.count(:outgoing) == model.edges.count(edge => edge.source == id)
     expect node.count(:incoming) == model.edges.count(edge => edge.target == id)
     expect node.is_crowded == model.crowded.has(id)
@@ -111,7 +111,7 @@ fn take_step(edit graph: Graph, edit model: Model, step: Step) {
         if model.neighbors(node, Filter {}).size
             >= graph.linker.tables.store.settings().crowded_at {
           model.crowded.add(node)
-          expect graph.named_node(node).layout() is :regrouped
+          expect graph.given_node(node).layout() is :regrouped
         }
       }
     }
@@ -201,12 +201,12 @@ test "a regrouping that stops anywhere can be read, and the next writer finishes
     var reader = open_graph(:read_only)
     model = if reader.audit().edges == after.edges.size { after } else { before }
     expect_agreement(edit reader, model)
-    layouts_seen.push_unique((reader.named_node(1).layout(), reader.named_node(2).layout()))
+    layouts_seen.push_unique((reader.given_node(1).layout(), reader.given_node(2).layout()))
     _ = take reader
 
     var writer = open_graph(:writable)
     expect_agreement(edit writer, model)
-    expect model.crowded.all(id => writer.named_node(id).layout() is :regrouped)
+    expect model.crowded.all(id => writer.given_node(id).layout() is :regrouped)
   }
 
   expect layouts_seen == [

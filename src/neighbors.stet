@@ -79,7 +79,7 @@ fn Linker.find_neighbors(edit self, id: NodeId, filter: Filter) -> List<Neighbor
       and (filter.direction is none or filter.direction == direction)
   }
 
-  node = @named_node(id)
+  node = @given_node(id)
   proof if @is_faithful() {
     node_is_coherent(self, id, node)
     homes_of_ends(self)
