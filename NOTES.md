@@ -30,7 +30,7 @@ Rules 1, 5, 6, 10 and 13 hold within the limits that README.md gives.
 - Asking for a type that no edge has ever had isn't an error, and finds nothing.
 - Type names are compared byte for byte, and are kept after their last edge is deleted. One that starts with a dash has to come after `--`, or be written as `--type=-x`.
 - A node that's given as digits, with or without a `+`, is a number. One that no node could have, such as 0, is a mistake (exit 2), even with `--create`.
-- If both of an edge's nodes are missing, the refusal names the source. If `name-node` is given a missing node and a name that's taken, it names the node.
+- If both of an edge's nodes are missing, the refusal is for a name before a number, and otherwise for the source. If `name-node` is given a missing node and a name that's taken, it's for the node.
 - A store from before names gets its two name files when a node is first named. Until then, any that a restore left in its folder are ignored, and that first name empties them.
 - The name files never shrink. They keep the size that the most names at one time needed.
 - A store holds up to 2,147,483,647 records in each file. An addition past that exits with 3.

@@ -11,6 +11,7 @@ fn Linker.audit(edit self) -> Totals {
   proved require if @is_faithful() { @is_coherent() }
 
   for table in Table.all { @tables.audit_free_list(table) }
+  @tables.audit_names()
 
   var reached = BitSet(), groups = 0
   for number in 1..=@tables.store.usage(:nodes).allocated {

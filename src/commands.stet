@@ -1,19 +1,22 @@
 // The commands, and what each one prints.
 import cli
-import ./graph { Filter, Graph }
-import ./records { EdgeId, NodeId }
+import ./graph { Filter, Graph, NodeRef }
+import ./node_names { NodeName }
+import ./records { EdgeId }
 import ./store { Access, Settings }
 import ./type_names { TypeName }
 
 pub type Command =
   | init(Settings)  // create an empty store
-  | add_node  // add a node, and print its number
-  | delete_node(node: NodeId)  // delete a node and its edges
-  | add_edge(source: NodeId, type: TypeName, target: NodeId)  // add an edge, and print its number
+  | add_node(name: NodeName?)  // add a node, and print its number
+  | name_node(node: NodeRef, name: NodeName)  // name or rename a node
+  | delete_node(node: NodeRef)  // delete a node and its edges
+  | add_edge(source: NodeRef, type: TypeName, target: NodeRef)  // add an edge, and print its number
   | delete_edge(edge: EdgeId)  // delete an edge
-  | neighbors(node: NodeId, Filter)  // list a node's neighbors, and the records visited
-  | counts(node: NodeId)  // print the edge counts that a node stores
-  | check  // check every record, link and count
+  | nodes  // list every node, with its name
+  | neighbors(node: NodeRef, Filter)  // list a node's neighbors, and the records visited
+  | counts(node: NodeRef)  // print the edge counts that a node stores
+  | check  // check every record, link, count and name
   | batch  // run a command from each line of standard input
 
 pub Command is cli.Cli
@@ -26,12 +29,10 @@ pub fn parse(words: [Str]) -> Command {
 // The general parser takes longer than adding an edge does, so the lines of a bulk load skip it.
 fn parse_plain_change(words: [Str]) -> Command? {
   match words {
-    ["add-node"] => :add_node
-    ["add-edge", source, type_name, target] if not type_name.starts_with("-") => :add_edge(
-      try NodeId.of(try source.parse_digits(10)),
-      try TypeName.of(type_name),
-      try NodeId.of(try target.parse_digits(10)),
-    )
+    ["add-node"] => :add_node(none)
+    ["add-node", name] => :add_node(try NodeName.of(name))
+    ["add-edge", source, type_name, target] if not type_name.starts_with("-") =>
+      :add_edge(try NodeRef.parse(source), try TypeName.of(type_name), try NodeRef.parse(target))
     ["delete-edge", edge] => :delete_edge(try EdgeId.of(try edge.parse_digits(10)))
     else => none
   }
@@ -39,9 +40,9 @@ fn parse_plain_change(words: [Str]) -> Command? {
 
 pub fn Command.access(self) -> Access {
   match self {
-    :init(_) | :batch | :add_node | :delete_node(_) | :add_edge(_, _, _) | :delete_edge(_) =>
-      :writable
-    :neighbors(_, _) | :counts(_) | :check => :read_only
+    :init(_) | :batch | :add_node(_) | :name_node(_, _) | :delete_node(_) => :writable
+    :add_edge(_, _, _) | :delete_edge(_) => :writable
+    :nodes | :neighbors(_, _) | :counts(_) | :check => :read_only
   }
 }
 
@@ -49,20 +50,36 @@ pub fn Command.access(self) -> Access {
 pub fn execute(edit graph: Graph, command: Command, edit out: Text) {
   match command {
     :init(_) | :batch => panic("the callers handle the commands that open a store")
-    :add_node => out.add("{graph.add_node()}\n")
-    :delete_node(id) => {
-      edge_count = graph.delete_node(id)
-      out.add("deleted node {id} and {edge_count.with_noun("edge", "edges")}\n")
+    :add_node(name) => out.add("{graph.add_node(name)}\n")
+    :name_node(given, name) => {
+      id = graph.resolve(given)
+      graph.name_node(id, name)
+      out.add("node {id} is {name}\n")
     }
-    :add_edge(source, type_name, target) => out.add("{graph.add_edge(source, type_name, target)}\n")
+    :delete_node(given) => {
+      id = graph.resolve(given)
+      _ = graph.given_node(id)
+      label = graph.label(id)
+      edge_count = graph.delete_node(id)
+      out.add("deleted node {label} and {edge_count.with_noun("edge", "edges")}\n")
+    }
+    :add_edge(source, type_name, target) => {
+      (source_id, target_id) = (graph.resolve(source), graph.resolve(target))
+      out.add("{graph.add_edge(source_id, type_name, target_id)}\n")
+    }
     :delete_edge(id) => {
       graph.delete_edge(id)
       out.add("deleted edge {id}\n")
     }
-    :neighbors(id, filter) => print_neighbors(edit graph, id, filter, edit out)
-    :counts(id) => {
+    :nodes => for (id, name) in graph.nodes() {
+      out.add(if name is some(text) { "{id} {text}\n" } else { "{id}\n" })
+    }
+    :neighbors(given, filter) => print_neighbors(edit graph, given, filter, edit out)
+    :counts(given) => {
+      id = graph.resolve(given)
       node = graph.given_node(id)
-      out.add("node {id}: {node.counts[0]} out, {node.counts[1]} in, {node.layout().name}\n")
+      label = graph.label(id)
+      out.add("node {label}: {node.counts[0]} out, {node.counts[1]} in, {node.layout().name}\n")
     }
     :check => {
       totals = graph.audit()
@@ -73,13 +90,19 @@ pub fn execute(edit graph: Graph, command: Command, edit out: Text) {
   }
 }
 
-fn print_neighbors(edit graph: Graph, id: NodeId, filter: Filter, edit out: Text) {
+fn print_neighbors(edit graph: Graph, given: NodeRef, filter: Filter, edit out: Text) {
+  id = graph.resolve(given)
   found = graph.neighbors(id, filter)
   for neighbor in found.neighbors {
+    // A store with no names is spared reading each far node.
+    label: NodeRef = if graph.has_names() {
+      graph.label(neighbor.node)
+    } else {
+      :number(neighbor.node)
+    }
+
     type_name = graph.type_name(neighbor.type_id)
-    out.add(
-      "{neighbor.end.direction.word} {type_name} node {neighbor.node} edge {neighbor.end.edge}\n"
-    )
+    out.add("{neighbor.end.direction.word} {type_name} node {label} edge {neighbor.end.edge}\n")
   }
 
   out.add("visited {found.visited.size.with_noun("record", "records")}:")

@@ -2,7 +2,7 @@ test "the quick parser agrees with the general one" {
   operands = ["1", "007", "0", "+1", "-1", "2147483647", "2147483648", "is", "-h", "--", "help"]
   var lines: List<List<Str>> = [["add-node"]]
   for a in operands {
-    lines.push(["delete-edge", a])
+    lines.append([["add-node", a], ["delete-edge", a]])
     for b in operands {
       lines.append([["add-edge", a, b, "2"], ["add-edge", "2", b, a]])
     }
@@ -15,4 +15,4 @@ test "the quick parser agrees with the general one" {
   }
 }
 
-expect parse_plain_change(["add-edge", "1", "is", "2"]) == :add_edge(1, "is", 2)
+expect parse_plain_change(["add-edge", "1", "is", "2"]) == :add_edge(:number(1), "is", :number(2))

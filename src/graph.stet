@@ -2,6 +2,7 @@
 part audit
 part chains
 part groups
+part naming
 part neighbors
 part node_deletion
 part regroup
@@ -14,6 +15,7 @@ part proofs/deletion_lemmas
 
 import bitset { BitSet }
 import cli
+import ./node_names { NodeName }
 import ./record_file { Damaged }
 import ./records {
   Chain, Direction, Edge, EdgeId, End, Group, GroupId, Layout, Link, Node, NodeId, opposite,
@@ -24,13 +26,19 @@ import ./type_names { TypeId, TypeName, TypeNames }
 
 // A change or a question that's refused has changed nothing, so the Graph can still be used. After
 // any other failure it has to be dropped.
-pub type Refusal = no_node(NodeId) | no_edge(EdgeId)
+pub type Refusal =
+  | no_node(NodeId)
+  | no_edge(EdgeId)
+  | no_name(NodeName)
+  | name_taken(NodeName, owner: NodeId)
 
 pub Refusal is Shown {
   fn text(self) -> Text {
     match self {
       :no_node(id) => "there's no node {id}"
       :no_edge(id) => "there's no edge {id}"
+      :no_name(name) => "there's no node named {name}"
+      :name_taken(name, owner) => "node {owner} already has the name {name}"
     }
   }
 }
@@ -135,7 +143,7 @@ pub fn Graph.given_node(edit self, id: NodeId) -> Node {
   @linker.given_node(id)
 }
 
-pub fn Graph.add_node(edit self) -> NodeId {
+pub fn Graph.add_node(edit self, name: NodeName? = none) -> NodeId {
   require @access is :writable
   claim if succeeds { Store.commit returned _ and has_committed_writes() }
   claim identical(@edges(), old @edges())
@@ -145,9 +153,11 @@ pub fn Graph.add_node(edit self) -> NodeId {
       and every id: NodeId { @has_node(id) == (id == result or (old self).has_node(id)) }
   }
 
-  spec before = @linker
-  id = @linker.tables.insert_node(Node {})
-  proof if @linker.is_faithful() { new_node_is_sound(before, @linker, id) }
+  if name is some(wanted) and @linker.tables.find_owner(wanted) is some(owner) {
+    fail Refusal.name_taken(wanted, owner)
+  }
+
+  id = @linker.add_node(name)
   @linker.commit()
   id
 }
@@ -171,8 +181,9 @@ pub fn Graph.delete_node(edit self, id: NodeId) -> Int {
       }
   }
 
-  node = @linker.given_node(id)
   neighbors = @linker.find_neighbors(id, Filter {})
+  @linker.free_name(id)
+  node = @linker.node(id)
   @linker.discard_node(id, node)
   edge_count = @linker.discard_edges(id, neighbors)
   @linker.commit()
@@ -246,6 +257,13 @@ pub fn Graph.delete_edge(edit self, id: EdgeId) {
   @linker.detach(End { edge: id, direction: :incoming }, edge)
   @linker.remove_edge(id)
   @linker.commit()
+}
+
+fn Linker.add_node(edit self, name: NodeName?) -> NodeId {
+  id = @tables.insert_node(Node {})
+  proof if @is_faithful() { new_node_is_sound(old self, self, id) }
+  if name is some(given) { @give_name(id, given) }
+  id
 }
 
 // Stores a new edge, and attaches both of its ends.

@@ -234,7 +234,9 @@ test "only init makes a store, and only once" with scenarios {
 
 test "a mistaken command line exits with 2" with scenarios {
   with_store("", () => {
-    for command in ["", "grow", "counts 0", "counts 2147483648", "counts x", "init --step-size 0"] {
+    for command in [
+      "", "grow", "counts 0", "counts 2147483648", "counts +x", "init --step-size 0",
+    ] {
       expect run_command("db {command}").exit_code == 2
     }
   })
@@ -668,5 +670,66 @@ test "a store from before names opens, and needs no name files" with scenarios {
     expect answer("add-node") == "4\n"
     expect answer("check") == "ok: 4 nodes, 4 edges, 2 groups\n"
     expect read_file_bytes("db/names") is none
+  })
+}
+
+test "a node is found and shown by its name, until it's renamed or deleted" with scenarios {
+  with_store("", () => {
+    expect answer("nodes") == ""
+    expect run_command("db counts x") == refused("there's no node named x")
+    expect answer("add-node ann") == "1\n" and answer("add-node") == "2\n"
+    expect answer("add-edge ann knows 2") == "1\n"
+    expect answer("name-node 2 bob") == "node 2 is bob\n"
+    expect answer("name-node bob rob") == "node 2 is rob\n"
+    expect run_command("db neighbors bob") == refused("there's no node named bob")
+    expect answer("neighbors 1") == "out knows node rob edge 1\nvisited 2 records: node 1, edge 1\n"
+    expect answer("counts 2") == "node rob: 0 out, 1 in, mixed\n"
+
+    expect answer("delete-node ann") == "deleted node ann and 1 edge\n"
+    expect answer("add-node") == "1\n" and answer("nodes") == "1\n2 rob\n"
+    expect run_command("db counts ann") == refused("there's no node named ann")
+  })
+}
+
+test "a name that's taken or unknown is refused, and nothing changes" with scenarios {
+  with_store("", () => {
+    long = "é".repeat(127) + "x"
+    for name in ["ann", "bob"] { _ = answer("add-node {name}") }
+    before = store_files()
+    expect run_command("db add-node ann") == refused("node 1 already has the name ann")
+    expect run_command("db name-node bob ann") == refused("node 1 already has the name ann")
+    expect run_command("db name-node 3 ann") == refused("there's no node 3")
+    expect run_command("db add-edge ann new Bob") == refused("there's no node named Bob")
+    expect run_command("db add-edge 3 new Bob") == refused("there's no node named Bob")
+    expect run_command("db delete-node {long}") == refused("there's no node named {long}")
+    expect store_files() == before
+  })
+}
+
+test "a word that can't be a name is a mistake" with scenarios {
+  with_store("", () => {
+    _ = answer("add-node")
+    words: List<Text> = [
+      "a\u{7}",
+      "a\u{a0}b",
+      "-a",
+      "+a",
+      "-1",
+      "0",
+      "9".repeat(30),
+      "x".repeat(256),
+    ]
+    for word in words {
+      for command in ["add-node", "name-node 1", "counts", "add-edge 1 is"] {
+        expect run_command("db {command} -- {word}").exit_code == 2
+        expect run_command("db batch", "{command} {word}\n").exit_code == 2
+      }
+    }
+
+    for command in ["add-node 1", "add-node +1", "name-node 1 007"] {
+      expect run_command("db {command}").exit_code == 2
+    }
+
+    expect answer("counts +1") == answer("counts 001") and answer("nodes") == "1\n"
   })
 }

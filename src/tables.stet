@@ -1,11 +1,12 @@
 // The store's records as nodes, edges and groups. Every read and write of the graph comes through
-// here, so the list of visits can't leave one out.
+// here, so the list of visits can't leave one out. It omits only what's read for a name.
 //
 // This is also where the graph's proofs stop. A proof can't know what a disk holds, so Tables keeps
 // a picture of what it should hold, which only proofs see. They cover a run for as long as the
 // store `is_faithful` to that picture: no read or write has failed, each read gave what was last
 // written, and each insert took a number that wasn't in use. That a store does so is tested, in
 // tables.tests.
+import ./node_names { NodeName }
 import ./record_file { RecordNumber, Words }
 import ./records { Edge, EdgeId, Group, GroupId, Node, NodeId }
 import ./store { Access, Positive, Store, Table, Tuning, broken }
@@ -71,6 +72,7 @@ pub fn Tables.checkpoint(edit self) { @store.checkpoint() }
 pub fn Tables.pause(edit self) { @store.pause() }
 pub fn Tables.resume(edit self) -> Bool { @store.resume() }
 pub fn Tables.audit_free_list(edit self, table: Table) { @store.audit_free_list(table) }
+pub fn Tables.audit_names(edit self) { node_names.audit(edit @store) }
 
 pub fn Tables.start_visits(edit self) { @visited = List<Visit>() }
 pub fn Tables.take_visits(edit self) -> List<Visit> { @visited.take() else panic("none started") }
@@ -238,6 +240,27 @@ pub fn Tables.find_or_add_type(edit self, name: TypeName) -> TypeId {
   id = @types.find_or_add(edit @store, name)
   @is_faithful = was_faithful
   id
+}
+
+// Returns the node that has this name.
+pub fn Tables.find_owner(edit self, name: NodeName) -> NodeId? {
+  node_names.find(edit @store, name)
+}
+
+// These take the node as it's stored.
+pub fn Tables.name_of(edit self, id: NodeId, node: Node) -> NodeName? {
+  node_names.name_of(edit @store, id, try node.name_hash)
+}
+
+pub fn Tables.insert_name(edit self, id: NodeId, node: Node, name: NodeName) {
+  name_hash = node_names.add(edit @store, id, name)
+  @put_node(id, Node { ..node, name_hash })
+}
+
+pub fn Tables.remove_name(edit self, id: NodeId, node: Node) {
+  hash = node.name_hash else return
+  node_names.remove(edit @store, id, hash)
+  @put_node(id, Node { ..node, name_hash: none })
 }
 
 // The nodes whose regrouping has begun and not finished are kept as a stack.
