@@ -7,19 +7,26 @@ import ./store { Access, Settings }
 import ./type_names { TypeName }
 
 pub type Command =
-  | init(Settings)  // create an empty store
-  | add_node(name: NodeName?)  // add a node, and print its number
+  | init(Settings)                            // create an empty store
+  | add_node(name: NodeName?)                 // add a node, and print its number
   | name_node(node: NodeRef, name: NodeName)  // name or rename a node
-  | delete_node(node: NodeRef)  // delete a node and its edges
-  | add_edge(source: NodeRef, type: TypeName, target: NodeRef)  // add an edge, and print its number
-  | delete_edge(edge: EdgeId)  // delete an edge
-  | nodes  // list every node, with its name
+  | delete_node(node: NodeRef)                // delete a node and its edges
+  // add an edge, and print its number
+  | add_edge(source: NodeRef, type: TypeName, target: NodeRef, EdgeOptions)
+  | delete_edge(edge: EdgeId)         // delete an edge
+  | nodes                             // list every node, with its name
   | neighbors(node: NodeRef, Filter)  // list a node's neighbors, and the records visited
-  | counts(node: NodeRef)  // print the edge counts that a node stores
-  | check  // check every record, link, count and name
-  | batch  // run a command from each line of standard input
+  | counts(node: NodeRef)             // print the edge counts that a node stores
+  | check                             // check every record, link, count and name
+  | batch                             // run a command from each line of standard input
 
 pub Command is cli.Cli
+
+pub data EdgeOptions {
+  create: Bool = false,  // first add a node for each name that no node has
+}
+
+pub EdgeOptions is cli.Cli
 
 // Reads a line of a batch just as the command line would be read.
 pub fn parse(words: [Str]) -> Command {
@@ -31,8 +38,13 @@ fn parse_plain_change(words: [Str]) -> Command? {
   match words {
     ["add-node"] => :add_node(none)
     ["add-node", name] => :add_node(try NodeName.of(name))
-    ["add-edge", source, type_name, target] if not type_name.starts_with("-") =>
-      :add_edge(try NodeRef.parse(source), try TypeName.of(type_name), try NodeRef.parse(target))
+    ["add-edge", source, type_name, target] | ["add-edge", source, type_name, target, "--create"]
+      if not type_name.starts_with("-") => :add_edge(
+        try NodeRef.parse(source),
+        try TypeName.of(type_name),
+        try NodeRef.parse(target),
+        EdgeOptions { create: words.size == 5 },
+      )
     ["delete-edge", edge] => :delete_edge(try EdgeId.of(try edge.parse_digits(10)))
     else => none
   }
@@ -41,7 +53,7 @@ fn parse_plain_change(words: [Str]) -> Command? {
 pub fn Command.access(self) -> Access {
   match self {
     :init(_) | :batch | :add_node(_) | :name_node(_, _) | :delete_node(_) => :writable
-    :add_edge(_, _, _) | :delete_edge(_) => :writable
+    :add_edge(_, _, _, _) | :delete_edge(_) => :writable
     :nodes | :neighbors(_, _) | :counts(_) | :check => :read_only
   }
 }
@@ -63,7 +75,9 @@ pub fn execute(edit graph: Graph, command: Command, edit out: Text) {
       edge_count = graph.delete_node(id)
       out.add("deleted node {label} and {edge_count.with_noun("edge", "edges")}\n")
     }
-    :add_edge(source, type_name, target) => {
+    :add_edge(source, type_name, target, options) => if options.create {
+      out.add("{graph.add_edge_creating(source, type_name, target)}\n")
+    } else {
       (source_id, target_id) = (graph.resolve(source), graph.resolve(target))
       out.add("{graph.add_edge(source_id, type_name, target_id)}\n")
     }

@@ -68,6 +68,31 @@ pub fn Graph.name_node(edit self, id: NodeId, name: NodeName) {
   @linker.commit()
 }
 
+// Adds an edge, and in the same commit a node for each name that no node has.
+pub fn Graph.add_edge_creating(
+  edit self,
+  source: NodeRef,
+  type_name: TypeName,
+  target: NodeRef,
+) -> EdgeId {
+  require @access is :writable
+
+  // A write can't be undone, so any refusal has to come first.
+  if source is :number(id) { _ = @linker.given_node(id) }
+  if target is :number(id) { _ = @linker.given_node(id) }
+
+  source_id = @linker.find_or_add_node(source)
+  target_id = @linker.find_or_add_node(target)
+  @add_edge(source_id, type_name, target_id)
+}
+
+fn Linker.find_or_add_node(edit self, node: NodeRef) -> NodeId {
+  match node {
+    :number(id) => id
+    :name(name) => @tables.find_owner(name) else @add_node(name)
+  }
+}
+
 fn Linker.give_name(edit self, id: NodeId, name: NodeName) {
   node = @node(id)
   @tables.insert_name(id, node, name)
