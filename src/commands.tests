@@ -141,8 +141,10 @@ fn new_graph(folder: Path, tuning: Tuning) -> Graph {
 
 test "names agree with a plain map, and a command does the same by name as by number" (
   steps: List<Step>,
+  max_cached_names: Few,
 ) {
-  var named = new_graph("named", Tuning {}), plain = new_graph("plain", Tuning {}), model = Model {}
+  var named = new_graph("named", Tuning { max_cached_names })
+  var plain = new_graph("plain", Tuning {}), model = Model {}
   for step in [Step.add_node(1), :add_node(none)] + steps {
     take_step(edit named, edit plain, edit model, step)
     named.checkpoint()  // This panics if a refused command has left a write behind.

@@ -92,15 +92,17 @@ pub fn add(edit store: Store, id: NodeId, name: NodeName) -> NameHash {
   hash
 }
 
-// Frees the name of a node that stores this hash.
-pub fn remove(edit store: Store, id: NodeId, hash: NameHash) {
+// Frees the name of a node that stores this hash, and returns it.
+pub fn remove(edit store: Store, id: NodeId, hash: NameHash) -> NodeName {
+  name = name_of(edit store, id, hash)
   bucket = bucket_of(store, hash)
   chain = read_chain(edit store, bucket)
-  pieces = chain.filter(it => it.piece.node == id)
-  if hash_of(joined(pieces)) != hash { fail wrong_name(id) }
+  for placed in chain {
+    if placed.piece.node == id { store.remove(:names, placed.number) }
+  }
 
-  for placed in pieces { store.remove(:names, placed.number) }
   relink(edit store, bucket, chain.filter(it => it.piece.node != id))
+  name
 }
 
 // Each named node has to be the one that its name leads to, and there may be no other names.

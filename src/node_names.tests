@@ -33,7 +33,7 @@ fn owner_in(model: Model, name: Str) -> NodeId? {
 // Takes away the node's name, and gives it this one unless that's taken.
 fn rename(edit db: Store, edit model: Model, id: NodeId, name: NodeName) {
   if model.swap_remove(id) is some(freed) {
-    remove(edit db, id, hash_of(freed))
+    expect remove(edit db, id, hash_of(freed)) == freed
     db.put(:nodes, Int(id), Node {}.words())
     expect find(edit db, freed) is none
   }

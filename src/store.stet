@@ -62,6 +62,7 @@ pub type Access = read_only | writable
 // Tests make these small.
 pub data Tuning {
   max_clean_pages: Size = 1 << 16,  // for each table
+  max_cached_names: Size = 1 << 18,
 
   // A checkpoint is due once either of these is reached.
   checkpoint_bytes: Size = 64 << 20,
@@ -80,7 +81,7 @@ pub type Store {
   gate: io.File,
   lock: io.Lock?,  // This is none during a pause.
   folder: Path,
-  tuning: Tuning,
+  pub readonly tuning: Tuning,
   journal: Journal,
   files: List<RecordFile>,
   change: Entry,  // The header as it is now, and the writes that haven't been committed.

@@ -27,6 +27,7 @@ pub type Tables {
   pub readonly types: TypeNames,
   pub readonly crowded_at: Positive,  // The store's setting, where a proof can see that it's fixed.
   pub readonly visited: List<Visit>? = none,  // The records read since `start_visits`.
+  found_owners: Map<Text, NodeId> = Map(),  // A bulk load asks for the same names over and over.
 
   // The picture is kept in parts, so that a proof can see which ones a function leaves alone.
   pub readonly nodes: ProofOnly<SpecMap<NodeId, Node>>,
@@ -244,7 +245,12 @@ pub fn Tables.find_or_add_type(edit self, name: TypeName) -> TypeId {
 
 // Returns the node that has this name.
 pub fn Tables.find_owner(edit self, name: NodeName) -> NodeId? {
-  node_names.find(edit @store, name)
+  if @found_owners.get(name) is some(id) { return id }
+
+  id = try node_names.find(edit @store, name)
+  if @found_owners.size >= @store.tuning.max_cached_names { @found_owners.clear() }
+  @found_owners[name] = id
+  id
 }
 
 // These take the node as it's stored.
@@ -259,7 +265,8 @@ pub fn Tables.insert_name(edit self, id: NodeId, node: Node, name: NodeName) {
 
 pub fn Tables.remove_name(edit self, id: NodeId, node: Node) {
   hash = node.name_hash else return
-  node_names.remove(edit @store, id, hash)
+  name = node_names.remove(edit @store, id, hash)
+  _ = @found_owners.swap_remove(name)
   @put_node(id, Node { ..node, name_hash: none })
 }
 
