@@ -849,3 +849,82 @@ test "a graph is loaded, asked about and changed by name" with scenarios {
     )
   })
 }
+
+test "the nodes of an old store can be named, and restoring it takes the names away"
+    with scenarios {
+  was_killed = each(false, true)
+  with_old_store(was_killed, () => {
+    batch = start_command("db batch")
+    send(batch, "check\n")
+    expect answer("name-node 1 ann") == "node 1 is ann\n"
+    if each(false, true) {
+      send(batch, "add-edge ann knows {"b".repeat(200)} --create\n")
+    }
+
+    expect answer("counts ann").starts_with("node ann: ")
+
+    copy_old_store(was_killed)
+    expect answer("nodes") == "1\n2\n3\n" and answer("check") == "ok: 3 nodes, 4 edges, 2 groups\n"
+    expect run_command("db counts ann") == refused("there's no node named ann")
+
+    send(batch, "name-node 2 ann\n")
+    expect batch.stdout().ends_with("node 2 is ann\n")
+    power_loss()
+    expect answer("add-node") == "4\n" and answer("nodes") == "1\n2 ann\n3\n4\n"
+    expect answer("check") == "ok: 4 nodes, 4 edges, 2 groups\n"
+  })
+}
+
+test "a backup brings back just the names that it had, even for a waiting batch" with scenarios {
+  with_store("", () => {
+    batch = start_command("db batch")
+    if each(false, true) { send(batch, "add-node ann\n") } else { _ = answer("add-node ann") }
+    backup = store_files()
+    _ = answer("name-node ann bob")
+    send(batch, "add-node ann\ncounts ann\ncounts bob\n")
+
+    restore(backup)
+    before = batch.stdout()
+    send(batch, "nodes\nname-node ann bob\ncheck\n")
+    expect batch.stdout() == "{before}1 ann\nnode 1 is bob\nok: 1 node, 0 edges, 0 groups\n"
+  })
+}
+
+test "a journal from before the first name doesn't pass for a restored backup" with scenarios {
+  scenarios.run(main, autostart: false, () => {
+    if each(false, true) {
+      copy_old_store(was_killed: false)
+    } else {
+      for command in ["init", "add-node"] { _ = answer(command) }
+    }
+
+    older = read_file_bytes("db/journal") else panic("the store has one")
+    _ = answer("name-node 1 ann")
+    write_file("db/journal", older)
+
+    before = store_files()
+    for command in ["check", "nodes", "counts ann", "counts 1", "add-node ann"] {
+      expect run_command("db {command}").exit_code == 4
+    }
+
+    expect store_files() == before
+  })
+}
+
+const name_state_commands: List<Text> = ["db check", "db nodes", "db neighbors ann"]
+
+test "whatever fails, an old store gets its first name completely or not at all" with scenarios {
+  set_time_limit(120s)
+  with_old_store(was_killed: false, () => {
+    if each(false, true) {
+      _ = answer("add-edge ann knows bob --create")
+      copy_old_store(was_killed: false)
+    }
+
+    check_all_or_nothing(
+      "db name-node 2 ann",
+      reads: name_state_commands,
+      ignored_files: salted_files,
+    )
+  })
+}

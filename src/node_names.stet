@@ -43,6 +43,7 @@ type Column = Int where 1 <= it <= buckets_per_row
 
 // Returns the node that has this name.
 pub fn find(edit store: Store, name: NodeName) -> NodeId? {
+  if store.has_leftover_names() { fail_if_any_node_is_named(edit store) }
   if store.usage(:buckets).allocated == 0 { return none }
 
   hash = hash_of(name)
@@ -53,8 +54,7 @@ pub fn find(edit store: Store, name: NodeName) -> NodeId? {
     id = pieces[0].piece.node
     text = joined(pieces)
     if text == name.bytes {
-      node = store.get(:nodes, Int(id)) else fail wrong_name(id)
-      if Node.of_words(node)?.name_hash != hash { fail wrong_name(id) }
+      if stored_hash(edit store, id) != hash { fail wrong_name(id) }
       return id
     }
 
@@ -63,6 +63,20 @@ pub fn find(edit store: Store, name: NodeName) -> NodeId? {
   }
 
   none
+}
+
+// Only the nodes can tell a restored backup from a journal that's older than the store's names.
+fn fail_if_any_node_is_named(edit store: Store) {
+  for number in 1..=store.usage(:nodes).allocated {
+    id = NodeId(number)
+    if stored_hash(edit store, id) is not none { fail wrong_name(id) }
+  }
+}
+
+// Returns none if the node has no name, or isn't in use.
+fn stored_hash(edit store: Store, id: NodeId) -> NameHash? {
+  node = Node.of_words(try store.get(:nodes, Int(id))) else fail broken(:nodes, Int(id))
+  node.name_hash
 }
 
 // Returns the name of a node that stores this hash.
@@ -76,6 +90,8 @@ pub fn name_of(edit store: Store, id: NodeId, hash: NameHash) -> NodeName {
 
 // Gives a free name to a node that has none. Returns the hash, which the node has to store.
 pub fn add(edit store: Store, id: NodeId, name: NodeName) -> NameHash {
+  if not store.has_name_tables() { store.add_name_tables() }
+
   // With a bucket for each piece, a search reads about one piece of another name.
   piece_count = store.usage(:names).live + name.size.ceil_div(piece_bytes)
   while store.usage(:buckets).allocated * buckets_per_row < piece_count { add_row(edit store) }
@@ -114,8 +130,7 @@ pub fn audit(edit store: Store) {
   var piece_count = 0
   for number in 1..=store.usage(:nodes).allocated {
     id = NodeId(number)
-    node = store.get(:nodes, number) else continue
-    hash = Node.of_words(node)?.name_hash else continue
+    hash = stored_hash(edit store, id) else continue
     name = name_of(edit store, id, hash)
     if find(edit store, name) != id { fail wrong_name(id) }
     piece_count += name.size.ceil_div(piece_bytes)

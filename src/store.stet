@@ -209,8 +209,12 @@ pub fn Store.usage(self, table: Table) -> Usage {
 
 pub fn Store.has_name_tables(self) -> Bool { @files.size == Table.all.size }
 
-// The tables become part of the store with the current transaction. Their files may be there
-// already, since restoring a backup that lacks them doesn't remove them.
+// Restoring a backup that lacks the name tables doesn't remove their files.
+pub fn Store.has_leftover_names(self) -> Bool {
+  not @has_name_tables() and name_tables.any(table => has_data(table_path(@folder, table)))
+}
+
+// Empties any leftover files. The tables become part of the store with the current transaction.
 pub fn Store.add_name_tables(edit self) {
   require not @has_name_tables()
 
