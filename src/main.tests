@@ -407,6 +407,9 @@ type Line =
   | delete_edge(Small)
   | neighbors(Small)
   | counts(Small)
+  | name_node(Small, Small)
+  | create_edge(Small, Small)
+  | delete_named(Small)
 
 fn Line.words(self) -> Text {
   match self {
@@ -416,6 +419,9 @@ fn Line.words(self) -> Text {
     :delete_edge(edge) => "delete-edge {edge}"
     :neighbors(node) => "neighbors {node}"
     :counts(node) => "counts {node}"
+    :name_node(node, name) => "name-node {node} name{name}"
+    :create_edge(source, target) => "add-edge name{source} type1 name{target} --create"
+    :delete_named(name) => "delete-node name{name}"
   }
 }
 
@@ -485,7 +491,7 @@ test "commands and waiting batches take turns a line at a time, and none waits o
     }
 
     power_loss()
-    for question in ["check", "neighbors 1", "neighbors 2", "neighbors 3", "neighbors 4"] {
+    for question in ["check", "nodes", "neighbors 1", "neighbors 2", "neighbors 3", "neighbors 4"] {
       expect run_command("db {question}") == run_command("model {question}")
     }
   })
@@ -926,5 +932,68 @@ test "whatever fails, an old store gets its first name completely or not at all"
       reads: name_state_commands,
       ignored_files: salted_files,
     )
+  })
+}
+
+// With ann's, this name's five records fill the first row of buckets, so one more splits it.
+const long_name: Text = "b".repeat(80)
+
+fn with_named_store(scene: fn()) {
+  with_store("--crowded-at 2", () => {
+    _ = answer("add-edge ann knows {long_name} --create")
+    scene()
+  })
+}
+
+table NameChange | arguments: Str {
+  add_node       | "db add-node cy"
+  rename         | "db name-node 1 cy"
+  delete_node    | "db delete-node ann"
+  create_edge    | "db add-edge cy likes di --create"
+}
+
+test "whatever fails, a change to the names is made completely or not at all" with scenarios {
+  set_time_limit(120s)
+  change = each(NameChange.all)
+  with_named_store(() => {
+    check_all_or_nothing(change.arguments, reads: name_state_commands, ignored_files: salted_files)
+  })
+}
+
+test "two changes to the names at once act as if one ran after the other" (
+  first: NameChange,
+  second: NameChange,
+) with scenarios {
+  set_time_limit(120s)
+  with_named_store(() => {
+    check_concurrent(first.arguments, second.arguments, reads: name_state_commands)
+  })
+}
+
+type Harm = flipped | zeroed | cut | removed
+
+test "damage to a name is reported, and doesn't pass for a name that's free" with scenarios {
+  set_time_limit(120s)
+  (file, number) = each(("nodes", 2), ("buckets", 1), ("names", each(2..=6)))
+  with_named_store(() => {
+    var contents = read_file_bytes("db/{file}") else panic("init made it")
+    (harm, start) = (each(Harm.all), 32 * (number - 1))
+    match harm {
+      :flipped => contents[start + 20] ^= 1
+      :zeroed => contents[start..start + 32].fill(0)
+      :cut => contents.truncate(start)
+      :removed => remove_file("db/{file}")
+    }
+
+    if harm is not :removed { write_file("db/{file}", contents) }
+    before = store_files()
+    by_name = ["counts", "add-node", "name-node 1", "add-edge --create cy is"]
+    by_number: List<Text> = ["check", "nodes", "counts 2", "neighbors 1", "delete-node 2"]
+    for command in by_name.map(words => "{words} {long_name}") + by_number {
+      outcome = run_command("db {command}")
+      expect outcome.exit_code == 4 and outcome.stdout == ""
+    }
+
+    expect store_files() == before
   })
 }
