@@ -1,9 +1,9 @@
 // The commands, and what each one prints.
 import cli
-import ./graph { Filter, Graph, NodeRef }
+import ./graph { Filter, Graph, NodeRef, Refusal, has_committed_writes }
 import ./node_names { NodeName }
 import ./records { EdgeId }
-import ./store { Access, Settings }
+import ./store { Access, Settings, Store }
 import ./type_names { TypeName }
 
 pub type Command =
@@ -60,6 +60,9 @@ pub fn Command.access(self) -> Access {
 
 // Runs a command on an open graph, and adds its answer to `out`.
 pub fn execute(edit graph: Graph, command: Command, edit out: Text) {
+  claim if succeeds { has_committed_writes() }
+  claim if fails Refusal { Store.write never called }
+
   match command {
     :init(_) | :batch => panic("the callers handle the commands that open a store")
     :add_node(name) => out.add("{graph.add_node(name)}\n")

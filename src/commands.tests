@@ -1,5 +1,4 @@
 import system { FakeDisk }
-import ./graph { Refusal }
 import ./store { Tuning }
 
 with Fs, Disk, FileInfo, FileControl = FakeDisk.new()

@@ -21,7 +21,7 @@ import ./records {
   Chain, Direction, Edge, EdgeId, End, Group, GroupId, Layout, Link, Node, NodeId, opposite,
 }
 import ./store { Access, Store, Table, Tuning, broken }
-import ./tables { Picture, Tables, Visit, visits }
+import ./tables { Names, Picture, Tables, Visit, is_free, is_renamed, names_agree, visits }
 import ./type_names { TypeId, TypeName, TypeNames }
 
 // A change or a question that's refused has changed nothing, so the Graph can still be used. After
@@ -64,6 +64,7 @@ spec fn Graph.is_regrouped(self, id: NodeId) -> Bool {
 }
 
 spec fn Graph.edges(self) -> PlainEdges { @linker.plain }
+spec fn Graph.names(self) -> Names { @linker.tables.names }
 
 // A graph that may be in the middle of a change.
 type Linker {
@@ -93,6 +94,8 @@ fn Graph.open_holding(
   held: ProofOnly<Snapshot>,
 ) -> Graph {
   proved require held.is_sound()
+  proved require names_agree(held.records.names, held.records.owners, held.records.nodes)
+  claim if succeeds and result.is_faithful() { identical(result.names(), held.records.names) }
   claim if succeeds and result.is_faithful() { identical(result.edges(), held.plain) }
 
   var linker = Linker {
@@ -146,10 +149,16 @@ pub fn Graph.given_node(edit self, id: NodeId) -> Node {
 pub fn Graph.add_node(edit self, name: NodeName? = none) -> NodeId {
   require @access is :writable
   claim if succeeds { Store.commit returned _ and has_committed_writes() }
+  claim if fails Refusal { Store.write never called }
+  claim Store.commit.calls.size <= 1
   claim identical(@edges(), old @edges())
   claim if @is_faithful() {
-    succeeds
-      and not (old self).has_node(result)
+    if name is not some(wanted) or is_free(old @names(), wanted) { succeeds } else { fails Refusal }
+  }
+
+  claim if @is_faithful() and succeeds {
+    not (old self).has_node(result)
+      and is_named(@names(), old @names(), result, name)
       and every id: NodeId { @has_node(id) == (id == result or (old self).has_node(id)) }
   }
 
@@ -172,10 +181,11 @@ pub fn Graph.delete_node(edit self, id: NodeId) -> Int {
     if (old self).has_node(id) { succeeds } else { fails Refusal }
   }
 
-  // That node goes, with each edge that has an end there, and nothing else changes.
+  // That node goes, with its name and each edge that has an end there, and nothing else changes.
   claim if @is_faithful() and succeeds {
     is_without_edges_at(@edges(), old @edges(), id)
       and result == (old @edges()).size() - @edges().size()
+      and is_named(@names(), old @names(), id, none)
       and every node: NodeId {
         @has_node(node) == (node != id and (old self).has_node(node))
       }
@@ -204,6 +214,7 @@ pub fn Graph.add_edge(edit self, source: NodeId, type_name: TypeName, target: No
   }
 
   // The edge that was asked for is added under a new number, and nothing else changes.
+  claim identical(@names(), old @names())
   claim if @is_faithful() and succeeds {
     not (old @edges()).has(result)
       and @linker.tables.types.find(type_name) is some(type_id)
@@ -223,6 +234,9 @@ pub fn Graph.add_edge(edit self, source: NodeId, type_name: TypeName, target: No
             and end_total(@linker.tables.nodes, id) >= @linker.tables.crowded_at))
     }
   }
+
+  // Whatever the caller has written is committed together with the edge.
+  claim before Store.commit(_) { Linker.link_edge returned _ }
 
   _ = @linker.given_node(source)
   _ = @linker.given_node(target)
@@ -246,6 +260,7 @@ pub fn Graph.delete_edge(edit self, id: EdgeId) {
   }
 
   // That edge goes, and nothing else changes.
+  claim identical(@names(), old @names())
   claim if @is_faithful() and succeeds {
     identical(@edges(), (old @edges()).without(id))
       and every node: NodeId { @has_node(node) == (old self).has_node(node) }
@@ -260,6 +275,20 @@ pub fn Graph.delete_edge(edit self, id: EdgeId) {
 }
 
 fn Linker.add_node(edit self, name: NodeName?) -> NodeId {
+  proved require if @is_faithful() {
+    @is_sound() and (name is not some(wanted) or is_free(@tables.names, wanted))
+  }
+
+  claim if @is_faithful() {
+    succeeds
+      and @is_sound()
+      and not (old @tables.nodes).has(result)
+      and is_named(@tables.names, old @tables.names, result, name)
+      and every id: NodeId {
+        @tables.nodes.has(id) == (id == result or (old @tables.nodes).has(id))
+      }
+  }
+
   id = @tables.insert_node(Node {})
   proof if @is_faithful() { new_node_is_sound(old self, self, id) }
   if name is some(given) { @give_name(id, given) }

@@ -1,10 +1,13 @@
 // Deleting a node. Its own chains go with it, so only its edges' far ends have to be unlinked.
 part of graph
 
-// Frees a node and its groups, which leaves each of its ends on no chain.
+// Frees a nameless node and its groups, which leaves each of its ends on no chain.
 fn Linker.discard_node(edit self, id: NodeId, node: Node) {
   proved require if @is_faithful() {
-    @is_sound() and @tables.regrouping.is_empty() and @tables.nodes.get(id) == node
+    @is_sound()
+      and @tables.regrouping.is_empty()
+      and @tables.nodes.get(id) == node
+      and not @tables.names.has(id)
   }
 
   claim if @is_faithful() {
@@ -14,6 +17,10 @@ fn Linker.discard_node(edit self, id: NodeId, node: Node) {
   proof if @is_faithful() { node_is_coherent(self, id, node) }
   groups = @all_groups(id, node)
   for at, placed in groups {
+    invariant if @is_faithful() {
+      are_groups_below(@group_ids, old @tables.groups, id, groups, 1 << 31)
+    }
+
     invariant if @is_faithful() {
       (old self).is_faithful() and every group: GroupId {
         @tables.groups.get(group)

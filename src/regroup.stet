@@ -82,14 +82,15 @@ fn Linker.move_some_ends(edit self, id: NodeId) -> Layout {
   var node = @node(id)
   if node.layout() is not :regrouping { fail not_regrouping(id) }
 
-  spec counts = node.counts
+  spec was = node
   for _ in 0..@tables.store.settings().step_size {
     invariant if @is_faithful() {
       (old self).is_faithful()
         and @is_coherent_with(id, node)
         and has_both_ends(@plain, @chains)
         and node.is_crowded
-        and node.counts == counts
+        and node.counts == was.counts
+        and node.name_hash == was.name_hash
     }
 
     end = node.mixed else break
@@ -110,6 +111,7 @@ fn Linker.move_end(edit self, id: NodeId, edit node: Node, end: End) {
       and @is_coherent_with(id, node)
       and node.is_crowded
       and node.counts == (old node).counts
+      and node.name_hash == (old node).name_hash
       and every other: End { @chains.homes.has(other) == (old @chains).homes.has(other) }
   }
 

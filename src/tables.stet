@@ -5,21 +5,36 @@
 // a picture of what it should hold, which only proofs see. They cover a run for as long as the
 // store `is_faithful` to that picture: no read or write has failed, each read gave what was last
 // written, and each insert took a number that wasn't in use. That a store does so is tested, in
-// tables.tests.
+// tables.tests, and for the names in node_names.tests and commands.tests.
 import ./node_names { NodeName }
 import ./record_file { RecordNumber, Words }
-import ./records { Edge, EdgeId, Group, GroupId, Node, NodeId }
+import ./records { Edge, EdgeId, Group, GroupId, NameHash, Node, NodeId }
 import ./store { Access, Positive, Store, Table, Tuning, broken }
 import ./type_names { TypeId, TypeName, TypeNames }
 
 pub data Visit { table: Table, number: Int }
 
-// The records that are in use, and the nodes whose regrouping has begun and not finished.
+pub type Names = SpecMap<NodeId, NodeName>
+pub type Owners = SpecMap<NodeName, NodeId>
+
+// The records that are in use, the nodes whose regrouping has begun and not finished, the name that
+// each node has, and the node that each name leads to.
 pub spec data Picture {
   nodes: SpecMap<NodeId, Node> = SpecMap<NodeId, Node>(),
   edges: SpecMap<EdgeId, Edge> = SpecMap<EdgeId, Edge>(),
   groups: SpecMap<GroupId, Group> = SpecMap<GroupId, Group>(),
   regrouping: List<NodeId> = [],
+  names: Names = Names(),
+  owners: Owners = Owners(),
+}
+
+// A name leads to exactly the node that has it, and that node exists.
+pub spec fn names_agree(names: Names, owners: Owners, nodes: SpecMap<NodeId, Node>) -> Bool {
+  opaque
+  (every id: NodeId, name: NodeName { (names.get(id) == name) == (owners.get(name) == id) })
+    and every id: NodeId {
+      names.has(id) == (nodes.get(id) is some(node) and node.name_hash is not none)
+    }
 }
 
 pub type Tables {
@@ -34,11 +49,28 @@ pub type Tables {
   pub readonly edges: ProofOnly<SpecMap<EdgeId, Edge>>,
   pub readonly groups: ProofOnly<SpecMap<GroupId, Group>>,
   pub readonly regrouping: ProofOnly<List<NodeId>>,
+  pub readonly names: ProofOnly<Names>,
+  pub readonly owners: ProofOnly<Owners>,
   pub readonly is_faithful: ProofOnly<Bool> = proof_only(true),
+}
+  // This holds after every write, and so at every commit.
+  claim if @is_faithful { names_agree(@names, @owners, @nodes) }
+
+// No two nodes share a name.
+pub proof fn names_are_unique(tables: Tables, one: NodeId, other: NodeId) {
+  require tables.is_faithful, one != other, tables.names.has(one)
+  claim tables.names.get(one) != tables.names.get(other)
 }
 
 pub spec fn Tables.picture(self) -> Picture {
-  Picture { nodes: @nodes, edges: @edges, groups: @groups, regrouping: @regrouping }
+  Picture {
+    nodes: @nodes,
+    edges: @edges,
+    groups: @groups,
+    regrouping: @regrouping,
+    names: @names,
+    owners: @owners,
+  }
 }
 
 // `held` is what the proof supposes that the files hold.
@@ -48,6 +80,7 @@ pub fn Tables.open(
   tuning: Tuning,
   held: ProofOnly<Picture>,
 ) -> Tables {
+  proved require names_agree(held.names, held.owners, held.nodes)
   claim if succeeds { result.is_faithful and identical(result.picture(), held) }
 
   var store = Store.open(folder, access, tuning)
@@ -61,6 +94,8 @@ pub fn Tables.open(
     edges: proof_only(held.edges),
     groups: proof_only(held.groups),
     regrouping: proof_only(held.regrouping),
+    names: proof_only(held.names),
+    owners: proof_only(held.owners),
   }
 }
 
@@ -134,6 +169,7 @@ fn Tables.decode<T: Owned>(
 }
 
 pub fn Tables.insert_node(edit self, node: Node) -> NodeId {
+  proved require node.name_hash is none
   claim @is_faithful == (old @is_faithful and succeeds and not (old @nodes).has(result))
   claim if succeeds { identical(@nodes, (old @nodes).with_entry(result, node)) }
 
@@ -166,9 +202,13 @@ pub fn Tables.insert_group(edit self, group: Group) -> GroupId {
   id
 }
 
-// To change or free a record that isn't in use would break the free list.
+// To change or free a record that isn't in use would break the free list. Nor may these cut a
+// node off from its name.
 pub fn Tables.put_node(edit self, id: NodeId, node: Node) {
-  proved require if @is_faithful { @nodes.has(id) }
+  proved require if @is_faithful {
+    @nodes.get(id) is some(was) and was.name_hash == node.name_hash
+  }
+
   claim @is_faithful == (old @is_faithful and succeeds)
   claim identical(@nodes, (old @nodes).with_entry(id, node))
 
@@ -195,7 +235,7 @@ pub fn Tables.put_group(edit self, id: GroupId, group: Group) {
 }
 
 pub fn Tables.remove_node(edit self, id: NodeId) {
-  proved require if @is_faithful { @nodes.has(id) }
+  proved require if @is_faithful { @nodes.has(id) and not @names.has(id) }
   claim @is_faithful == (old @is_faithful and succeeds)
   claim identical(@nodes, (old @nodes).without(id))
 
@@ -245,6 +285,19 @@ pub fn Tables.find_or_add_type(edit self, name: TypeName) -> TypeId {
 
 // Returns the node that has this name.
 pub fn Tables.find_owner(edit self, name: NodeName) -> NodeId? {
+  claim @is_faithful == (old @is_faithful and succeeds and result == @owners.get(name))
+  claim if @is_faithful and succeeds {
+    (result is not some(owner) or @nodes.has(owner))
+      and every id: NodeId { (@names.get(id) == name) == (result == id) }
+  }
+
+  was_faithful = @doubt()
+  found = @look_up(name)
+  @is_faithful = proof_only(was_faithful and found == @owners.get(name))
+  found
+}
+
+fn Tables.look_up(edit self, name: NodeName) -> NodeId? {
   if @found_owners.get(name) is some(id) { return id }
 
   id = try node_names.find(edit @store, name)
@@ -255,19 +308,63 @@ pub fn Tables.find_owner(edit self, name: NodeName) -> NodeId? {
 
 // These take the node as it's stored.
 pub fn Tables.name_of(edit self, id: NodeId, node: Node) -> NodeName? {
-  node_names.name_of(edit @store, id, try node.name_hash)
+  proved require if @is_faithful { @nodes.get(id) == node }
+  claim @is_faithful == (old @is_faithful and succeeds and result == @names.get(id))
+
+  hash = try node.name_hash
+  was_faithful = @doubt()
+  name = node_names.name_of(edit @store, id, hash)
+  @is_faithful = proof_only(was_faithful and @names.get(id) == name)
+  name
 }
 
 pub fn Tables.insert_name(edit self, id: NodeId, node: Node, name: NodeName) {
+  proved require if @is_faithful {
+    @nodes.get(id) == node and not @names.has(id) and is_free(@names, name)
+  }
+
+  claim @is_faithful == (old @is_faithful and succeeds)
+  claim if @is_faithful {
+    identical(@names, (old @names).with_entry(id, name)) and is_renamed(@nodes, old @nodes, id)
+  }
+
+  was_faithful = @doubt()
   name_hash = node_names.add(edit @store, id, name)
   @put_node(id, Node { ..node, name_hash })
+  @names = proof_only(@names.with_entry(id, name))
+  @owners = proof_only(@owners.with_entry(name, id))
+  @is_faithful = was_faithful
 }
 
-pub fn Tables.remove_name(edit self, id: NodeId, node: Node) {
-  hash = node.name_hash else return
+pub fn Tables.remove_name(edit self, id: NodeId, node: Node, hash: NameHash) {
+  proved require if @is_faithful { @nodes.get(id) == node and node.name_hash == hash }
+  claim @is_faithful == (old @is_faithful and succeeds)
+  claim if @is_faithful {
+    identical(@names, (old @names).without(id)) and is_renamed(@nodes, old @nodes, id)
+  }
+
+  was_faithful = @doubt()
   name = node_names.remove(edit @store, id, hash)
   _ = @found_owners.swap_remove(name)
   @put_node(id, Node { ..node, name_hash: none })
+  @owners = proof_only(if @names.get(id) is some(freed) { @owners.without(freed) } else { @owners })
+  @names = proof_only(@names.without(id))
+  @is_faithful = was_faithful
+}
+
+pub spec fn is_free(names: Names, name: NodeName) -> Bool {
+  every id: NodeId { names.get(id) != name }
+}
+
+// True if the node records differ only in this one's hash.
+pub spec fn is_renamed(
+  now: SpecMap<NodeId, Node>,
+  before: SpecMap<NodeId, Node>,
+  id: NodeId,
+) -> Bool {
+  before.get(id) is some(was)
+    and now.get(id) is some(node)
+    and identical(now, before.with_entry(id, Node { ..was, name_hash: node.name_hash }))
 }
 
 // The nodes whose regrouping has begun and not finished are kept as a stack.

@@ -116,3 +116,24 @@ proof fn new_node_is_sound(before: Linker, now: Linker, id: NodeId) {
     now.chains, now.chains, now.group_ids, now.tables.groups, nodes, now.tables.nodes, id,
   )
 }
+
+proof fn renamed_node_is_sound(before: Linker, now: Linker, id: NodeId) {
+  spec nodes = before.tables.nodes
+
+  require before.is_sound(), is_renamed(now.tables.nodes, nodes, id)
+  require identical(now.snapshot(), Snapshot {
+    ..before.snapshot(),
+    records: Picture {
+      ..before.tables.picture(),
+      nodes: now.tables.nodes,
+      names: now.tables.names,
+      owners: now.tables.owners,
+    },
+  })
+
+  claim now.is_sound()
+
+  node_follows_chain(
+    now.chains, now.chains, now.group_ids, now.tables.groups, nodes, now.tables.nodes, id,
+  )
+}
