@@ -35,19 +35,35 @@ A loop gives node 1 two more edge ends, which crowds it. The same question then 
     deleted node 2 and 2 edges
     ok: 1 node, 0 edges, 0 groups
 
+A node can have a name, and wherever a command takes a node, it takes a name or a number.
+
+    $ edges db add-edge ann knows bob --create
+    1
+    $ edges db name-node bob rob
+    node 3 is rob
+    $ edges db neighbors ann
+    out knows node rob edge 1
+    visited 2 records: node 2, edge 1
+
 | `edges STORE …` | What it does |
 |-|-|
 | `init [--crowded-at N] [--step-size N]` | Makes a store in the folder STORE. By default a node is regrouped at 50 edge ends, 16 in each step. |
-| `add-node` | Adds a node, and prints its number. |
-| `delete-node NODE` | Deletes a node and its edges. |
-| `add-edge SOURCE TYPE TARGET` | Adds an edge, and prints its number. A type is any one word. |
+| `add-node [NAME]` | Adds a node, and prints its number. |
+| `name-node NODE NAME` | Names or renames a node. Its old name becomes free. |
+| `delete-node NODE` | Deletes a node and its edges, and frees its name. |
+| `add-edge SOURCE TYPE TARGET [--create]` | Adds an edge, and prints its number. A type is any one word. `--create` first adds a node for each name that no node has, in the same change. |
 | `delete-edge EDGE` | Deletes an edge. |
+| `nodes` | Lists each node's number, and its name if it has one. |
 | `neighbors NODE [--type TYPE] [--direction out\|in]` | Lists the node's edges and their far nodes, and then the records visited. |
 | `counts NODE` | Prints the node's stored counts, and whether it's `mixed`, `regrouping` or `regrouped`. |
-| `check` | Checks every record, link and count. |
+| `check` | Checks every record, link, count and name. |
 | `batch` | Runs a command from each line of standard input. Use this for bulk loads. |
 
 A change is on disk before its answer is printed. The number of a deleted node or edge is used again.
+
+A name is one word of printable text, of at most 255 bytes. It can't start with `-` or `+`, or be all
+digits. Names are compared byte for byte, and no two nodes share one. An answer shows a node by its
+name if it has one. The `visited` line has only numbers, and leaves out what was read for a name.
 
 Each line of a batch has to end with a newline. A last line without one may have been cut off, so it
 isn't run: the batch saves and answers the lines before it, and exits with 2. If that line has only
@@ -66,7 +82,7 @@ while a batch waits, the batch goes on with the restored store.
 
 | Exit code | Meaning |
 |-|-|
-| 1 | Refused, as for a node that doesn't exist. That command changed nothing. |
+| 1 | Refused, as for a node that doesn't exist or a name that's taken. That command changed nothing. |
 | 2 | A mistake in the command, or a batch's last line has no newline. |
 | 3 | A file couldn't be read or written, or was replaced while in use. A change that wasn't answered is made whole or not at all. |
 | 4 | The store is damaged. |
@@ -79,21 +95,32 @@ no command is at work meanwhile. Run `check` after restoring a backup.
     flock db cp backup/* db
     edges db check
 
+A store from before nodes had names still opens, and its nodes can be named. Restoring a backup brings
+back just the names that it had. The older program can't open a store that this one has made or given
+a name, and calls it damaged.
+
 ## Limits
 
 - A disk that garbles the block it's writing when the power fails can spoil older records that share
   a page with a changed one. They're reported as damaged, but can't be restored.
 - A whole record that's stale, or from another file, passes its checksum. A command can then give a
-  wrong answer and exit with 0. That's the reason to run `check` after a restore.
+  wrong answer and exit with 0, or miss a name. That's the reason to run `check` after a restore.
 - If `receipt` is lost and the journal is damaged as well, answered changes are dropped without a word.
 - A node with thousands of types is slow, since finding a type there walks its groups. Loading 10,000
   types at one node took 5 s, and 40,000 took 81 s.
+- The hash of a name isn't secret, so names that were crafted to collide would be slow to find.
+- After a kill, or while a batch waits, a command first replays the journal. That can add 0.3 s, even
+  to `counts NAME`.
 
 ## How it works
 
 The files `nodes`, `edges`, `groups` and `types` hold 32-byte records, each with a checksum
 (src/records.stet). A node starts with one doubly linked chain of all its edge ends. A regrouped node
 has a list of groups, one for each type, and each group has an outgoing and an incoming chain.
+
+The files `names` and `buckets` are a hash table of the same records, which grows a few buckets at a
+time (src/node_names.stet). A name takes a record for each 16 bytes, and any freed record will do. A
+node stores its name's hash, so finding a name or showing one reads just one bucket.
 
 Each change is one entry in `journal`, and so is each step of a regrouping. The record files are
 written only from a synced journal (src/store.stet). After a crash, a reader replays the journal in
@@ -109,12 +136,15 @@ and otherwise opens the store again.
 
 On a 4-core Linux machine, a batch loaded 10 million edges among a million nodes in 25 s and 300 MB.
 Deleting a node is one transaction, which took 4 s and 1.2 GB for a node with 2 million edges.
+With a million named nodes, `counts NAME` took 2 ms. A million `--create` lines among 100,000 names
+took 1.5 times as long as the same graph by number, or 2.8 times if each name had about 255 bytes.
 
 ## What's proved, and what's tested
 
-The proofs about the graph take one thing for granted: that the store gives back each record as it
-was last written, and never hands out a number that's in use (src/tables.stet). They say nothing
-more about a run once a read or a write has failed. Given that, these are proved of the real code:
+The proofs about the graph take one thing for granted: that the store gives back each record and
+each name as it was last written, and never hands out a number that's in use (src/tables.stet). They
+say nothing more about a run once a read or a write has failed. Given that, these are proved of the
+real code:
 
 - A new store is sound, and a sound one stays so at every commit, including each step of a
   regrouping. Sound means that every edge is on exactly one chain at each of its ends, that each
@@ -127,14 +157,19 @@ more about a run once a read or a write has failed. Given that, these are proved
 - `neighbors` finds each edge end that's asked for once, with its type and far node, and no other,
   even at a half-regrouped node. At a regrouped node it reads only the edges that it lists, and so
   never one of another type.
-- A change, `neighbors` or `counts` is refused only if its node or edge doesn't exist. None of them
-  reports a sound store's links or counts as damaged.
+- At every commit, a name leads to exactly the node that has it, that node exists, and no two nodes
+  share a name. Naming a node changes no other name and no edge, and deleting one frees just its name.
+  A new node has only the name that it's given.
+- `--create` adds one edge between the nodes that were given. It adds no other node, and renames none.
+- A change, `neighbors` or `counts` is refused only if its node or edge doesn't exist, or another node
+  has the name that it gives. None of them reports a sound store's links or counts as damaged.
 
 These are proved without that assumption:
 
-- Every node, edge and group decodes from its 32 bytes to what was encoded, and so does what a
-  journal entry holds.
-- A change that's refused for a missing node or edge writes no record.
+- Every node, edge, group and piece of a name decodes from its 32 bytes to what was encoded, and so
+  does what a journal entry holds.
+- A change that's refused for a missing node or edge, or for a name, writes no record.
+- `--create` commits nothing until it has added both its nodes and its edge.
 - A change is answered only after all its writes have been committed, and the journal synced. A commit
   hands the journal its writes as one entry.
 - A batch runs a line only if it ends with a newline. Splitting the input into lines is only tested.
@@ -147,6 +182,11 @@ Only tested:
 
 - What the graph's proofs take for granted, which covers the page cache and the free lists. The tests
   compare the tables with plain maps, and the whole graph with a plain list of edges.
+- The hash table of names and its cache, which the proofs take for granted too. The tests compare them
+  with a plain map, and check that freed room is used again.
+- That a whole command does the same by name as by number. It's proved only that a name is turned into
+  its node's number.
+- That an old store opens and can be named, and that a restore brings back just the backup's names.
 - Recovery: that after a crash, the store opens as some commit left it, with every change that was
   answered. So "even after a kill" rests on these tests, together with the proof that every commit is
   sound. They simulate kills, power cuts and failing disks, cut the journal short throughout a
@@ -157,11 +197,13 @@ Only tested:
 - That a regrouping's steps come to an end, that a node stays regrouped as its edges are deleted, and
   that an empty group is freed.
 - That each type name keeps a number of its own. The proofs are about those numbers.
-- Reading a command and printing its answer, the order of neighbors, and the verdict of `check`.
+- Reading a command and printing its answer, the order of neighbors, the list that `nodes` prints,
+  and the verdict of `check`.
 - That a batch which stops says truly how far it got.
 - That commands and batches which run at the same time take turns, a line at a time, and that neither
   readers nor a waiting batch can keep a command out.
 - That a batch notices whatever was done to the store while it waited, and recovers it if need be.
 
 Checked at run time: each record's checksum when it's read, each end's node, back link and, in a
-group, type and direction when a chain is walked, and that only a writer makes a change.
+group, type and direction when a chain is walked, that a name and its node have the same hash when
+either is read from the other, and that only a writer makes a change.
