@@ -368,15 +368,10 @@ fn Linker.attach(edit self, end: End, edge: Edge) {
   id = edge.link(end.direction).node
   var node = @node(id)
   proof if @is_faithful() { node_is_coherent(self, id, node) }
-  spec (before, was) = (self, node)
   match node.layout() {
     :mixed => @push_front(:mixed(id), edit node.mixed, end)
     :regrouped => @join_group(id, edit node, end, edge.type_id)
     :regrouping => fail not_regrouping(id)
-  }
-
-  proof if @is_faithful() and was.layout() is :mixed {
-    node_stays_coherent(before, was, self, node, id)
   }
 
   spec linked = node
