@@ -181,10 +181,10 @@ test "whatever fails, a transaction is whole, and a synced one is kept: the rest
 }
 
 // This has the faults in just one run, which may be the store's first or not.
-test "whatever fails in one run, a transaction is whole, and a synced one is kept" {
+fn expect_one_run_whole_and_kept(is_first: Bool) {
   create("db", Settings {})
   var saved = 0
-  if each(false, true) { add_pair(edit saved) }
+  if not is_first { add_pair(edit saved) }
   most = saved + 2
   if each(false, true) {
     simulate(only: [:cut_short], () => add_pair(edit saved) catch _ {})
@@ -198,6 +198,14 @@ test "whatever fails in one run, a transaction is whole, and a synced one is kep
   nodes = stored_values(:nodes)
   expect nodes == stored_values(:edges) and nodes.all(value => value == 7)
   expect saved <= nodes.size <= most
+}
+
+test "whatever fails in a store's first run, a transaction is whole, and a synced one is kept" {
+  expect_one_run_whole_and_kept(is_first: true)
+}
+
+test "whatever fails in one later run, a transaction is whole, and a synced one is kept" {
+  expect_one_run_whole_and_kept(is_first: false)
 }
 
 test "a power cut at any moment leaves a transaction whole" {
