@@ -17,8 +17,10 @@ None.
 11. An edge and the nodes created for it are added together or not at all.
 12. A command does the same to the graph whether I give a node's name or its number.
 13. Damage to the names never passes for a name that no node has.
+14. Changing an edge's type keeps its number, its source and its target, and leaves every other edge's number, source, type and target as they were.
+15. Changing an edge's type is one change. No other command finds the edge missing or takes its number, and after a kill it has its old type or its new one.
 
-Rules 1, 5, 6, 10 and 13 hold within the limits that README.md gives.
+Rules 1, 5, 6, 10, 13 and 15 hold within the limits that README.md gives.
 
 ## Other rules
 - A node is crowded when it has 50 edge ends, or the number that its store was created with. A regrouped node stays regrouped, however few edges it has later.
@@ -27,8 +29,9 @@ Rules 1, 5, 6, 10 and 13 hold within the limits that README.md gives.
 - Numbers are used again: the next addition takes the one that was freed last. So don't keep a number after deleting what it named.
 - A change is answered only after its receipt has been synced too. A store without a receipt still opens.
 - Neighbors are listed by edge number, and visits in the order they were made. A loop's record is visited once for each end that's walked. Type names are loaded when the store is opened, and aren't listed as visits.
+- An edge whose type has changed is walked as if it had just been added, so it may move in a `visited` line. One that's given the type it already has doesn't move.
 - Asking for a type that no edge has ever had isn't an error, and finds nothing.
-- Type names are compared byte for byte, and are kept after their last edge is deleted. One that starts with a dash has to come after `--`, or be written as `--type=-x`.
+- Type names are compared byte for byte, and are kept after their last edge is deleted or given another type. One that starts with a dash has to come after `--`, or be written as `--type=-x`.
 - A node that's given as digits, with or without a `+`, is a number. One that no node could have, such as 0, is a mistake (exit 2), even with `--create`.
 - If both of an edge's nodes are missing, the refusal is for a name before a number, and otherwise for the source. If `name-node` is given a missing node and a name that's taken, it's for the node.
 - A store from before names gets its two name files when a node is first named. Until then, any that a restore left in its folder are ignored, and that first name empties them.
