@@ -267,10 +267,27 @@ pub fn Graph.delete_edge(edit self, id: EdgeId) {
   }
 
   proof if @is_faithful() { edge_is_counted(@linker, id) }
-  edge = @linker.tables.find_edge(id) else fail Refusal.no_edge(id)
+  edge = @linker.given_edge(id)
   @linker.detach(End { edge: id, direction: :outgoing }, edge)
   @linker.detach(End { edge: id, direction: :incoming }, edge)
   @linker.remove_edge(id)
+  @linker.commit()
+}
+
+// The type decides which group each end is in, so the ends leave their chains while it's changed.
+pub fn Graph.retype_edge(edit self, id: EdgeId, type_name: TypeName) {
+  require @access is :writable
+
+  edge = @linker.given_edge(id)
+  if @linker.tables.types.find(type_name) == edge.type_id { return }
+
+  type_id = @linker.tables.find_or_add_type(type_name)
+  @linker.detach(End { edge: id, direction: :outgoing }, edge)
+  @linker.detach(End { edge: id, direction: :incoming }, edge)
+  retyped = Edge { ..edge, type_id }
+  @linker.tables.put_edge(id, retyped)
+  @linker.attach(End { edge: id, direction: :outgoing }, retyped)
+  @linker.attach(End { edge: id, direction: :incoming }, retyped)
   @linker.commit()
 }
 
@@ -434,7 +451,7 @@ fn count_down(edit count: u32, node: NodeId) {
   count -= 1
 }
 
-// Reads a node that the user gave, which may well not exist.
+// These read a record that the user gave, which may well not exist.
 fn Linker.given_node(edit self, id: NodeId) -> Node {
   claim if @is_faithful() {
     if @tables.nodes.has(id) { succeeds and @tables.nodes.get(id) == result } else { fails Refusal }
@@ -443,6 +460,10 @@ fn Linker.given_node(edit self, id: NodeId) -> Node {
   claim visits(@tables.visited, old @tables.visited, :nodes, Int(id))
 
   @tables.find_node(id) else fail Refusal.no_node(id)
+}
+
+fn Linker.given_edge(edit self, id: EdgeId) -> Edge {
+  @tables.find_edge(id) else fail Refusal.no_edge(id)
 }
 
 // These read a record that another one refers to, so it's damage if it isn't there.

@@ -75,6 +75,7 @@ type Step =
   | delete_node(Few)
   | add_edges(source: Few, kind: Kind, target: Few, count: Few)
   | delete_edge(pick: u8)
+  | retype_edge(pick: u8, kind: Kind)
   | reopen(after_checkpoint: Bool)
 
 fn take_step(edit graph: Graph, edit model: Model, step: Step) {
@@ -119,6 +120,12 @@ fn take_step(edit graph: Graph, edit model: Model, step: Step) {
       id = model.edges.remove(Int(pick) % model.edges.size).id
       graph.delete_edge(id)
       expect graph.delete_edge(id) fails Refusal.no_edge(_)
+      expect graph.retype_edge(id, "a") fails Refusal.no_edge(_)
+    }
+    :retype_edge(pick, kind) => if not model.edges.is_empty() {
+      at = Int(pick) % model.edges.size
+      model.edges[at].type_name = kind.name
+      graph.retype_edge(model.edges[at].id, kind.name)
     }
     :reopen(_) => {}
   }
@@ -157,6 +164,7 @@ test "a long run agrees with the plain list too" {
     }
 
     take_step(edit graph, edit model, step)
+    take_step(edit graph, edit model, :retype_edge(u8(rng.below(256)), Kind.all[rng.below(3)]))
     if turn % 150 == 0 {
       take_step(edit graph, edit model, :delete_node(source))
       take_step(edit graph, edit model, :add_node)
@@ -166,6 +174,26 @@ test "a long run agrees with the plain list too" {
   }
 
   expect graph.linker.tables.store.usage(:edges).allocated > 128
+}
+
+// Each node is mixed or regrouped, and type c is new. Groups are made, shared and emptied.
+test "any edge can be given any type, and then its old one again" {
+  var graph = new_graph(Settings { crowded_at: each(1, 5, 50) }), model = Model {}
+  steps: List<Step> = [
+    :add_node,
+    :add_node,
+    :add_edges(1, :a, 2, 3),
+    :add_edges(1, :b, 1, 1),
+    :add_edges(2, :a, 1, 1),
+  ]
+
+  for step in steps { take_step(edit graph, edit model, step) }
+  pick = u8(each(0..5))
+  old_kind = Kind.from_name(model.edges[Int(pick)].type_name) else panic("it came from a Kind")
+  for kind in [each(Kind.all), old_kind] {
+    take_step(edit graph, edit model, :retype_edge(pick, kind))
+    expect_agreement(edit graph, model)
+  }
 }
 
 // The last edge crowds both of its nodes, and the journal is then cut short at every fifth byte.
