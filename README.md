@@ -52,6 +52,7 @@ A node can have a name, and wherever a command takes a node, it takes a name or 
 | `name-node NODE NAME` | Names or renames a node. Its old name becomes free. |
 | `delete-node NODE` | Deletes a node and its edges, and frees its name. |
 | `add-edge SOURCE TYPE TARGET [--create]` | Adds an edge, and prints its number. A type is any one word. `--create` first adds a node for each name that no node has, in the same change. |
+| `retype-edge EDGE TYPE` | Gives an edge another type, in one change, and prints it as in `edge 1 is ann likes bob`. The edge keeps its number, its source and its target. |
 | `delete-edge EDGE` | Deletes an edge. |
 | `nodes` | Lists each node's number, and its name if it has one. |
 | `neighbors NODE [--type TYPE] [--direction out\|in]` | Lists the node's edges and their far nodes, and then the records visited. |

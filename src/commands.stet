@@ -13,12 +13,13 @@ pub type Command =
   | delete_node(node: NodeRef)                // delete a node and its edges
   // add an edge, and print its number
   | add_edge(source: NodeRef, type: TypeName, target: NodeRef, EdgeOptions)
-  | delete_edge(edge: EdgeId)         // delete an edge
-  | nodes                             // list every node, with its name
-  | neighbors(node: NodeRef, Filter)  // list a node's neighbors, and the records visited
-  | counts(node: NodeRef)             // print the edge counts that a node stores
-  | check                             // check every record, link, count and name
-  | batch                             // run a command from each line of standard input
+  | retype_edge(edge: EdgeId, type: TypeName)  // change an edge's type
+  | delete_edge(edge: EdgeId)                  // delete an edge
+  | nodes                                      // list every node, with its name
+  | neighbors(node: NodeRef, Filter)           // list a node's neighbors, and the records visited
+  | counts(node: NodeRef)                      // print the edge counts that a node stores
+  | check                                      // check every record, link, count and name
+  | batch                                      // run a command from each line of standard input
 
 pub Command is cli.Cli
 
@@ -53,7 +54,7 @@ fn parse_plain_change(words: [Str]) -> Command? {
 pub fn Command.access(self) -> Access {
   match self {
     :init(_) | :batch | :add_node(_) | :name_node(_, _) | :delete_node(_) => :writable
-    :add_edge(_, _, _, _) | :delete_edge(_) => :writable
+    :add_edge(_, _, _, _) | :retype_edge(_, _) | :delete_edge(_) => :writable
     :nodes | :neighbors(_, _) | :counts(_) | :check => :read_only
   }
 }
@@ -83,6 +84,13 @@ pub fn execute(edit graph: Graph, command: Command, edit out: Text) {
     } else {
       (source_id, target_id) = (graph.resolve(source), graph.resolve(target))
       out.add("{graph.add_edge(source_id, type_name, target_id)}\n")
+    }
+    :retype_edge(id, type_name) => {
+      // The names are read first, so that a damaged one stops the change.
+      (source_id, target_id) = graph.edge_nodes(id)
+      (source, target) = (graph.label(source_id), graph.label(target_id))
+      graph.retype_edge(id, type_name)
+      out.add("edge {id} is {source} {type_name} {target}\n")
     }
     :delete_edge(id) => {
       graph.delete_edge(id)

@@ -146,6 +146,12 @@ pub fn Graph.given_node(edit self, id: NodeId) -> Node {
   @linker.given_node(id)
 }
 
+// Returns an edge's source and target.
+pub fn Graph.edge_nodes(edit self, id: EdgeId) -> (NodeId, NodeId) {
+  edge = @linker.given_edge(id)
+  (edge.link(:outgoing).node, edge.link(:incoming).node)
+}
+
 pub fn Graph.add_node(edit self, name: NodeName? = none) -> NodeId {
   require @access is :writable
   claim if succeeds { Store.commit returned _ and has_committed_writes() }

@@ -99,6 +99,9 @@ const file_names: List<Text> = [
 
 fn store_files() -> List<List<u8>?> { file_names.map(name => read_file_bytes("db/{name}")) }
 
+// A writer that closes a store starts a new journal, even if it has changed nothing.
+fn record_files() -> List<List<u8>?> { copy store_files()[2..] }
+
 test "a refused command changes nothing" with scenarios {
   with_store("", () => {
     add_sample_graph()
@@ -106,7 +109,9 @@ test "a refused command changes nothing" with scenarios {
     expect run_command("db add-edge 1 new 4") == refused("there's no node 4")
     expect run_command("db add-edge 4 new 1") == refused("there's no node 4")
     expect run_command("db delete-edge 5") == refused("there's no edge 5")
+    expect run_command("db retype-edge 5 new") == refused("there's no edge 5")
     expect run_command("db add-edge 1 'two words' 2").exit_code == 2
+    expect run_command("db retype-edge 1 'two words'").exit_code == 2
     expect store_files() == before
   })
 }
@@ -995,5 +1000,103 @@ test "damage to a name is reported, and doesn't pass for a name that's free" wit
     }
 
     expect store_files() == before
+  })
+}
+
+test "an edge's type is changed, alone or in a batch" with scenarios {
+  with_store("", () => {
+    expect_batch(["add-edge ann knwos bob --create"], ["1"])
+    expect answer("retype-edge 1 knows") == "edge 1 is ann knows bob\n"
+    expect_batch(
+      ["neighbors ann --type knows", "neighbors bob", "neighbors bob --type knwos"],
+      [
+        "out knows node bob edge 1",
+        "visited 2 records: node 1, edge 1",
+        "in knows node ann edge 1",
+        "visited 2 records: node 2, edge 1",
+        "visited 2 records: node 2, edge 1",
+      ],
+    )
+
+    expect_batch(
+      [
+        "add-node",
+        "add-edge ann knows 3",
+        "add-edge ann knows 3",
+        "retype-edge 3 likes",
+        "retype-edge 3 likes",
+        "neighbors 3",
+      ],
+      [
+        "3",
+        "2",
+        "3",
+        "edge 3 is ann likes 3",
+        "edge 3 is ann likes 3",
+        "in knows node ann edge 2",
+        "in likes node ann edge 3",
+        "visited 3 records: node 3, edge 3, edge 2",
+      ],
+    )
+
+    expect_batch(
+      [
+        "add-edge bob likes bob",
+        "retype-edge 4 admires",
+        "neighbors bob --type admires",
+        "counts bob",
+      ],
+      [
+        "4",
+        "edge 4 is bob admires bob",
+        "out admires node bob edge 4",
+        "in admires node bob edge 4",
+        "visited 4 records: node 2, edge 4, edge 4, edge 1",
+        "node bob: 1 out, 2 in, mixed",
+      ],
+    )
+
+    expect_batch(
+      ["retype-edge 2 likes", "delete-edge 2", "retype-edge 1 likes", "retype-edge 2 knows"],
+      ["edge 2 is ann likes 3", "deleted edge 2", "edge 1 is ann likes bob"],
+      exit_code: 1,
+      error: "line 4: there's no edge 2",
+    )
+
+    expect_batch(
+      ["add-edge bob knows ann", "check", "retype-edge 1"],
+      ["2", "ok: 3 nodes, 4 edges, 0 groups"],
+      exit_code: 2,
+      error: "line 3: ",
+    )
+  })
+}
+
+test "an edge can be given just the types that add-edge takes" with scenarios {
+  with_store("", () => {
+    add_sample_graph()
+    types: List<Text> = ["7", "-x", "help", "é".repeat(200)]
+    for word in types {
+      expect answer("retype-edge 4 -- {word}") == "edge 4 is 3 {word} 1\n"
+      expect answer("neighbors 3 --type={word}").starts_with("out {word} node 1 edge 4\n")
+    }
+
+    before = record_files()
+    for operands in ["", "1", "new", "0 new", "2147483648 new", "1 -x", "1 a b", "1 a\u{7}"] {
+      expect run_command("db retype-edge {operands}").exit_code == 2
+      expect run_command("db batch", "retype-edge {operands}\n").exit_code == 2
+    }
+
+    expect record_files() == before
+    expect run_command("--help").stdout.contains("retype-edge EDGE TYPE")
+  })
+}
+
+test "giving an edge the type that it has changes no record" with scenarios {
+  with_store(each("", "--crowded-at 5"), () => {
+    add_sample_graph()
+    before = record_files()
+    expect answer("retype-edge 1 knows") == "edge 1 is 1 knows 2\n"
+    expect record_files() == before
   })
 }
