@@ -126,7 +126,7 @@ test "damage to any file is reported" with scenarios {
     var contents = read_file_bytes(path) else panic("init made it")
     if is_cut { _ = contents.pop() } else { contents[30] ^= 1 }
     write_file(path, contents)
-    for command in ["check", "neighbors 1", "delete-node 1"] {
+    for command in ["check", "neighbors 1", "delete-node 1", "retype-edge 1 likes"] {
       outcome = run_command("db {command}")
       expect outcome.exit_code == 4 and outcome.stdout == ""
       expect outcome.stderr.starts_with("edges: the store is damaged: ")
@@ -296,6 +296,7 @@ test "whatever fails while a node is regrouped, its edges stay at both ends" wit
 
 table Concurrent | arguments: Str {
   add_edge       | "db add-edge 1 hates 2"
+  retype_edge    | "db retype-edge 1 hates"
   delete_edge    | "db delete-edge 1"
   delete_node    | "db delete-node 2"
   read           | "db neighbors 1"
@@ -409,6 +410,7 @@ type Line =
   | add_node
   | delete_node(Small)
   | add_edge(Small, Small, Small)
+  | retype_edge(Small, Small)
   | delete_edge(Small)
   | neighbors(Small)
   | counts(Small)
@@ -421,6 +423,7 @@ fn Line.words(self) -> Text {
     :add_node => "add-node"
     :delete_node(node) => "delete-node {node}"
     :add_edge(source, type_number, target) => "add-edge {source} type{type_number} {target}"
+    :retype_edge(edge, type_number) => "retype-edge {edge} type{type_number}"
     :delete_edge(edge) => "delete-edge {edge}"
     :neighbors(node) => "neighbors {node}"
     :counts(node) => "counts {node}"
@@ -993,7 +996,14 @@ test "damage to a name is reported, and doesn't pass for a name that's free" wit
     if harm is not :removed { write_file("db/{file}", contents) }
     before = store_files()
     by_name = ["counts", "add-node", "name-node 1", "add-edge --create cy is"]
-    by_number: List<Text> = ["check", "nodes", "counts 2", "neighbors 1", "delete-node 2"]
+    by_number: List<Text> = [
+      "check",
+      "nodes",
+      "counts 2",
+      "neighbors 1",
+      "delete-node 2",
+      "retype-edge 1 likes",
+    ]
     for command in by_name.map(words => "{words} {long_name}") + by_number {
       outcome = run_command("db {command}")
       expect outcome.exit_code == 4 and outcome.stdout == ""
@@ -1098,5 +1108,23 @@ test "giving an edge the type that it has changes no record" with scenarios {
     before = record_files()
     expect answer("retype-edge 1 knows") == "edge 1 is 1 knows 2\n"
     expect record_files() == before
+  })
+}
+
+// Edge 1 is at a regrouped node and a mixed one, and edge 3 is a loop.
+test "whatever fails, an edge has its old type or its new one, at both ends" with scenarios {
+  set_time_limit(120s)
+  command = each("retype-edge 1 hates", "retype-edge 3 knows")
+  with_store("--crowded-at 5", () => {
+    add_sample_graph()
+    check_all_or_nothing("db {command}", reads: state_commands, ignored_files: salted_files)
+  })
+}
+
+test "an edge of a store from before names can be given another type" with scenarios {
+  with_old_store(was_killed: each(false, true), () => {
+    expect answer("retype-edge 4 hates") == "edge 4 is 3 hates 1\n"
+    expect neighbor_lines(3) == ["out hates node 1 edge 4"]
+    expect answer("check") == "ok: 3 nodes, 4 edges, 3 groups\n"
   })
 }

@@ -34,11 +34,18 @@ def stored_edges():
 
 def plan(edges):
     """Returns some lines, and a fingerprint of the graph after each prefix of them."""
+    edges = dict(edges)
     doomed = list(edges)
     rng.shuffle(doomed)
     lines, fingerprints = [], [sum(map(hash, edges.values()))]
     for _ in range(40_000):
-        if doomed and rng.random() < 0.4:
+        if doomed and rng.random() < 0.2:
+            edge = rng.choice(doomed)
+            was = edges[edge]
+            edges[edge] = (was[0], rng.choice("abcd"), was[2])
+            lines.append(f"retype-edge {edge} {edges[edge][1]}\n")
+            fingerprints.append(fingerprints[-1] - hash(was) + hash(edges[edge]))
+        elif doomed and rng.random() < 0.4:
             edge = doomed.pop()
             lines.append(f"delete-edge {edge}\n")
             fingerprints.append(fingerprints[-1] - hash(edges[edge]))

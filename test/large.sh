@@ -26,5 +26,11 @@ expect "$("$PROGRAM" db neighbors 1 --type rare | sed 's/group [0-9]*/group/')" 
   "out rare node 2 edge 1
 visited 3 records: node 1, group, edge 1"
 
+# All the rest of that node's edges are given the rare type too, which empties eight of its groups.
+seq 6 5 1000000 | sed 's/.*/retype-edge & rare/' | "$PROGRAM" db batch > output
+expect "$(head -n 1 output)" "edge 6 is 1 rare 157"
+expect "$("$PROGRAM" db neighbors 1 --type rare | grep -c '^out')" 200000
+expect "$("$PROGRAM" db check)" "ok: 100,000 nodes, 1,000,000 edges, 1 group"
+
 expect "$("$PROGRAM" db delete-node 1)" "deleted node 1 and 200,000 edges"
 expect "$("$PROGRAM" db check)" "ok: 99,999 nodes, 800,000 edges, 0 groups"
