@@ -46,6 +46,8 @@ fn parse_plain_change(words: [Str]) -> Command? {
         try NodeRef.parse(target),
         EdgeOptions { create: words.size == 5 },
       )
+    ["retype-edge", edge, type_name] if not type_name.starts_with("-") =>
+      :retype_edge(try EdgeId.of(try edge.parse_digits(10)), try TypeName.of(type_name))
     ["delete-edge", edge] => :delete_edge(try EdgeId.of(try edge.parse_digits(10)))
     else => none
   }

@@ -11,7 +11,7 @@ test "the quick parser agrees with the general one" {
   for a in operands {
     lines.append([["add-node", a], ["delete-edge", a]])
     for b in operands {
-      lines.append([["add-edge", a, b, "2"], ["add-edge", "2", b, a]])
+      lines.append([["add-edge", a, b, "2"], ["add-edge", "2", b, a], ["retype-edge", a, b]])
     }
   }
 
@@ -27,6 +27,8 @@ expect parse_plain_change(["add-edge", "1", "is", "2"])
 
 expect parse_plain_change(["add-edge", "ann", "is", "2", "--create"])
   == :add_edge(:name("ann"), "is", :number(2), EdgeOptions { create: true })
+
+expect parse_plain_change(["retype-edge", "1", "is"]) == :retype_edge(1, "is")
 
 type Few = Int where 1 <= it <= 4
 type Given = number(Few) | name(Few)
