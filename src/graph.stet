@@ -148,6 +148,15 @@ pub fn Graph.given_node(edit self, id: NodeId) -> Node {
 
 // Returns an edge's source and target.
 pub fn Graph.edge_nodes(edit self, id: EdgeId) -> (NodeId, NodeId) {
+  claim identical(@edges(), old @edges()) and Store.write never called
+  claim if @is_faithful() {
+    if @edges().get(id) is some(edge) {
+      succeeds and result == (edge.source, edge.target)
+    } else {
+      fails Refusal
+    }
+  }
+
   edge = @linker.given_edge(id)
   (edge.link(:outgoing).node, edge.link(:incoming).node)
 }
@@ -280,20 +289,45 @@ pub fn Graph.delete_edge(edit self, id: EdgeId) {
   @linker.commit()
 }
 
-// The type decides which group each end is in, so the ends leave their chains while it's changed.
 pub fn Graph.retype_edge(edit self, id: EdgeId, type_name: TypeName) {
   require @access is :writable
+  claim if succeeds { has_committed_writes() }
+  claim if fails Refusal { Store.write never called }
+  claim Store.commit.calls.size <= 1
+  claim if @is_faithful() {
+    if (old @edges()).has(id) { succeeds } else { fails Refusal }
+  }
 
+  // That edge has this type, with the source and the target that it had, and nothing else changes.
+  claim identical(@names(), old @names())
+  claim if @is_faithful() and succeeds {
+    (old @edges()).get(id) is some(was)
+      and @linker.tables.types.find(type_name) is some(type_id)
+      and @edges().get(id) == PlainEdge { source: was.source, type_id, target: was.target }
+      and every other: EdgeId {
+        other == id or @edges().get(other) == (old @edges()).get(other)
+      }
+  }
+
+  // No node comes, goes or is regrouped, and none has more or fewer edges.
+  claim if @is_faithful() and succeeds {
+    has_same_counts(@linker.tables.nodes, old @linker.tables.nodes)
+      and every node: NodeId { @is_regrouped(node) == (old self).is_regrouped(node) }
+  }
+
+  // Giving an edge the type that it has writes nothing.
+  claim if @is_faithful()
+      and (old @edges()).get(id) is some(was)
+      and (old @linker).tables.types.find(type_name) == was.type_id {
+    Store.write never called
+  }
+
+  proof if @is_faithful() { edge_is_counted(@linker, id) }
   edge = @linker.given_edge(id)
   if @linker.tables.types.find(type_name) == edge.type_id { return }
 
   type_id = @linker.tables.find_or_add_type(type_name)
-  @linker.detach(End { edge: id, direction: :outgoing }, edge)
-  @linker.detach(End { edge: id, direction: :incoming }, edge)
-  retyped = Edge { ..edge, type_id }
-  @linker.tables.put_edge(id, retyped)
-  @linker.attach(End { edge: id, direction: :outgoing }, retyped)
-  @linker.attach(End { edge: id, direction: :incoming }, retyped)
+  @linker.relink_edge(id, edge, type_id)
   @linker.commit()
 }
 
@@ -349,6 +383,39 @@ fn Linker.link_edge(edit self, source: NodeId, type_id: TypeId, target: NodeId) 
   @attach(End { edge: id, direction: :outgoing }, edge)
   @attach(End { edge: id, direction: :incoming }, edge)
   id
+}
+
+// The type decides which group each end is in, so the ends leave their chains while it's changed.
+fn Linker.relink_edge(edit self, id: EdgeId, edge: Edge, type_id: TypeId) {
+  spec now = PlainEdge { ..plain_of(edge), type_id }
+  proved require if @is_faithful() {
+    @is_sound() and @tables.regrouping.is_empty() and @plain.get(id) == plain_of(edge)
+  }
+
+  claim if @is_faithful() {
+    succeeds
+      and @is_sound()
+      and identical(@plain, (old @plain).with_entry(id, now))
+      and has_same_counts(@tables.nodes, old @tables.nodes)
+      and every node: NodeId {
+        layout_of(@tables.nodes, node) == layout_of(old @tables.nodes, node)
+      }
+  }
+
+  proof if @is_faithful() { edge_is_counted(self, id) }
+  @detach(End { edge: id, direction: :outgoing }, edge)
+  @detach(End { edge: id, direction: :incoming }, edge)
+
+  retyped = Edge { ..edge, type_id }
+  proof if @is_faithful() {
+    loose_edge_keeps_chains(@chains, @plain, @tables.edges, id, retyped)
+    degree_after_retyping(@plain, id, plain_of(edge), type_id)
+  }
+
+  @tables.put_edge(id, retyped)
+  @plain = proof_only(@plain.with_entry(id, now))
+  @attach(End { edge: id, direction: :outgoing }, retyped)
+  @attach(End { edge: id, direction: :incoming }, retyped)
 }
 
 // Frees an edge that no chain leads to any more.
@@ -469,6 +536,10 @@ fn Linker.given_node(edit self, id: NodeId) -> Node {
 }
 
 fn Linker.given_edge(edit self, id: EdgeId) -> Edge {
+  claim if @is_faithful() {
+    if @tables.edges.has(id) { succeeds and @tables.edges.get(id) == result } else { fails Refusal }
+  }
+
   @tables.find_edge(id) else fail Refusal.no_edge(id)
 }
 

@@ -154,3 +154,18 @@ proof fn new_edge_keeps_chains(
   claim not plain.has(id)
     and every direction: Direction { not chains.homes.has(End { edge: id, direction }) }
 }
+
+// An edge that's on no chain may change in any way.
+proof fn loose_edge_keeps_chains(
+  chains: Chains,
+  plain: PlainEdges,
+  edges: Edges,
+  id: EdgeId,
+  edge: Edge,
+) {
+  require chains_agree(chains, plain, edges)
+  require every direction: Direction { not chains.homes.has(End { edge: id, direction }) }
+
+  claim edges_agree(plain, edges)
+  claim chains_agree(chains, plain.with_entry(id, plain_of(edge)), edges.with_entry(id, edge))
+}

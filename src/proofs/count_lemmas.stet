@@ -1,4 +1,4 @@
-// How adding and removing an edge change the counts, and leave the chains alone.
+// How adding, retyping and removing an edge change the counts, and leave the chains alone.
 part of graph
 
 // True if one count of one node has changed by `amount`, and no node's layout has.
@@ -44,6 +44,14 @@ proof fn degree_after_removing(plain: PlainEdges, id: EdgeId, edge: PlainEdge) {
   }
 
   claim every direction: Direction { degree(plain, edge.node(direction), direction) > 0 }
+}
+
+proof fn degree_after_retyping(plain: PlainEdges, id: EdgeId, edge: PlainEdge, type_id: TypeId) {
+  require plain.get(id) == edge
+  claim every node: NodeId, direction: Direction {
+    degree(plain.with_entry(id, PlainEdge { ..edge, type_id }), node, direction)
+      == degree(plain, node, direction)
+  }
 }
 
 proof fn degree_is_zero(plain: PlainEdges, node: NodeId, direction: Direction) {
