@@ -145,10 +145,14 @@ took 1.5 times as long as the same graph by number, or 2.8 times if each name ha
 
 ## What's proved, and what's tested
 
-The proofs about the graph take one thing for granted: that the store gives back each record and
-each name as it was last written, and never hands out a number that's in use (src/tables.stet). They
-say nothing more about a run once a read or a write has failed. Given that, these are proved of the
-real code:
+The proofs are about the real code, mostly the engine's. It's only tested that a command reads your
+words rightly, asks the engine for just that, and prints the true answer. Below, a commit is one entry
+in the journal, which holds a change or a step of a regrouping.
+
+The proofs about the graph take the storage under it for granted (src/tables.stet). They assume that
+each record and name reads back as it was last written, that looking up a name finds the node that
+it's stored for, and that a new record never gets a number that's in use. They say nothing more about
+a run once a read or a write has failed. Given that, these are proved:
 
 - A new store is sound, and a sound one stays so at every commit, including each step of a
   regrouping. Sound means that every edge is on exactly one chain at each of its ends, that each
@@ -157,21 +161,23 @@ real code:
 - Adding a node or an edge adds just that one, and deleting an edge removes just that one. Deleting a
   node removes it and just the edges that touch it, in one commit, and says how many there were.
 - Changing an edge's type is at most one commit. The edge gets that type and keeps its number, its
-  source and its target. No other edge changes, nor does any node's name or count, or whether it's
-  regrouped. If the edge has that type already, no record is written.
+  source and its target. No other edge changes. Every node keeps its name and its counts, and stays
+  mixed or regrouped as it was. If the edge has that type already, no record is written.
 - Adding an edge regroups each node that it crowds, and no other. Regrouping loses, repeats and changes
   no edge. Once a writer has opened the store or finished a change, no node is left half regrouped.
 - `neighbors` finds each edge end that's asked for once, with its type and far node, and no other,
   even at a half-regrouped node. At a regrouped node it reads only the edges that it lists, and so
   never one of another type.
-- At every commit, a name leads to exactly the node that has it, that node exists, and no two nodes
-  share a name. Naming a node changes no other name and no edge, and deleting one frees just its name.
-  A new node has only the name that it's given.
-- `--create` adds one edge between the nodes that were given. It adds no other node, and renames none.
+- At every commit, each stored name belongs to a node that exists, and no two nodes share one. So a
+  name leads to exactly the node that has it, if the lookup works as assumed. Naming a node changes no
+  other name and no edge, and deleting one frees just its name. A new node has only the name that it's
+  given.
+- `--create` adds one edge between the nodes that were given. It adds no node but those, and renames
+  none.
 - A change, `neighbors` or `counts` is refused only if its node or edge doesn't exist, or another node
   has the name that it gives. None of them reports a sound store's links or counts as damaged.
 
-These are proved without that assumption:
+These are proved without those assumptions:
 
 - Every node, edge, group and piece of a name decodes from its 32 bytes to what was encoded, and so
   does what a journal entry holds.
@@ -180,17 +186,17 @@ These are proved without that assumption:
 - A change is answered only after all its writes have been committed, and the journal synced. A commit
   hands the journal its writes as one entry.
 - A batch runs a line only if it ends with a newline. Splitting the input into lines is only tested.
-- A receipt follows each sync of new entries, and a journal that's whole for less than its receipt
-  says isn't opened.
-- Changed pages are written only by a checkpoint, which syncs the journal first, and replaces it only
-  after every record file has been flushed.
+- A writer saves a receipt each time it syncs new changes. A journal that has lost part of what its
+  receipt vouches for isn't opened. That the receipt holds the right amount, and is read rightly, is
+  only tested.
+- Changes are written to the record files only after the journal has been synced, and the journal is
+  emptied only after those files have been synced too. That no change is left out is only tested.
 
 Only tested:
 
-- What the graph's proofs take for granted, which covers the page cache and the free lists. The tests
-  compare the tables with plain maps, and the whole graph with a plain list of edges.
-- The hash table of names and its cache, which the proofs take for granted too. The tests compare them
-  with a plain map, and check that freed room is used again.
+- The storage that the graph's proofs take for granted: the page cache, the free lists, and the hash
+  table of names with its cache. The tests compare these with plain maps, and the whole graph with a
+  plain list of edges. They also check that a freed name's room is used again.
 - That a whole command does the same by name as by number. It's proved only that a name is turned into
   its node's number.
 - That an old store opens and can be named, and that a restore brings back just the backup's names.
@@ -200,16 +206,17 @@ Only tested:
   regrouping, and kill the real program.
 - That damage is noticed, in a record or in the journal, and so is a file that's missing, the wrong
   length or replaced while in use. The kinds that aren't noticed are under Limits.
-- The format of the journal and its receipt.
-- That a regrouping's steps come to an end, that a node stays regrouped as its edges are deleted, and
-  that an empty group is freed.
-- That each type name keeps a number of its own. The proofs are about those numbers.
-- Reading a command and printing its answer, the order of neighbors, the list that `nodes` prints,
-  and the verdict of `check`.
+- That each entry that's handed to the journal is written there, and is read back.
+- That a node counts as crowded at the number that `init` was given, that a regrouping's steps come to
+  an end, that no deletion or naming undoes a regrouping, and that an empty group is freed.
+- That one type is never taken for another, or shown by another's name. The proofs know a type only
+  by the number that's stored for it.
+- The order of neighbors, the list that `nodes` prints, and the verdict of `check`.
 - That a batch which stops says truly how far it got.
 - That commands and batches which run at the same time take turns, a line at a time, and that neither
   readers nor a waiting batch can keep a command out.
 - That a batch notices whatever was done to the store while it waited, and recovers it if need be.
+  Today it misses a record file that's cut or overwritten in place (REVIEWS.md).
 
 Checked at run time: each record's checksum when it's read, each end's node, back link and, in a
 group, type and direction when a chain is walked, that a name and its node have the same hash when
