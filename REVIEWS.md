@@ -78,3 +78,88 @@ writing to the damaged store.** A restore that's interrupted can leave such a fi
   `--create` lines with `sed` from a list that began with a byte-order mark. That gave two nodes that
   both show as `ann`, each with some of her edges.
 - **`neighbors ann --type a --type b` lists only type b,** with no warning.
+
+## 2027-01-07, a second look
+
+I found three more bugs. None loses data. The code hasn't changed since the review above, so its
+three are still open too.
+
+### What I tried
+- 2,856 runs of the built tool, each with one system call failed or a kill there, on new and old
+  stores. Every change was made whole or not at all, and the exit code was true.
+- Six batches at once, often killed, while 1,610 backups were made under the lock. The store and each
+  backup passed `check`, and had every change that had been answered.
+- Kills while deleting a node with 3 million edges, and then during its recovery. It recovered.
+- 600,000 renames and deletions among 400,000 names, against my own model. All matched.
+- Restores that stop after each file, on 727 small stores, followed by random changes.
+- Who gets the next turn among many readers, writers, batches and `flock`.
+- Stores of up to 20 million edges, and README.md's pipeline on a whole store.
+- Signals, pipes that don't block, a limit on file size, odd paths to a store, words that look like
+  options, and switching a link to the store while a batch waits.
+
+### Bugs, worst first
+
+**1. README.md's pipeline into a batch takes minutes in place of seconds, on a store of only 200,000
+edges.**
+
+    edges db init
+    python3 -c "
+    from random import randint as r
+    print('add-node\n' * 2000, end='')
+    for i in range(200000): print('add-edge', r(1, 2000), 't', r(1, 2000))" | edges db batch >/dev/null
+    for n in $(seq 2000); do
+      edges db neighbors $n --direction out | awk '/^out/ {print "delete-edge", $6}'
+    done | edges db batch >/dev/null
+
+- Right: not far from the 8 s that the same loop and batch take with a file between them. README.md
+  gives this very loop as a way to use a batch. Its limits allow 0.3 s more for a command beside a
+  batch, but here every one of the 2,000 commands is beside one.
+- Seen: 425 s, and 398 s on a similar store. The result was right. This isn't bug 2 above, where the
+  batch is the one that's slowed.
+
+**2. New readers go ahead of a writer that's already waiting,** if another command was waiting before
+it.
+
+    edges db init; edges db add-node
+    flock db sleep 2 & sleep 0.2
+    edges db counts 1 >/dev/null & sleep 0.2
+    edges db add-edge 1 a 1 & sleep 0.5
+    edges db counts 1
+
+- Right: the last command says `1 out, 1 in`. NOTES.md says that new readers wait behind a writer
+  that's already waiting.
+- Seen: `0 out, 0 in`, and then the edge was added, in each of four tries.
+- It happens without `flock` too, and costs time. One process ran `check` in a loop on 5 million edges,
+  at 6 s each. During the first one I started 20 `add-node`s, which should all have ended with it.
+  Seven later `check`s went ahead of the last writer, which waited 53 s. In a second try it was 42 s.
+
+**3. `delete-node` panics on a store whose restore stopped partway.** This one is minor.
+
+    edges db init
+    yes 'add-edge ann knows ann --create' | head -3 | edges db batch
+    cp -r db backup
+    edges db delete-edge 2
+    cp backup/edges db    # as if `cp backup/* db` had stopped before the journal
+    edges db delete-node ann
+
+- Right: "the store is damaged" and exit 4, as `check` gives there. README.md's limits allow a wrong
+  answer from a stale record, but not a crash.
+- Seen: `stopped: Where at src/store.stet:266 (not a valid RecordCount)`, a stack trace and exit 101.
+  No file changed.
+
+### For the owner to decide
+- **Readers can keep a backup out for ever.** Two processes ran `check` in a loop, 3 s apart. README.md's
+  `flock db cp -r db backup` was still waiting, without a word, when I stopped it after 90 s. The
+  restore command takes the same lock.
+- **`check` slows sharply on a large store, and writers wait for it.** It took 6 s for 5 million random
+  edges, 47 s for 10 million and 141 s for 20 million.
+- **A waiting batch can cost a command more than README.md's 0.3 s.** After a batch had retyped 100,000
+  of 10 million edges, `counts 1` took 0.9 s and 400 MB. Alone it takes a few milliseconds.
+- **A command that has waited 10 s may print bad advice:** "waiting for the lock on db/nodes: end the
+  run that has it", and more about WASI. Nothing is wrong, and it gets its turn later.
+- **A command doesn't wait for a restore that empties the folder first,** even under the lock. During
+  `flock db sh -c 'rm db/*; sleep 1; cp backup/* db'`, it says that there's no store, and to run `init`.
+- **`-h` as a type prints the help and exits with 0,** so a script takes `add-edge ann -h bob` for done.
+  NOTES.md does say that such a type has to come after `--`.
+- **Two ways to place a store fail with exit 3:** the path `db/.`, though `.` and `db/./` work, and a
+  record file that's a link to another folder. The second message tells the user to edit package.stet.
