@@ -92,9 +92,10 @@ while a batch waits, the batch goes on with the restored store.
 | 5 | All the work was done, but its answer couldn't be printed. |
 
 To make a backup, copy the folder whole. Hold the store's lock for that, and to restore one, so that
-no command is at work meanwhile. Run `check` after restoring a backup.
+no command is at work meanwhile. The first command below makes a backup, which replaces the last one
+only once it's complete. The second restores it. Run `check` after that.
 
-    flock db cp -r db backup
+    flock db sh -c 'rm -rf backup.new && cp -r db/. backup.new && rm -rf backup && mv backup.new backup'
     flock db cp backup/* db
     edges db check
 
@@ -199,6 +200,7 @@ Only tested:
   plain list of edges. They also check that a freed name's room is used again.
 - That a whole command does the same by name as by number. It's proved only that a name is turned into
   its node's number.
+- That the commands above restore the latest backup.
 - That an old store opens and can be named, and that a restore brings back just the backup's names.
 - Recovery: that after a crash, the store opens as some commit left it, with every change that was
   answered. So "even after a kill" rests on these tests, together with the proof that every commit is
