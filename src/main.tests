@@ -612,6 +612,92 @@ test "a batch whose store is removed while it waits exits with 3" with scenarios
   })
 }
 
+// Returns a batch that has checked a store of 1,000 edges, and waits for its next line.
+fn batch_that_has_checked() -> HostProcess {
+  input = "add-node\nadd-node\n{"add-edge 1 a 2\n".repeat(1000)}"
+  expect run_command("db batch", input).exit_code == 0
+
+  batch = start_command("db batch")
+  send(batch, "check\n")
+  expect batch.stdout() == "ok: 2 nodes, 1,000 edges, 2 groups\n"
+  batch
+}
+
+test "a batch exits with 4 if a record file was cut or has grown while it waited" with scenarios {
+  with_store("", () => {
+    batch = batch_that_has_checked()
+    var contents = read_file_bytes("db/edges") else panic("init made it")
+    if each(true, false) { contents.truncate(3200) } else { contents.grow_by(3200, 0) }
+    write_file("db/edges", contents)
+
+    before = store_files()
+    send(batch, each("check\n", "add-edge 1 c 2\n", "\n", "nonsense\n"))
+    expect batch.exit_code() == 4 and batch.stdout().lines().size == 1
+    expect store_files() == before
+  })
+}
+
+test "a batch's check reports a record that was overwritten while it waited" with scenarios {
+  with_store("", () => {
+    batch = batch_that_has_checked()
+    var contents = read_file_bytes("db/edges") else panic("init made it")
+    contents[100] = 'X'
+    write_file("db/edges", contents)
+
+    send(batch, "check\n")
+    expect batch.exit_code() == 4 and batch.stderr() == run_command("db check").stderr
+  })
+}
+
+test "a batch writes a new receipt if the old one was removed while it waited" with scenarios {
+  with_store("", () => {
+    batch = start_command("db batch")
+    send(batch, "add-node\n")
+    remove_file("db/receipt")
+    send(batch, "add-node\n")
+    expect batch.stdout() == "1\n2\n" and read_file_bytes("db/receipt")?.size == 12
+  })
+}
+
+test "a batch's check sees the lines before it, and an emptied file stops the next batch"
+    with scenarios {
+  with_store("", () => {
+    expect_batch(
+      [
+        "add-edge ann knows bob --create",
+        "check",
+        "add-edge ann likes cy --create",
+        "add-edge bob knows cy",
+        "check",
+      ],
+      ["1", "ok: 2 nodes, 1 edge, 0 groups", "2", "3", "ok: 3 nodes, 3 edges, 0 groups"],
+    )
+
+    expect answer("neighbors ann --direction out") == """
+      out knows node bob edge 1
+      out likes node cy edge 2
+      visited 3 records: node 1, edge 2, edge 1
+
+      """
+    expect_batch(
+      ["delete-edge 1", "delete-edge 2", "check", "counts cy"],
+      [
+        "deleted edge 1",
+        "deleted edge 2",
+        "ok: 3 nodes, 1 edge, 0 groups",
+        "node cy: 0 out, 1 in, mixed",
+      ],
+    )
+
+    write_file("db/edges", "")
+    message = "edges: the store is damaged: the edges file is too short\n"
+    reported = CommandResult { exit_code: 4, stderr: message }
+    expect run_command("db batch", "counts cy\n") == reported
+    expect run_command("db batch", "add-edge ann knows bob\n") == reported
+    expect run_command("db check") == reported
+  })
+}
+
 test "whatever fails, a batch keeps a prefix of its lines, with all that it answered"
     with scenarios {
   with_store("--crowded-at 3 --step-size 1", () => {
