@@ -659,6 +659,81 @@ test "a batch writes a new receipt if the old one was removed while it waited" w
   })
 }
 
+type Mishap = cut | emptied | grown | overwritten | removed | swapped_for_copy | put_back
+
+// `older` is what the file held some changes ago.
+fn cause(mishap: Mishap, path: Str, older: [u8]) {
+  var contents = read_file_bytes(path) else panic("the store has every file")
+  match mishap {
+    :cut => _ = contents.pop()
+    :emptied => contents.clear()
+    :grown => contents.grow_by(each(32, 3200), 0)
+    :overwritten => {
+      at = each(0, contents.size * 3 / 4)
+      contents[at] ^= 1
+    }
+    :removed | :swapped_for_copy => remove_file(path)
+    :put_back => contents = copy older
+  }
+
+  if mishap is not :removed { write_file(path, contents) }
+}
+
+// Returns a batch that has every page in its cache, and perhaps some changes in the journal.
+fn batch_with_full_cache() -> HostProcess {
+  _ = answer("add-edge cy likes ann --create")
+  batch = start_command("db batch")
+  send(batch, "check\n{each("", "add-edge bob hates di --create\n")}")
+  batch
+}
+
+// The batch has to take `line` just as a new command does, on a copy of the store.
+fn expect_same_as_new_command(batch: HostProcess, line: Str) {
+  (files, printed) = (store_files(), batch.stdout())
+  for index, name in file_names {
+    if files[index] is some(contents) { write_file("model/{name}", contents) }
+  }
+
+  expected = run_command("model {line}")
+  send(batch, "{line}\n")
+  batch.close_input()
+  expect batch.wait_for_exit(1s) == expected.exit_code
+  expect batch.stdout() == printed + expected.stdout and batch.stderr() == expected.stderr
+  expect run_command("db check") == run_command("model check")
+}
+
+test "whatever befalls a file while a batch waits, its next line goes as a new command would"
+    with scenarios {
+  set_time_limit(120s)
+  (name, mishap) = (each(file_names), each(Mishap.all))
+  with_named_store(() => {
+    _ = answer("name-node 2 bob")
+    older = read_file_bytes("db/{name}") else panic("the store has every file")
+    batch = batch_with_full_cache()
+    cause(mishap, "db/{name}", older)
+
+    before = record_files()
+    is_refused = run_command("db counts 99").exit_code == 4
+    expect_same_as_new_command(batch, each("check", "neighbors 1", "add-edge 1 is 2"))
+    if is_refused { expect record_files() == before }
+  })
+}
+
+// A failing disk leaves a file's size and times as they were.
+test "wherever a bit has rotted, a batch's check gives a new command's verdict" with scenarios {
+  (name, quarters) = (each(file_names), each(0..4))
+  with_named_store(() => {
+    _ = answer("name-node 2 bob")
+    batch = batch_with_full_cache()
+    scenarios.main_host().edit_disk(disk => {
+      edit contents = disk.files["db/{name}"]
+      contents[contents.size * quarters / 4] ^= 1
+    })
+
+    expect_same_as_new_command(batch, "check")
+  })
+}
+
 test "a batch's check sees the lines before it, and an emptied file stops the next batch"
     with scenarios {
   with_store("", () => {

@@ -324,6 +324,58 @@ test "a writer notices files that were replaced during a pause, or in the turn a
   }
 }
 
+// Returns a writer that has a record in each table's file, and a change in the journal.
+fn store_in_use() -> Store {
+  var store = new_store()
+  for table in Table.all { _ = store.insert(table, words_of(7)) }
+  store.commit()
+  store.checkpoint()
+  add_record(edit store)
+  store.sync()
+  store
+}
+
+fn add_record(edit store: Store) {
+  _ = store.insert(:nodes, words_of(7))
+  store.commit()
+}
+
+test "a writer saves nothing more once a file has been cut or has grown during its turn" {
+  var store = store_in_use()
+  io.open_to_write("db/{each(Table.all).name}").resize(each(0, 31, 3200))
+  before = copy Fs.files
+  add_record(edit store)
+  if each(false, true) {
+    expect store.sync() fails io.Error { reason: :changed, .. }
+  } else {
+    expect store.checkpoint() fails io.Error { reason: :changed, .. }
+  }
+
+  expect Fs.files == before
+}
+
+test "a writer's own saves don't hide what was overwritten earlier in its turn" {
+  var store = store_in_use()
+  _ = tasks.sleep(1s)
+  io.open_to_write("db/{each("journal", "nodes", "types")}").write_at(30, "X")
+  add_record(edit store)
+  if each(false, true) { store.sync() } else { store.checkpoint() }
+
+  store.pause()
+  expect not store.resume()
+}
+
+test "a writer replaces a receipt that's removed during its turn" {
+  var store = store_in_use()
+  io.remove("db/receipt")
+  add_record(edit store)
+  store.sync()
+  _ = take store
+
+  _ = Fs.files["db/journal"].pop()
+  expect Store.open("db", :read_only) fails Damaged { .. }
+}
+
 // Holds the store for `turn` at a time, over and over for 15 seconds.
 fn keep_reading(delay: Duration, turn: Duration) {
   _ = tasks.sleep(delay)
