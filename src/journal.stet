@@ -11,6 +11,7 @@
 import crc
 import io
 import ./record_file { Damaged }
+import ./stamps { Stamp, Standing }
 
 const magic = "linked edge records 1\n"
 const head_bytes = magic.size + 4
@@ -24,6 +25,10 @@ pub type Journal {
   // These are opened by the first `sync`.
   file: io.Appender? = none,
   receipt_file: io.File? = none,
+
+  // The two files as a writer last left them.
+  stamp: Stamp? = none,
+  receipt_stamp: Stamp? = none,
 
   pub readonly synced_size: Size,
   synced_checksum: u32,
@@ -40,13 +45,16 @@ pub fn Journal.create(folder: Path, first_entry: [u8]) -> Journal {
   var contents = head(salt)
   last_checksum = append_entry(edit contents, salt, first_entry)
   io.save(journal_path(folder), contents)
-  Journal {
+  var journal = Journal {
     folder,
     salt,
     synced_size: contents.size,
     synced_checksum: last_checksum,
     last_checksum,
   }
+
+  journal.take_stamps()
+  journal
 }
 
 // Passes each whole entry to `replay`, in order. There's always at least one. Also returns whether
@@ -107,19 +115,34 @@ pub fn Journal.open<E>(
     io.sync(path)
   }
 
+  if will_write { journal.take_stamps() }
   (journal, has_more)
 }
 
-// True if the folder's journal is still this one, as it was last synced. Its last checksum stands
-// for the salt and every entry. A copy, as a writer saves when it recovers, doesn't count once this
-// has the file open.
-pub fn Journal.is_in_place(self) -> Bool {
-  file = io.open(journal_path(@folder)) catch io.Error { reason: :missing, .. } { return false }
-  stat = file.stat()
-  if @file is some(appender) and not stat.is_same_file(appender.file.stat()) { return false }
+fn Journal.take_stamps(edit self) {
+  @stamp = Stamp.at(journal_path(@folder))
+  @receipt_stamp = Stamp.at(receipt_path(@folder))
+}
 
-  stat.size == @synced_size
-    and file.read_exact(@synced_size - checksum_bytes, checksum_bytes)?.le32(0) == @synced_checksum
+// Compares the folder's journal with this one, as it was last synced. Its last checksum stands for
+// the salt and every entry. A copy, as a writer saves when it recovers, counts as another journal
+// once this has the file open.
+pub fn Journal.standing(edit self) -> Standing {
+  file = io.open(journal_path(@folder)) catch io.Error { reason: :missing, .. } { return :replaced }
+  now = Stamp.of(file)
+  if (@file is not none and @stamp is some(stamp) and not now.is_same_file(stamp))
+      or now.size != @synced_size
+      or file.read_exact(@synced_size - checksum_bytes, checksum_bytes)?.le32(0)
+        != @synced_checksum {
+    return :replaced
+  }
+
+  if Stamp.at(receipt_path(@folder)) != @receipt_stamp {
+    @receipt_file = none  // It may be gone, and then the next sync makes another.
+    return :touched
+  }
+
+  if now == @stamp { :untouched } else { :touched }
 }
 
 pub fn Journal.is_synced(self) -> Bool { @unsynced.is_empty() }
@@ -147,6 +170,7 @@ pub fn Journal.sync(edit self) {
   var file = @file.take() else open_to_append(@folder)
   file.add(@unsynced)
   file.sync()
+  @stamp = Stamp.of(file.file)
   @file = file
   @synced_size += @unsynced.size
   @synced_checksum = @last_checksum
@@ -172,7 +196,12 @@ fn Journal.save_receipt(edit self) {
   file = @receipt_file.take() else io.open_to_write(receipt_path(@folder))
   file.write_at(0, receipt(@salt, @synced_size))
   file.sync()
+  @receipt_stamp = Stamp.of(file)
   @receipt_file = file
+}
+
+pub fn Journal.create_empty_receipt(edit self) {
+  @receipt_stamp = Stamp.of(io.open_to_write(receipt_path(@folder)))
 }
 
 // A receipt is a size, and a checksum that starts from the journal's salt.

@@ -712,10 +712,11 @@ test "whatever befalls a file while a batch waits, its next line goes as a new c
     batch = batch_with_full_cache()
     cause(mishap, "db/{name}", older)
 
-    before = record_files()
-    is_refused = run_command("db counts 99").exit_code == 4
     expect_same_as_new_command(batch, each("check", "neighbors 1", "add-edge 1 is 2"))
-    if is_refused { expect record_files() == before }
+
+    // A batch is a writer, so it recovers the store even for a question.
+    _ = run_command("model batch")
+    expect record_files() == file_names[2..].map(file => read_file_bytes("model/{file}"))
   })
 }
 

@@ -4,6 +4,7 @@
 // until `flush`, so that the caller can journal it first.
 import crc
 import io
+import ./stamps { Stamp, Standing }
 
 pub const record_bytes = 32
 const checksum_offset = 28
@@ -25,7 +26,7 @@ type Page { bytes: List<u8>, is_dirty: Bool = false }
 
 pub type RecordFile {
   file: io.File,
-  stat_at_open: io.Stat,
+  stamp: Stamp,  // The file as it was opened, or last flushed.
   name: Text,
   flushed_count: RecordCount,  // Anything in the file past this many records is left from a crash.
   pub readonly count: RecordCount,
@@ -41,9 +42,9 @@ pub fn RecordFile.new(
   count: RecordCount,
   max_clean_pages: Size,
 ) -> RecordFile {
-  stat = file.stat()
-  if stat.size < count * record_bytes { fail Damaged { problem: "the {name} file is too short" } }
-  RecordFile { file, stat_at_open: stat, name, flushed_count: count, count, max_clean_pages }
+  stamp = Stamp.of(file)
+  if stamp.size < count * record_bytes { fail Damaged { problem: "the {name} file is too short" } }
+  RecordFile { file, stamp, name, flushed_count: count, count, max_clean_pages }
 }
 
 // A file only grows by records that have been journaled. So once the journal has been replayed, any
@@ -54,9 +55,11 @@ pub fn RecordFile.fail_if_too_long(self) {
   }
 }
 
-// True if `path` leads to the file that this has open.
-pub fn RecordFile.is_at(self, path: Path) -> Bool {
-  io.stat(path) is some(stat) and stat.is_same_file(@stat_at_open)
+// Compares what `path` leads to with the file that this has open.
+pub fn RecordFile.standing(self, path: Path) -> Standing {
+  now = Stamp.at(path) else return :replaced
+  if not now.is_same_file(@stamp) or now.size != @stamp.size { return :replaced }
+  if now == @stamp { :untouched } else { :touched }
 }
 
 pub fn RecordFile.get(edit self, number: RecordNumber) -> Words {
@@ -100,6 +103,7 @@ pub fn RecordFile.flush(edit self) {
   }
 
   @file.sync()
+  @stamp = Stamp.of(@file)
   for page_number in dirty { @pages[page_number].is_dirty = false }
   @dirty_page_count = 0
   @flushed_count = @count

@@ -87,6 +87,7 @@ pub type Store {
   change: Entry,  // The header as it is now, and the writes that haven't been committed.
   scratch: List<u8> = [],
   is_as_resumed: Bool = false,  // Nothing has been committed since `resume` looked at the files.
+  is_touched: Bool = false,  // Someone else has been at the files, so the cache may be out of date.
 }
 
 fn table_path(folder: Path, table: Table) -> Path { "{folder}/{table.name}" }
@@ -152,7 +153,7 @@ pub fn Store.open(folder: Path, access: Access, tuning: Tuning = Tuning {}) -> S
 // backups get a receipt, if only an empty one.
 fn Store.start_receipts(edit self) {
   @checkpoint()
-  _ = io.open_to_write(receipt_path(@folder))
+  @journal.create_empty_receipt()
 }
 
 // The folder's lock lets a reader join other readers for ever, even while a writer waits. So each
@@ -174,14 +175,14 @@ pub fn Store.pause(edit self) {
 }
 
 // Waits for a writer's next turn, and returns true if the store is still as it was left. If not,
-// this Store is out of date, and has to be dropped. No change can escape notice, since each one
-// either adds to the journal or replaces it.
+// this Store is out of date, and has to be dropped. No command's change can escape notice, since
+// each one either adds to the journal or replaces it. Anything else shows in a file's stamp.
 pub fn Store.resume(edit self) -> Bool {
   lock = take_turn(@folder, @gate, :writable) catch io.Error { reason: :missing, .. } {
     return false
   }
 
-  if @replaced_file() is not none { return false }
+  if @look_at_files() is not none or @is_touched { return false }
   @lock = lock
   @is_as_resumed = true
   true
@@ -326,17 +327,28 @@ pub fn Store.sync(edit self) {
   @journal.sync()
 }
 
-// The lock keeps out other commands, but not someone who moves the folder or restores a backup.
-// The journal is written by its name, so going on would ruin whichever store is there now.
-fn Store.fail_if_replaced(self) {
-  if @replaced_file() is some(path) { fail io.error(path, :changed) }
+// The lock keeps out other commands, but not someone who moves the folder, restores a backup or
+// cuts a file. Going on would ruin whichever store is there now, or hide the damage.
+fn Store.fail_if_replaced(edit self) {
+  if @look_at_files() is some(path) { fail io.error(path, :changed) }
 }
 
-fn Store.replaced_file(self) -> Path? {
-  if not @journal.is_in_place() { return journal_path(@folder) }
+// Returns a file that has been replaced. It remembers if one has only been touched, since this
+// writer's next save renews the stamp.
+fn Store.look_at_files(edit self) -> Path? {
+  match @journal.standing() {
+    :replaced => return journal_path(@folder)
+    :touched => @is_touched = true
+    :untouched => {}
+  }
+
   for table in Table.all[..@files.size] {
     path = table_path(@folder, table)
-    if not @files[Int(table)].is_at(path) { return path }
+    match @files[Int(table)].standing(path) {
+      :replaced => return path
+      :touched => @is_touched = true
+      :untouched => {}
+    }
   }
 
   none
