@@ -81,7 +81,8 @@ on the same store can feed it, or read from it:
 
 Another command's change may come between two lines, but never within one, and the later line sees
 all of it. If that command was killed, the batch recovers the store first. If a backup is restored
-while a batch waits, the batch goes on with the restored store.
+while a batch waits, the batch goes on with the restored store. If the store is damaged
+meanwhile, the batch's next line finds it just as a new command would.
 
 | Exit code | Meaning |
 |-|-|
@@ -109,6 +110,9 @@ a name, and calls it damaged.
   a page with a changed one. They're reported as damaged, but can't be restored.
 - A whole record that's stale, or from another file, passes its checksum. A command can then give a
   wrong answer and exit with 0, or miss a name. That's the reason to run `check` after a restore.
+- A batch tells that a file was overwritten by its change time. So it misses a bit that rots on the
+  disk, and, where those times are coarse, a write within the same tick as the one before it. It then
+  goes on from its cache, but its `check` reads the files again and reports the damage.
 - If `receipt` is lost and the journal is damaged as well, answered changes are dropped without a word.
 - A node with thousands of types is slow, since finding a type there walks its groups. Loading 10,000
   types at one node took 5 s, and 40,000 took 81 s.
@@ -135,8 +139,8 @@ sync, which a bulk load hardly notices, but a batch that's fed a line at a time 
 that it would with one.
 
 A batch that waits leaves its changes in the journal, where other commands replay them as they would
-after a crash. At its next turn it keeps its cache if the journal and the files are as it left them,
-and otherwise opens the store again.
+after a crash. At its next turn it keeps its cache if every file has the size and the change time
+that it left it with, and otherwise opens the store again.
 
 On a 4-core Linux machine, a batch loaded 10 million edges among a million nodes in 25 s and 300 MB.
 Another changed the types of 2 million edges among 100,000 nodes in 9 s.
@@ -218,7 +222,7 @@ Only tested:
 - That commands and batches which run at the same time take turns, a line at a time, and that neither
   readers nor a waiting batch can keep a command out.
 - That a batch notices whatever was done to the store while it waited, and recovers it if need be.
-  Today it misses a record file that's cut or overwritten in place (REVIEWS.md).
+  The tests harm each file in turn, and compare the batch's next line with a new command.
 
 Checked at run time: each record's checksum when it's read, each end's node, back link and, in a
 group, type and direction when a chain is walked, that a name and its node have the same hash when

@@ -3,13 +3,14 @@ part of graph
 
 pub data Totals { nodes: Int, edges: Int, groups: Int }
 
-// Reads every record, and fails with the first thing that's wrong.
+// Reads every record from the files, and fails with the first thing that's wrong.
 pub fn Graph.audit(edit self) -> Totals { @linker.audit() }
 
 // Its job is to look at stores that the proofs don't cover, so nothing is claimed of its verdict.
 fn Linker.audit(edit self) -> Totals {
   proved require if @is_faithful() { @is_coherent() }
 
+  @tables.reread()
   for table in Table.all { @tables.audit_free_list(table) }
   @tables.audit_names()
 

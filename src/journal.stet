@@ -119,6 +119,19 @@ pub fn Journal.open<E>(
   (journal, has_more)
 }
 
+// Passes every entry to `replay` again: those that the file has now, and then the unsynced ones.
+pub fn Journal.reread<E>(self, replay: fn([u8]) fails E) {
+  (found, _) = Journal.open(@folder, will_write: false, replay)
+  if found.synced_checksum != @synced_checksum { fail io.error(journal_path(@folder), :changed) }
+
+  var at = 0, last_checksum = @synced_checksum
+  while read_entry(@unsynced[at..], last_checksum) is some((entry, checksum)) {
+    replay(entry)
+    at += framed_size(entry)
+    last_checksum = checksum
+  }
+}
+
 fn Journal.take_stamps(edit self) {
   @stamp = Stamp.at(journal_path(@folder))
   @receipt_stamp = Stamp.at(receipt_path(@folder))

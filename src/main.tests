@@ -659,6 +659,19 @@ test "a batch writes a new receipt if the old one was removed while it waited" w
   })
 }
 
+test "after a wait, a batch's check counts the changes just before it, and keeps them"
+    with scenarios {
+  with_old_store(was_killed: each(false, true), () => {
+    batch = start_command("db batch")
+    send(batch, "add-node\n")
+    send(batch, "add-edge ann hates 4 --create\ncheck\ndelete-edge 1\n")
+    batch.close_input()
+    expect batch.wait_for_exit(1s) == 0
+    expect batch.stdout() == "4\n5\nok: 5 nodes, 5 edges, 2 groups\ndeleted edge 1\n"
+    expect answer("check") == "ok: 5 nodes, 4 edges, 2 groups\n"
+  })
+}
+
 type Mishap = cut | emptied | grown | overwritten | removed | swapped_for_copy | put_back
 
 // `older` is what the file held some changes ago.

@@ -109,6 +109,13 @@ pub fn RecordFile.flush(edit self) {
   @flushed_count = @count
 }
 
+// Empties the cache, and so drops the changes since the last flush.
+pub fn RecordFile.forget(edit self) {
+  @pages.clear()
+  @dirty_page_count = 0
+  @count = @flushed_count
+}
+
 fn RecordFile.load(edit self, page_number: Int) {
   if @pages.size - @dirty_page_count >= @max_clean_pages {
     @pages.retain((_, page) => page.is_dirty)

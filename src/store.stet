@@ -88,6 +88,7 @@ pub type Store {
   scratch: List<u8> = [],
   is_as_resumed: Bool = false,  // Nothing has been committed since `resume` looked at the files.
   is_touched: Bool = false,  // Someone else has been at the files, so the cache may be out of date.
+  has_old_cache: Bool = false,  // The cache dates from an earlier turn.
 }
 
 fn table_path(folder: Path, table: Table) -> Path { "{folder}/{table.name}" }
@@ -122,8 +123,7 @@ pub fn Store.open(folder: Path, access: Access, tuning: Tuning = Tuning {}) -> S
   lock = take_turn(folder, gate, access)
   var files = List<RecordFile>(), header = Header { settings: Settings {} }
   (journal, was_interrupted) = Journal.open(folder, access is :writable, encoded => {
-    entry = bytes.try_decode<Entry>(encoded)
-      else fail Damaged { problem: "the journal has an entry that can't be read" }
+    entry = decode_entry(encoded)
 
     // The first entry says what the files hold. A table that a later one adds began empty.
     is_first = files.is_empty()
@@ -133,7 +133,7 @@ pub fn Store.open(folder: Path, access: Access, tuning: Tuning = Tuning {}) -> S
       files.push(RecordFile(file, table.name, count, tuning.max_clean_pages))
     }
 
-    for write in entry.writes { files[Int(write.table)].put(write.number, write.words) }
+    replay(entry, edit files)
     header = entry.header
   })
 
@@ -146,6 +146,27 @@ pub fn Store.open(folder: Path, access: Access, tuning: Tuning = Tuning {}) -> S
   }
 
   store
+}
+
+fn decode_entry(encoded: [u8]) -> Entry {
+  bytes.try_decode<Entry>(encoded)
+    else fail Damaged { problem: "the journal has an entry that can't be read" }
+}
+
+fn replay(entry: Entry, edit files: [RecordFile]) {
+  for write in entry.writes { files[Int(write.table)].put(write.number, write.words) }
+}
+
+// Drops what was cached in earlier turns, so that each record reads as it would for a new command.
+// A failing disk can spoil a file and leave its stamp as it was.
+pub fn Store.reread(edit self) {
+  require not @has_old_cache or @change.writes.is_empty()
+
+  if not @has_old_cache { return }
+  @fail_if_replaced()
+  for edit file in @files { file.forget() }
+  @journal.reread(encoded => replay(decode_entry(encoded), edit @files))
+  @has_old_cache = false
 }
 
 // Restoring a backup that has no receipt leaves the present one in place. If that were for the same
@@ -172,6 +193,7 @@ pub fn Store.pause(edit self) {
   require @change.writes.is_empty() and @journal.is_synced()
 
   @lock = none
+  @has_old_cache = true
 }
 
 // Waits for a writer's next turn, and returns true if the store is still as it was left. If not,

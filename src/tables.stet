@@ -107,6 +107,7 @@ pub fn Tables.sync(edit self) { @store.sync() }
 pub fn Tables.checkpoint(edit self) { @store.checkpoint() }
 pub fn Tables.pause(edit self) { @store.pause() }
 pub fn Tables.resume(edit self) -> Bool { @store.resume() }
+pub fn Tables.reread(edit self) { @store.reread() }
 pub fn Tables.audit_free_list(edit self, table: Table) { @store.audit_free_list(table) }
 pub fn Tables.audit_names(edit self) { node_names.audit(edit @store) }
 
