@@ -3,6 +3,7 @@ import server/scenarios {
   CommandResult, HostProcess, check_all_or_nothing, check_concurrent, kill, power_loss,
   read_file_bytes, remove_file, run_command, start_command, wait, write_file,
 }
+import tasks
 
 // Runs a scene on a machine that has an empty store in the folder db.
 fn with_store(settings: Str, scene: fn()) {
@@ -502,6 +503,38 @@ test "commands and waiting batches take turns a line at a time, and none waits o
     for question in ["check", "nodes", "neighbors 1", "neighbors 2", "neighbors 3", "neighbors 4"] {
       expect run_command("db {question}") == run_command("model {question}")
     }
+  })
+}
+
+// Stands for `flock db sleep 2`.
+fn hold_lock(_name: Str) -> u8 {
+  _lock = io.lock("db/") catch _ { return 1 }
+  _ = tasks.sleep(2s)
+  0
+}
+
+// Runs a scene on a store that has one node, and in which the program flock can be started.
+fn with_flock(scene: fn()) {
+  scenarios.run(main, autostart: false, other_programs: hold_lock, () => {
+    for command in ["init", "add-node"] { _ = answer(command) }
+    scene()
+  })
+}
+
+fn start_and_wait(arguments: Str, program: Str = "main") -> HostProcess {
+  process = start_command(arguments, program: program)
+  wait(200ms)
+  process
+}
+
+test "a reader goes after a waiting writer, though another reader was waiting first"
+    with scenarios {
+  with_flock(() => {
+    _ = start_and_wait("", program: "flock")
+    first = start_and_wait("db counts 1")
+    _ = start_and_wait("db add-edge 1 a 1")
+    expect answer("counts 1") == "node 1: 1 out, 1 in, mixed\n"
+    expect first.stdout() == "node 1: 0 out, 0 in, mixed\n"
   })
 }
 
