@@ -538,6 +538,45 @@ test "a reader goes after a waiting writer, though another reader was waiting fi
   })
 }
 
+type Arrival = reader | writer | new_batch | waiting_batch | killed_reader | killed_writer
+
+test "whoever arrives while the store is locked, they go in the order that they came"
+    with scenarios {
+  set_time_limit(120s)
+  arrivals: List<Arrival> = [each(Arrival.all), each(Arrival.all), each(Arrival.all), :reader]
+  with_flock(() => {
+    // These have had a turn, so each finds at its next whether another writer has been there.
+    var batches = arrivals.filter(it => it is :waiting_batch).map(_ => start_command("db batch"))
+    for batch in batches { send(batch, "\n") }
+    _ = start_command("", program: "flock")
+    wait(1900ms)
+
+    var expected = List<(HostProcess, Text)>(), edge_count = 0
+    for arrival in arrivals {
+      process = match arrival {
+        :reader | :killed_reader => start_command("db counts 1")
+        :writer | :killed_writer => start_command("db add-edge 1 a 1")
+        :new_batch => start_command("db batch")
+        :waiting_batch => batches.pop() else panic("there's one for each")
+      }
+
+      if arrival is :new_batch | :waiting_batch { process.type_text("add-edge 1 a 1\n") }
+      wait(10ms)
+      match arrival {
+        :killed_reader | :killed_writer => process.signal(:kill)
+        :reader => expected.push((process, "node 1: {edge_count} out, {edge_count} in, mixed\n"))
+        :writer | :new_batch | :waiting_batch => {
+          edge_count += 1
+          expected.push((process, "{edge_count}\n"))
+        }
+      }
+    }
+
+    wait(1s)
+    for (process, printed) in expected { expect process.stdout() == printed }
+  })
+}
+
 test "a backup that's restored while a batch waits for input is left as it is" with scenarios {
   with_store("", () => {
     add_sample_graph()

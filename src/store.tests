@@ -420,6 +420,27 @@ test "a writer waits only for the readers that came before it" (readers: Readers
   expect waited <= 1ms * longest_turn + 100ms
 }
 
+// Returns when a command that came at `arrival` got the store, which it then keeps for 100 ms.
+fn start_of_turn(arrival: Duration, access: Access) -> Duration {
+  start = Clock.monotonic()
+  _ = tasks.sleep(arrival)
+  _store = Store.open("db", access)
+  got = Clock.monotonic() - start
+  _ = tasks.sleep(100ms)
+  got
+}
+
+test "each turn follows the one that came before it, and readers in a row share theirs" {
+  accesses = List.filled_by(6, _ => each(Access.all))
+  create("db", Settings {})
+  starts = tasks.map_index(accesses.size, index => start_of_turn(5ms * index, accesses[index]))
+  for index in 1..accesses.size {
+    is_shared = accesses[index - 1] is :read_only and accesses[index] is :read_only
+    gap = starts[index] - starts[index - 1]
+    if is_shared { expect gap.ms().abs() <= 20 } else { expect 100ms <= gap <= 120ms }
+  }
+}
+
 // Makes an empty store as the program did before nodes had names.
 fn create_without_names() {
   create("db", Settings {})
