@@ -21,8 +21,9 @@ None.
 15. Changing an edge's type is one change. No other command finds the edge missing or takes its number, and after a kill it has its old type or its new one.
 16. After a wait, a batch never goes on with a store that a new command would refuse to open, and never fails on one that a new command could use.
 17. A batch's `check` gives the verdict that a new `check` would.
+18. A writer that's waiting is never passed by a reader that started later.
 
-Rules 1, 5, 6, 10, 13, 15 and 16 hold within the limits that README.md gives.
+Rules 1, 5, 6, 10, 13, 15, 16 and 18 hold within the limits that README.md gives.
 
 ## Other rules
 - A node is crowded when it has 50 edge ends, or the number that its store was created with. A regrouped node stays regrouped, however few edges it has later.
@@ -43,7 +44,7 @@ Rules 1, 5, 6, 10, 13, 15 and 16 hold within the limits that README.md gives.
 - If the journal is damaged or cut anywhere in what had been synced and answered, every command that opens the store exits with 4 and changes nothing. There's no command that repairs it.
 - A record file with more or fewer records than the journal says is damaged too, and is left as it is.
 - A `receipt` that's missing or damaged is ignored, and the next change writes a new one. `init` makes an empty one, and so does a writer that finds none.
-- Readers share a store, and a writer has it alone. A command waits for its turn for as long as that takes, but new readers wait behind a writer that's already waiting.
+- Readers share a store, and a writer has it alone. Commands go in the order that they came, and wait for as long as that takes. A batch counts as a writer, whatever its lines are.
 - A writer that finds its store moved or replaced during its turn, as by a restored backup, or a record file cut or grown, saves nothing more and exits with 3. It looks just before it saves, so to be safe from a writer that's busy, take the store's lock: `flock db cp backup/* db`. Take it to make a backup too, and copy the folder whole.
 - A batch's turn lasts for the whole lines that it has read, or until it has 1 MB of answers. It then lets go of the store and prints them. It takes no turn before its first line is whole or its input has ended, and it takes a last one to bring the record files up to date, unless someone else has touched the store's files since.
 - A batch whose store is gone when its next line comes exits with 3.

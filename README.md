@@ -117,6 +117,9 @@ a name, and calls it damaged.
 - A node with thousands of types is slow, since finding a type there walks its groups. Loading 10,000
   types at one node took 5 s, and 40,000 took 81 s.
 - The hash of a name isn't secret, so names that were crafted to collide would be slow to find.
+- Commands queue for the store on the file `nodes`, and `flock` doesn't queue. So overlapping readers
+  can keep `flock` out, and commands lose their order if that file is replaced while they wait. A
+  command that's suspended while it waits holds up those behind it.
 - After a kill, or while a batch waits, a command first replays the journal. That can add 0.3 s, even
   to `counts NAME`.
 
@@ -137,6 +140,9 @@ Before a change is answered, `receipt` records how much of the journal has been 
 that much is reported, and can't pass for an end that a crash tore. That takes a second
 sync, which a bulk load hardly notices, but a batch that's fed a line at a time runs at half the speed
 that it would with one.
+
+A command has the store while it holds the folder's lock. To wait for that it takes a ticket, which is
+a lock on one byte of `nodes`, and goes after those with lower ones (src/turns.stet).
 
 A batch that waits leaves its changes in the journal, where other commands replay them as they would
 after a crash. At its next turn it keeps its cache if every file has the size and the change time
@@ -219,8 +225,8 @@ Only tested:
   by the number that's stored for it.
 - The order of neighbors, the list that `nodes` prints, and the verdict of `check`.
 - That a batch which stops says truly how far it got.
-- That commands and batches which run at the same time take turns, a line at a time, and that neither
-  readers nor a waiting batch can keep a command out.
+- That commands and batches which run at the same time take turns, a line at a time and in the
+  order that they came, and that neither readers nor a waiting batch can keep a command out.
 - That a batch notices whatever was done to the store while it waited, and recovers it if need be.
   The tests harm each file in turn, and compare the batch's next line with a new command.
 

@@ -3,7 +3,8 @@ import cli
 import ./graph { Filter, Graph, NodeRef, Refusal, has_committed_writes }
 import ./node_names { NodeName }
 import ./records { EdgeId }
-import ./store { Access, Settings, Store }
+import ./store { Settings, Store }
+import ./turns { Access }
 import ./type_names { TypeName }
 
 pub type Command =

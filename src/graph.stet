@@ -20,8 +20,9 @@ import ./record_file { Damaged }
 import ./records {
   Chain, Direction, Edge, EdgeId, End, Group, GroupId, Layout, Link, Node, NodeId, opposite,
 }
-import ./store { Access, Store, Table, Tuning, broken }
+import ./store { Store, Table, Tuning, broken }
 import ./tables { Names, Picture, Tables, Visit, is_free, is_renamed, names_agree, visits }
+import ./turns { Access, Turn }
 import ./type_names { TypeId, TypeName, TypeNames }
 
 // A change or a question that's refused has changed nothing, so the Graph can still be used. After
@@ -81,25 +82,25 @@ type Linker {
   }
 
 pub fn Graph.open(folder: Path, access: Access, tuning: Tuning = Tuning {}) -> Graph {
-  Graph.open_holding(folder, access, tuning, proof_only(Snapshot {}))
+  Graph.open_in(store.wait_for_turn(folder, access), tuning)
+}
+
+pub fn Graph.open_in(take turn: Turn, tuning: Tuning) -> Graph {
+  Graph.open_holding(turn, tuning, proof_only(Snapshot {}))
 }
 
 // `held` is what the proof supposes that the files hold. Nothing that runs can see it, so it
-// doesn't matter what `open` passes: the claims are proved for every sound one, and so for the true
-// one.
-fn Graph.open_holding(
-  folder: Path,
-  access: Access,
-  tuning: Tuning,
-  held: ProofOnly<Snapshot>,
-) -> Graph {
+// doesn't matter what `open_in` passes: the claims are proved for every sound one, and so for the
+// true one.
+fn Graph.open_holding(take turn: Turn, tuning: Tuning, held: ProofOnly<Snapshot>) -> Graph {
   proved require held.is_sound()
   proved require names_agree(held.records.names, held.records.owners, held.records.nodes)
   claim if succeeds and result.is_faithful() { identical(result.names(), held.records.names) }
   claim if succeeds and result.is_faithful() { identical(result.edges(), held.plain) }
 
+  access = turn.access
   var linker = Linker {
-    tables: Tables.open(folder, access, tuning, proof_only(held.records)),
+    tables: Tables.open(turn, tuning, proof_only(held.records)),
     plain: proof_only(held.plain),
     chains: proof_only(held.chains),
     group_ids: proof_only(held.group_ids),
@@ -124,10 +125,24 @@ pub fn Graph.pause(take self) -> PausedGraph {
   PausedGraph { graph: self }
 }
 
-// Waits for another turn. Returns none if the store has changed meanwhile, and has to be opened
-// again.
-pub fn PausedGraph.resume(take self) -> Graph? {
-  if @graph.linker.tables.resume() { take @graph } else { none }
+// Goes on in a later turn. It opens the store again if that has changed meanwhile, and keeps the
+// turn for that, so that nobody who came later gets in first.
+pub fn PausedGraph.resume(take self, take turn: Turn) -> Graph {
+  if @graph.linker.tables.can_resume(turn) { return @go_on(turn) }
+
+  tuning = @graph.linker.tables.store.tuning
+  _ = take self
+  Graph.open_in(turn, tuning)
+}
+
+// Returns none if the store has changed meanwhile.
+pub fn PausedGraph.resume_if_unchanged(take self, take turn: Turn) -> Graph? {
+  if @graph.linker.tables.can_resume(turn) { @go_on(turn) } else { none }
+}
+
+fn PausedGraph.go_on(take self, take turn: Turn) -> Graph {
+  @graph.linker.tables.resume(turn)
+  take @graph
 }
 
 pub fn Graph.given_node(edit self, id: NodeId) -> Node {

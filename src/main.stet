@@ -8,6 +8,7 @@ import ./journal
 import ./record_file { Damaged }
 import ./session
 import ./store
+import ./turns
 
 // Keeps a graph in the folder STORE, with each edge linked into a list at both of its ends.
 data Options { store: cli.File, command: Command }
@@ -35,6 +36,9 @@ claim never uses io.File.write_at except [
 
 // Only a checkpoint starts a new journal, once the store has been made.
 claim never uses journal.Journal.create except [store.create, store.Store.checkpoint]
+
+// Nobody gets the store's lock without queueing for it.
+claim never uses io.lock except [turns.Turn.wait]
 
 // Every commit goes through the one function that requires the graph to be sound.
 claim never uses store.Store.commit except [graph.Linker.commit]

@@ -63,17 +63,11 @@ pub fn run_batch(folder: Path, tuning: Tuning = Tuning {}) {
   var between = batch.take_turn(Graph.open(folder, :writable, tuning))
   batch.print_answers()
   while batch.stopped is none and wait_for_line(edit batch.input) {
-    between = batch.take_turn(resume(between) else reopen(folder, tuning))
+    between = batch.take_turn(resume(between, folder))
     batch.print_answers()
   }
 
-  // If another writer has been here since, the checkpoint was its job.
-  {
-    if resume(between) is some(graph) { close(graph) }
-  } catch e {
-    warn_of_checkpoint(e)
-  }
-
+  finish(between, folder) catch io.Error(e) { warn_of_checkpoint(e) }
   if batch.stopped is some(failure) { fail failure }
 }
 
@@ -81,15 +75,25 @@ spec fn has_synced_commits() -> Bool {
   after Store.commit(_) returned _ { Store.sync returned _ }
 }
 
-fn resume(take between: BetweenTurns) -> Graph? {
-  match take between {
-    :paused(graph) => graph.resume()
+fn BetweenTurns.into_paused(take self) -> PausedGraph {
+  match take self {
+    :paused(graph) => graph
     :checkpoint_failed(error) => fail error
   }
 }
 
-fn reopen(folder: Path, tuning: Tuning) -> Graph {
-  Graph.open(folder, :writable, tuning) catch store.NoStore(_) { fail io.error(folder, :changed) }
+fn resume(take between: BetweenTurns, folder: Path) -> Graph {
+  paused = between.into_paused()
+  paused.resume(store.wait_for_turn(folder, :writable)) catch store.NoStore(_) {
+    fail io.error(folder, :changed)
+  }
+}
+
+// Takes a last turn, for a checkpoint. If another writer has been here since, that was its job.
+fn finish(take between: BetweenTurns, folder: Path) {
+  paused = between.into_paused()
+  turn = store.wait_for_turn(folder, :writable) catch store.NoStore(_) { return }
+  if paused.resume_if_unchanged(turn) is some(graph) { close(graph) }
 }
 
 // Runs the lines that have arrived, and saves their changes.

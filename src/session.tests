@@ -1,6 +1,7 @@
 import system { FakeDisk, FakeLog, FakeStdin, FakeStdout }
 import tasks
 import ./store { Settings }
+import ./turns
 
 with Fs, Disk, FileInfo, FileControl = FakeDisk.new()
 with Stdin = FakeStdin.new(""), Stdout, Console = FakeStdout.new()
@@ -87,7 +88,7 @@ SlowReader is Stdout {
 type Millis = Int where 0 <= it <= 3000
 
 // Returns how long a command that comes after `delay` has to wait for the store.
-fn wait_for_store(delay: Duration, access: store.Access) -> Duration {
+fn wait_for_store(delay: Duration, access: turns.Access) -> Duration {
   _ = tasks.sleep(delay)
   start = Clock.monotonic()
   _ = Store.open("db", access)
@@ -98,7 +99,7 @@ test "however slowly a batch is fed or its answers are read, nobody else waits f
   byte_gap: Millis,
   read_delay: Millis,
   arrival: Millis,
-  access: store.Access,
+  access: turns.Access,
 ) {
   store.create("db", Settings {})
   for index, byte in "add-node\n".repeat(5).bytes { Stdin.after(1ms * byte_gap * index, [byte]) }

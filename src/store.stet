@@ -9,6 +9,7 @@ import cli
 import io
 import ./journal { Journal, journal_path, receipt_path }
 import ./record_file { Damaged, RecordCount, RecordFile, RecordNumber, Words }
+import ./turns { Access, Turn }
 
 pub table Table | noun: Str {
   nodes         | "node"
@@ -57,8 +58,6 @@ Entry is Bytes { is_saved = true }
 
 claim every entry: Entry { bytes.try_decode<Entry>(bytes.encode(entry)) == entry }
 
-pub type Access = read_only | writable
-
 // Tests make these small.
 pub data Tuning {
   max_clean_pages: Size = 1 << 16,  // for each table
@@ -78,15 +77,15 @@ pub fn broken(table: Table, number: Int) -> Damaged {
 }
 
 pub type Store {
-  gate: io.File,
-  lock: io.Lock?,  // This is none during a pause.
+  turn: Turn?,  // This is none during a pause.
   folder: Path,
   pub readonly tuning: Tuning,
   journal: Journal,
   files: List<RecordFile>,
   change: Entry,  // The header as it is now, and the writes that haven't been committed.
   scratch: List<u8> = [],
-  is_as_resumed: Bool = false,  // Nothing has been committed since `resume` looked at the files.
+  // Nothing has been committed since `can_resume` looked at the files.
+  is_as_resumed: Bool = false,
   is_touched: Bool = false,  // Someone else has been at the files, so the cache may be out of date.
   has_old_cache: Bool = false,  // The cache dates from an earlier turn.
 }
@@ -96,7 +95,7 @@ fn table_path(folder: Path, table: Table) -> Path { "{folder}/{table.name}" }
 // The journal comes last, since it's what makes a folder a store.
 pub fn create(folder: Path, settings: Settings) {
   io.make_folders(folder)
-  _lock = io.lock("{folder}/")
+  _turn = Turn.wait(folder, :writable)
   if has_store(folder) { fail AlreadyExists {} }
 
   for table in Table.all { io.open_to_write(table_path(folder, table)).sync() }
@@ -114,13 +113,21 @@ fn has_store(folder: Path) -> Bool {
 
 fn has_data(path: Path) -> Bool { io.stat(path) is some(stat) and stat.size > 0 }
 
-// Waits for its turn, which readers can share. After a crash a writer repairs the files, while a
-// reader only replays the journal into its cache.
 pub fn Store.open(folder: Path, access: Access, tuning: Tuning = Tuning {}) -> Store {
+  Store.open_in(wait_for_turn(folder, access), tuning)
+}
+
+pub fn wait_for_turn(folder: Path, access: Access) -> Turn {
+  Turn.wait(folder, access) catch io.Error { reason: :missing | :not_folder, .. } {
+    fail NoStore {}
+  }
+}
+
+// After a crash a writer repairs the files, while a reader only replays the journal into its cache.
+pub fn Store.open_in(take turn: Turn, tuning: Tuning) -> Store {
+  (folder, access) = (turn.folder, turn.access)
   if not has_store(folder) { fail NoStore {} }
 
-  gate = open_table(folder, :nodes, access)
-  lock = take_turn(folder, gate, access)
   var files = List<RecordFile>(), header = Header { settings: Settings {} }
   (journal, was_interrupted) = Journal.open(folder, access is :writable, encoded => {
     entry = decode_entry(encoded)
@@ -139,7 +146,7 @@ pub fn Store.open(folder: Path, access: Access, tuning: Tuning = Tuning {}) -> S
 
   for file in files { file.fail_if_too_long() }
 
-  var store = Store { gate, lock, folder, tuning, journal, files, change: Entry { header } }
+  var store = Store { turn, folder, tuning, journal, files, change: Entry { header } }
   if access is :writable {
     if was_interrupted { store.checkpoint() }
     if not io.exists(receipt_path(folder)) { store.start_receipts() }
@@ -177,37 +184,29 @@ fn Store.start_receipts(edit self) {
   @journal.create_empty_receipt()
 }
 
-// The folder's lock lets a reader join other readers for ever, even while a writer waits. So each
-// command holds a second lock just while it waits, and a writer's keeps later readers back. That
-// one is on `gate`, the nodes file, which is never replaced.
-fn take_turn(folder: Path, gate: io.File, access: Access) -> io.Lock {
-  shared = access is :read_only
-  gate.lock(shared: shared)
-  lock = io.lock("{folder}/", shared: shared)
-  gate.unlock()
-  lock
-}
-
 // Ends a writer's turn. There's no checkpoint, so others find the store as a kill would leave it.
 pub fn Store.pause(edit self) {
   require @change.writes.is_empty() and @journal.is_synced()
 
-  @lock = none
+  @turn = none
   @has_old_cache = true
+  @is_as_resumed = false
 }
 
-// Waits for a writer's next turn, and returns true if the store is still as it was left. If not,
-// this Store is out of date, and has to be dropped. No command's change can escape notice, since
-// each one either adds to the journal or replaces it. Anything else shows in a file's stamp.
-pub fn Store.resume(edit self) -> Bool {
-  lock = take_turn(@folder, @gate, :writable) catch io.Error { reason: :missing, .. } {
-    return false
-  }
+// True if a paused store is still as it was left. If not, this Store is out of date, and has to be
+// dropped. No command's change can escape notice, since each one either adds to the journal or
+// replaces it. Anything else shows in a file's stamp.
+pub fn Store.can_resume(edit self, turn: Turn) -> Bool {
+  require turn.access is :writable
 
-  if @look_at_files() is not none or @is_touched { return false }
-  @lock = lock
-  @is_as_resumed = true
-  true
+  @is_as_resumed = @look_at_files() is none and not @is_touched
+  @is_as_resumed
+}
+
+pub fn Store.resume(edit self, take turn: Turn) {
+  require @is_as_resumed
+
+  @turn = turn
 }
 
 fn open_table(folder: Path, table: Table, access: Access) -> io.File {

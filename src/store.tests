@@ -312,9 +312,11 @@ test "a writer notices files that were replaced during a pause, or in the turn a
 
   if each(false, true) {
     meddle(meddling)
-    expect not store.resume()
+    expect not store.can_resume(Turn.wait("db", :writable))
   } else {
-    expect store.resume()
+    turn = Turn.wait("db", :writable)
+    expect store.can_resume(turn)
+    store.resume(turn)
     meddle(meddling)
     before = copy Fs.files
     _ = store.insert(:edges, words_of(7))
@@ -362,7 +364,7 @@ test "a writer's own saves don't hide what was overwritten earlier in its turn" 
   if each(false, true) { store.sync() } else { store.checkpoint() }
 
   store.pause()
-  expect not store.resume()
+  expect not store.can_resume(Turn.wait("db", :writable))
 }
 
 test "a writer replaces a receipt that's removed during its turn" {

@@ -9,7 +9,8 @@
 import ./node_names { NodeName }
 import ./record_file { RecordNumber, Words }
 import ./records { Edge, EdgeId, Group, GroupId, NameHash, Node, NodeId }
-import ./store { Access, Positive, Store, Table, Tuning, broken }
+import ./store { Positive, Store, Table, Tuning, broken }
+import ./turns { Turn }
 import ./type_names { TypeId, TypeName, TypeNames }
 
 pub data Visit { table: Table, number: Int }
@@ -74,16 +75,11 @@ pub spec fn Tables.picture(self) -> Picture {
 }
 
 // `held` is what the proof supposes that the files hold.
-pub fn Tables.open(
-  folder: Path,
-  access: Access,
-  tuning: Tuning,
-  held: ProofOnly<Picture>,
-) -> Tables {
+pub fn Tables.open(take turn: Turn, tuning: Tuning, held: ProofOnly<Picture>) -> Tables {
   proved require names_agree(held.names, held.owners, held.nodes)
   claim if succeeds { result.is_faithful and identical(result.picture(), held) }
 
-  var store = Store.open(folder, access, tuning)
+  var store = Store.open_in(turn, tuning)
   types = TypeNames.load(edit store)
   crowded_at = store.settings().crowded_at
   Tables {
@@ -106,7 +102,8 @@ pub fn Tables.commit(edit self) { @store.commit() }
 pub fn Tables.sync(edit self) { @store.sync() }
 pub fn Tables.checkpoint(edit self) { @store.checkpoint() }
 pub fn Tables.pause(edit self) { @store.pause() }
-pub fn Tables.resume(edit self) -> Bool { @store.resume() }
+pub fn Tables.can_resume(edit self, turn: Turn) -> Bool { @store.can_resume(turn) }
+pub fn Tables.resume(edit self, take turn: Turn) { @store.resume(turn) }
 pub fn Tables.reread(edit self) { @store.reread() }
 pub fn Tables.audit_free_list(edit self, table: Table) { @store.audit_free_list(table) }
 pub fn Tables.audit_names(edit self) { node_names.audit(edit @store) }

@@ -26,8 +26,8 @@ type Step =
   | commit
   | reopen(Ending)
 
-fn open_tables(access: Access) -> Tables {
-  Tables.open("db", access, Tuning { max_clean_pages: 1 }, proof_only(Picture {}))
+fn open_tables(access: turns.Access) -> Tables {
+  Tables.open(turns.Turn.wait("db", access), Tuning { max_clean_pages: 1 }, proof_only(Picture {}))
 }
 
 fn take_step(edit tables: Tables, edit model: Model, step: Step) {
