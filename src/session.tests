@@ -135,3 +135,42 @@ test "a batch doesn't leave a long journal for others to replay while it waits" 
 
   expect size < 1000 and node_count() == 51
 }
+
+// Asks a question every so often, and returns the longest journal that one had to replay.
+fn longest_replay(gap: Duration, count: Int) -> Int {
+  var longest = 0
+  for _ in 0..count {
+    _ = tasks.sleep(gap)
+    _store = Store.open("db", :read_only)
+    longest = max(longest, io.read("db/journal").size)
+  }
+
+  longest
+}
+
+test "whatever a batch keeps waiting for, questions meanwhile don't replay ever more of its work" {
+  set_time_limit(120s)
+  store.create("db", Settings {})
+  (gap, is_input_slow) = (each(20ms, 1m), each(true, false))
+  for piece in 0..40 {
+    Stdin.after(if is_input_slow { gap * piece } else { 0s }, "add-node\n".repeat(1000))
+  }
+
+  (_, longest) = tasks.all(
+    () => with Stdout = SlowReader { delay: if is_input_slow { 0s } else { gap * 5 } } {
+      run_batch("db")
+    },
+    () => longest_replay(gap, count: 40),
+  )
+
+  // All of the work comes to 3 MB.
+  expect longest <= 1 << 20 and node_count() == 40_000
+}
+
+test "a batch that never has to wait makes just one checkpoint, though its journal is long" {
+  store.create("db", Settings {})
+  Stdin.after(0s, "add-node\n".repeat(40_000))
+  run_batch("db")
+
+  expect Disk.resize.calls.size == 1 and node_count() == 40_000
+}
