@@ -68,6 +68,12 @@ pub data Tuning {
   checkpoint_pages: Size = 1 << 17,
 }
 
+// Each command that comes during a pause replays the journal, and the writer can't tell how many
+// do. So a checkpoint is also due once the journal is this long, if the pauses since the last one
+// have lasted this many times as long as that took. A writer that's alone loses little by that.
+const short_journal_bytes = 1 << 18
+const pauses_per_checkpoint = 10
+
 pub data NoStore {}
 pub data AlreadyExists {}
 pub data TableFull { table: Table }
@@ -76,8 +82,10 @@ pub fn broken(table: Table, number: Int) -> Damaged {
   Damaged { problem: "{table.noun} {number} is missing or malformed" }
 }
 
+type State = in_turn(Turn) | paused(since: MonotonicTime)
+
 pub type Store {
-  turn: Turn?,  // This is none during a pause.
+  state: State,
   folder: Path,
   pub readonly tuning: Tuning,
   journal: Journal,
@@ -88,6 +96,8 @@ pub type Store {
   is_as_resumed: Bool = false,
   is_touched: Bool = false,  // Someone else has been at the files, so the cache may be out of date.
   has_old_cache: Bool = false,  // The cache dates from an earlier turn.
+  paused_time: Duration = 0s,  // The pauses since the last checkpoint, added up.
+  checkpoint_time: Duration = 5ms,  // How long the last one took, or at first a guess.
 }
 
 fn table_path(folder: Path, table: Table) -> Path { "{folder}/{table.name}" }
@@ -146,7 +156,15 @@ pub fn Store.open_in(take turn: Turn, tuning: Tuning) -> Store {
 
   for file in files { file.fail_if_too_long() }
 
-  var store = Store { turn, folder, tuning, journal, files, change: Entry { header } }
+  var store = Store {
+    state: :in_turn(turn),
+    folder,
+    tuning,
+    journal,
+    files,
+    change: Entry { header },
+  }
+
   if access is :writable {
     if was_interrupted { store.checkpoint() }
     if not io.exists(receipt_path(folder)) { store.start_receipts() }
@@ -188,7 +206,7 @@ fn Store.start_receipts(edit self) {
 pub fn Store.pause(edit self) {
   require @change.writes.is_empty() and @journal.is_synced()
 
-  @turn = none
+  @state = :paused(Clock.monotonic())
   @has_old_cache = true
   @is_as_resumed = false
 }
@@ -206,7 +224,8 @@ pub fn Store.can_resume(edit self, turn: Turn) -> Bool {
 pub fn Store.resume(edit self, take turn: Turn) {
   require @is_as_resumed
 
-  @turn = turn
+  if @state is :paused(since) { @paused_time += Clock.monotonic() - since }
+  @state = :in_turn(turn)
 }
 
 fn open_table(folder: Path, table: Table, access: Access) -> io.File {
@@ -378,6 +397,8 @@ fn Store.look_at_files(edit self) -> Path? {
 pub fn Store.is_checkpoint_due(self) -> Bool {
   @journal.synced_size >= @tuning.checkpoint_bytes
     or @files.sum(file => file.dirty_page_count) >= @tuning.checkpoint_pages
+    or (@journal.synced_size >= short_journal_bytes
+      and @paused_time >= @checkpoint_time * pauses_per_checkpoint)
 }
 
 // Brings the tables' files up to date, and empties the journal.
@@ -390,6 +411,7 @@ pub fn Store.checkpoint(edit self) {
     RecordFile.flush.calls.size == old @files.size and RecordFile.flush never failed
   }
 
+  start = Clock.monotonic()
   @fail_if_replaced()
   @journal.sync()
   for edit file in @files { file.flush() }
@@ -397,4 +419,5 @@ pub fn Store.checkpoint(edit self) {
   // Flushing can take seconds.
   @fail_if_replaced()
   @journal = Journal.create(@folder, bytes.encode(@change))
+  (@paused_time, @checkpoint_time) = (0s, Clock.monotonic() - start)
 }
