@@ -145,7 +145,8 @@ A command has the store while it holds the folder's lock. To wait for that it ta
 a lock on one byte of `nodes`, and goes after those with lower ones (src/turns.stet).
 
 A batch that waits leaves its changes in the journal, where other commands replay them as they would
-after a crash. At its next turn it keeps its cache if every file has the size and the change time
+after a crash. To keep that short, it brings the record files up to date whenever it has waited ten
+times as long as that last took. At its next turn it keeps its cache if every file has the size and the change time
 that it left it with, and otherwise opens the store again.
 
 On a 4-core Linux machine, a batch loaded 10 million edges among a million nodes in 25 s and 300 MB.

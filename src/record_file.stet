@@ -23,6 +23,7 @@ pub type Words = [u32; 7]
 pub data Damaged { problem: Text }
 
 type Page { bytes: List<u8>, is_dirty: Bool = false }
+data Change { number: RecordNumber, words: Words }
 
 pub type RecordFile {
   file: io.File,
@@ -31,6 +32,7 @@ pub type RecordFile {
   flushed_count: RecordCount,  // Anything in the file past this many records is left from a crash.
   pub readonly count: RecordCount,
   pages: Map<Int, Page> = Map(),
+  deferred: Map<Int, List<Change>> = Map(),  // For each page that hasn't been loaded, in order.
   pub readonly dirty_page_count: Size = 0,
   max_clean_pages: Size,
 }
@@ -85,8 +87,21 @@ pub fn RecordFile.put(edit self, number: RecordNumber, words: Words) {
   @count = max(@count, number)
 }
 
+// Does what `put` does for a file that won't be flushed, but leaves the page unread until it's
+// needed. A question uses few of the pages that a journal changes.
+pub fn RecordFile.put_lazily(edit self, number: RecordNumber, words: Words) {
+  require number <= @count + 1
+
+  (page_number, _) = locate(number)
+  if @pages.has(page_number) { return @put(number, words) }
+  @deferred.get_or_insert(page_number, []).push(Change { number, words })
+  @count = max(@count, number)
+}
+
 // Writes the changed pages to the file, and makes them durable.
 pub fn RecordFile.flush(edit self) {
+  require @deferred.is_empty()
+
   claim if succeeds and old @dirty_page_count > 0 { io.File.sync returned _ }
   claim before io.File.write_at(_, _, _) { io.File.sync never called }
 
@@ -112,6 +127,7 @@ pub fn RecordFile.flush(edit self) {
 // Empties the cache, and so drops the changes since the last flush.
 pub fn RecordFile.forget(edit self) {
   @pages.clear()
+  @deferred.clear()
   @dirty_page_count = 0
   @count = @flushed_count
 }
@@ -128,6 +144,7 @@ fn RecordFile.load(edit self, page_number: Int) {
   }
 
   @pages[page_number] = Page { bytes }
+  for change in @deferred.swap_remove(page_number) else [] { @put(change.number, change.words) }
 }
 
 // Returns a record's page, and its offset there.

@@ -54,6 +54,40 @@ test "nothing reaches the file before a flush" {
   expect Fs.files["things"] == before and file.dirty_page_count == 3
 }
 
+type LazyStep = append(u32) | overwrite(u8, u32) | read(u8)
+
+test "lazy changes read back as others do, with a tiny cache" (steps: List<LazyStep>) {
+  _ = numbered_file(255)
+  var file = open(255), model = List.filled_by(255, index => u32(index + 1))
+  for step in steps {
+    match step {
+      :append(value) => {
+        model.push(value)
+        file.put_lazily(model.size, words_of(value))
+      }
+      :overwrite(back, value) => {
+        number = max(model.size - Int(back), 1)
+        model[number - 1] = value
+        file.put_lazily(number, words_of(value))
+      }
+      :read(back) => {
+        number = max(model.size - Int(back), 1)
+        expect file.get(number) == words_of(model[number - 1])
+      }
+    }
+  }
+
+  for index, value in model { expect file.get(index + 1) == words_of(value) }
+}
+
+test "a lazy change reads no page until it's needed" {
+  _ = numbered_file(300)
+  var file = open(300)
+  for number in 1..=301 { file.put_lazily(number, words_of(7)) }
+  expect file.pages.is_empty()
+  expect file.get(200) == words_of(7) and file.pages.size == 1
+}
+
 test "any flipped bit is noticed" {
   _ = numbered_file(1)
   (at, bit) = (each(0..32), each(0..8))

@@ -150,7 +150,7 @@ pub fn Store.open_in(take turn: Turn, tuning: Tuning) -> Store {
       files.push(RecordFile(file, table.name, count, tuning.max_clean_pages))
     }
 
-    replay(entry, edit files)
+    replay(entry, access, edit files)
     header = entry.header
   })
 
@@ -178,8 +178,14 @@ fn decode_entry(encoded: [u8]) -> Entry {
     else fail Damaged { problem: "the journal has an entry that can't be read" }
 }
 
-fn replay(entry: Entry, edit files: [RecordFile]) {
-  for write in entry.writes { files[Int(write.table)].put(write.number, write.words) }
+fn replay(entry: Entry, access: Access, edit files: [RecordFile]) {
+  for write in entry.writes {
+    edit file = files[Int(write.table)]
+    match access {
+      :read_only => file.put_lazily(write.number, write.words)
+      :writable => file.put(write.number, write.words)
+    }
+  }
 }
 
 // Drops what was cached in earlier turns, so that each record reads as it would for a new command.
@@ -190,7 +196,7 @@ pub fn Store.reread(edit self) {
   if not @has_old_cache { return }
   @fail_if_replaced()
   for edit file in @files { file.forget() }
-  @journal.reread(encoded => replay(decode_entry(encoded), edit @files))
+  @journal.reread(encoded => replay(decode_entry(encoded), :writable, edit @files))
   @has_old_cache = false
 }
 
