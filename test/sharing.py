@@ -4,6 +4,7 @@ import os
 import random
 import subprocess
 import time
+from concurrent.futures import ThreadPoolExecutor
 
 rng = random.Random(1)
 
@@ -41,4 +42,30 @@ def try_readme_pipeline():
     expect_check("2,000 nodes, 0 edges, 0 groups")
 
 
+def ask_until(load):
+    """Asks one question after another, and returns how long the slowest took."""
+    slowest = 0
+    while not load.done():
+        start = time.monotonic()
+        outcome = subprocess.run([os.environ["PROGRAM"], "db", "counts", "1"], capture_output=True)
+        assert outcome.returncode == 0 or outcome.stderr == b"edges: there's no node 1\n"
+        slowest = max(slowest, time.monotonic() - start)
+    return slowest
+
+
+def try_questions_beside_load():
+    write_load("large", 200_000, 2_000_000)
+    script = "edges db batch < large > /dev/null"
+
+    timed("rm -rf db; edges db init")
+    alone = timed(script)
+    timed("rm -rf db; edges db init")
+    with ThreadPoolExecutor() as pool:
+        load = pool.submit(timed, script)
+        slowest = ask_until(load)
+    print(f"A load took {load.result():.1f} s, and {alone:.1f} s alone. A question took {slowest:.1f} s")
+    assert load.result() <= 3 * alone and slowest <= 2
+
+
 try_readme_pipeline()
+try_questions_beside_load()
