@@ -577,6 +577,55 @@ test "whoever arrives while the store is locked, they go in the order that they 
   })
 }
 
+// Takes one turn of 300 ms after another, and prints how many milliseconds it waited for each.
+fn keep_taking_turns(name: Str) -> u8 {
+  loop {
+    start = Clock.monotonic()
+    _store = store.Store.open("db", if name == "reader" { :read_only } else { :writable }) catch _ {
+      return 1
+    }
+
+    Console.print("{(Clock.monotonic() - start).ms()}")
+    _ = tasks.sleep(300ms)
+  }
+}
+
+// The blanks make it 150 reads long, and each read's lines are synced separately.
+fn time_load() -> Duration {
+  start = Clock.monotonic()
+  expect run_command("db batch", "add-node{" ".repeat(1 << 16)}\n".repeat(150)).exit_code == 0
+  Clock.monotonic() - start
+}
+
+test "whoever keeps asking for the store, a load gets most of the time, and they get their turns"
+    with scenarios {
+  set_time_limit(120s)
+  others: List<Text> = each(["reader"], ["reader", "reader", "reader"], ["writer"])
+  scenarios.run(main, autostart: false, other_programs: keep_taking_turns, () => {
+    _ = answer("init")
+    scenarios.set_disk_fault(:slow(10ms))
+    alone = time_load()
+
+    processes = others.map(name => start_and_wait("", program: name))
+    expect time_load() <= alone * 3
+    wait(1s)
+    for process in processes {
+      expect process.exit_code() is none
+      expect process.stdout().lines().all(line => line.to_int() is some(ms) and ms <= 2000)
+      process.signal(:kill)
+    }
+  })
+}
+
+test "a batch that stops to wait in the middle of a load holds nobody up" with scenarios {
+  with_store("", () => {
+    batch = start_command("db batch")
+    batch.type_text("add-node\n".repeat(1000))
+    wait(each(100ms, 1m))
+    expect start_command("db {each("check", "add-node")}").wait_for_exit(100ms) == 0
+  })
+}
+
 test "a backup that's restored while a batch waits for input is left as it is" with scenarios {
   with_store("", () => {
     add_sample_graph()
