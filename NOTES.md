@@ -47,6 +47,7 @@ Rules 1, 5, 6, 10, 13, 15, 16 and 18 hold within the limits that README.md gives
 - Readers share a store, and a writer has it alone. Commands go in the order that they came, and wait for as long as that takes. A batch counts as a writer, whatever its lines are.
 - A writer that finds its store moved or replaced during its turn, as by a restored backup, or a record file cut or grown, saves nothing more and exits with 3. It looks just before it saves, so to be safe from a writer that's busy, take the store's lock: `flock db cp backup/* db`. Take it to make a backup too, and copy the folder whole.
 - A batch's turn lasts for the whole lines that it has read, or until it has 1 MB of answers. It then lets go of the store and prints them. It takes no turn before its first line is whole or its input has ended, and it takes a last one to bring the record files up to date, unless someone else has touched the store's files since.
+- A batch that has 4 KB of input ready keeps its place at the front for half a second, and takes one turn after another. It loses that place if it stays away for a few milliseconds.
 - A batch whose store is gone when its next line comes exits with 3.
 - A batch isn't one transaction. It skips blank lines, and stops at the first line that's mistaken or refused, keeping the lines before it. A crash keeps the lines up to some point, including all that were answered.
 - If a change reaches the journal but the record files can't then be updated, the command warns and still succeeds. A batch with more input to run stops with 3 instead.

@@ -121,7 +121,14 @@ a name, and calls it damaged.
   can keep `flock` out, and commands lose their order if that file is replaced while they wait. A
   command that's suspended while it waits holds up those behind it.
 - After a kill, or while a batch waits, a command first replays the journal. That can add 0.3 s, even
-  to `counts NAME`.
+  to `counts NAME`. A batch that waits often keeps the journal short, so the pipeline above costs far
+  less. Over 2,000 nodes and 200,000 edges it took 10 s, and 4 s with a file in between.
+- A bulk load keeps others waiting for half a second at a time, and then waits for those who have
+  queued. Beside a loop of `counts`, a load of 2 million edges took 8 s in place of 7 s, and each
+  question took under a second. Beside a loop of slow commands, such as `check` on a large store, a
+  load gets just half a second after each one. A batch that has stopped in the middle of a load adds
+  5 ms to a command.
+- A batch's first `check` after a wait reads the store and its journal afresh, as a new `check` does.
 
 ## How it works
 
@@ -142,7 +149,9 @@ sync, which a bulk load hardly notices, but a batch that's fed a line at a time 
 that it would with one.
 
 A command has the store while it holds the folder's lock. To wait for that it takes a ticket, which is
-a lock on one byte of `nodes`, and goes after those with lower ones (src/turns.stet).
+a lock on one byte of `nodes`, and goes after those with lower ones (src/turns.stet). A bulk load
+takes a streak of turns without queueing again. It lets go between them, and the others go ahead if it
+doesn't come straight back.
 
 A batch that waits leaves its changes in the journal, where other commands replay them as they would
 after a crash. To keep that short, it brings the record files up to date whenever it has waited ten
@@ -228,6 +237,7 @@ Only tested:
 - That a batch which stops says truly how far it got.
 - That commands and batches which run at the same time take turns, a line at a time and in the
   order that they came, and that neither readers nor a waiting batch can keep a command out.
+- What sharing a store costs. The tests time the pipeline above, and a load beside questions.
 - That a batch notices whatever was done to the store while it waited, and recovers it if need be.
   The tests harm each file in turn, and compare the batch's next line with a new command.
 

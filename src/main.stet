@@ -37,8 +37,8 @@ claim never uses io.File.write_at except [
 // Only a checkpoint starts a new journal, once the store has been made.
 claim never uses journal.Journal.create except [store.create, store.Store.checkpoint]
 
-// Nobody gets the store's lock without queueing for it.
-claim never uses io.lock except [turns.Turn.wait]
+// Nobody gets the store's lock but by queueing for it, or in a streak.
+claim never uses io.lock except [turns.Turn.wait, turns.Streak.next_turn]
 
 // Every commit goes through the one function that requires the graph to be sound.
 claim never uses store.Store.commit except [graph.Linker.commit]

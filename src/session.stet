@@ -4,9 +4,13 @@ import system { Stdin, Stdout }
 import ./commands { Command }
 import ./graph { Graph, PausedGraph, Refusal, has_committed_writes }
 import ./store { Store, Tuning }
+import ./turns { Streak, Turn }
 
 // A batch prints its answers once it has this much of them, even if more input is ready.
 const max_held_bytes = 1 << 20
+
+// A batch that has this much input ready counts as a bulk load.
+const bulk_bytes = 4096
 
 const byte_order_mark = "\u{feff}"
 
@@ -45,6 +49,7 @@ type Batch {
   line_number: Int = 0,
   answers: Text = "",  // These haven't been printed yet.
   stopped: Stopped? = none,
+  streak: Streak? = none,
 }
 
 // A checkpoint's failure is kept for the next turn, so it stops only a batch that has more to run.
@@ -60,13 +65,14 @@ pub fn run_batch(folder: Path, tuning: Tuning = Tuning {}) {
 
   var batch = Batch { input: io.stdin() }
   _ = wait_for_line(edit batch.input)
-  var between = batch.take_turn(Graph.open(folder, :writable, tuning))
+  var between = batch.take_turn(Graph.open_in(batch.wait_for_turn(folder), tuning))
   batch.print_answers()
   while batch.stopped is none and wait_for_line(edit batch.input) {
-    between = batch.take_turn(resume(between, folder))
+    between = batch.take_turn(batch.resume(between, folder))
     batch.print_answers()
   }
 
+  batch.streak = none
   finish(between, folder) catch io.Error(e) { warn_of_checkpoint(e) }
   if batch.stopped is some(failure) { fail failure }
 }
@@ -82,11 +88,18 @@ fn BetweenTurns.into_paused(take self) -> PausedGraph {
   }
 }
 
-fn resume(take between: BetweenTurns, folder: Path) -> Graph {
+fn Batch.wait_for_turn(edit self, folder: Path) -> Turn {
+  if @streak is some(streak) and streak.next_turn(folder) is some(turn) { return turn }
+
+  @streak = none
+  var turn = store.wait_for_turn(folder, :writable)
+  if @input.buffered().size >= bulk_bytes { @streak = Streak.begin(edit turn) }
+  turn
+}
+
+fn Batch.resume(edit self, take between: BetweenTurns, folder: Path) -> Graph {
   paused = between.into_paused()
-  paused.resume(store.wait_for_turn(folder, :writable)) catch store.NoStore(_) {
-    fail io.error(folder, :changed)
-  }
+  paused.resume(@wait_for_turn(folder)) catch store.NoStore(_) { fail io.error(folder, :changed) }
 }
 
 // Takes a last turn, for a checkpoint. If another writer has been here since, that was its job.

@@ -55,16 +55,16 @@ def ask_until(load):
 
 def try_questions_beside_load():
     write_load("large", 200_000, 2_000_000)
-    script = "edges db batch < large > /dev/null"
-
     timed("rm -rf db; edges db init")
-    alone = timed(script)
-    timed("rm -rf db; edges db init")
-    with ThreadPoolExecutor() as pool:
-        load = pool.submit(timed, script)
-        slowest = ask_until(load)
-    print(f"A load took {load.result():.1f} s, and {alone:.1f} s alone. A question took {slowest:.1f} s")
-    assert load.result() <= 3 * alone and slowest <= 2
+    alone = timed("edges db batch < large > /dev/null")
+    for script in ["edges db batch < large", "cat large | edges db batch"]:
+        timed("rm -rf db; edges db init")
+        with ThreadPoolExecutor() as pool:
+            load = pool.submit(timed, f"{script} > /dev/null")
+            slowest = ask_until(load)
+        print(f"{script} took {load.result():.1f} s, and {alone:.1f} s alone")
+        print(f"The slowest question took {slowest:.1f} s")
+        assert load.result() <= 3 * alone and slowest <= 2
 
 
 try_readme_pipeline()
