@@ -128,6 +128,8 @@ pub fn Store.open(folder: Path, access: Access, tuning: Tuning = Tuning {}) -> S
 }
 
 pub fn wait_for_turn(folder: Path, access: Access) -> Turn {
+  claim if succeeds { result.access == access }
+
   Turn.wait(folder, access) catch io.Error { reason: :missing | :not_folder, .. } {
     fail NoStore {}
   }

@@ -46,6 +46,8 @@ pub type Turn {
 pub type Streak { sign: io.File?, start: MonotonicTime }
 
 pub fn Turn.wait(folder: Path, access: Access) -> Turn {
+  claim if succeeds { result.access == access }
+
   queue = open_queue(folder)
   if queue is some(file) { wait_for_front(file, access) }
   Turn { folder, access, lock: io.lock("{folder}/", shared: access is :read_only) }
