@@ -81,8 +81,8 @@ on the same store can feed it, or read from it:
 
 Another command's change may come between two lines, but never within one, and the later line sees
 all of it. If that command was killed, the batch recovers the store first. If a backup is restored
-while a batch waits, the batch goes on with the restored store. If the store is damaged
-meanwhile, the batch's next line finds it just as a new command would.
+while a batch waits, the batch goes on with the restored store. If the store is damaged meanwhile,
+the batch's next line finds it just as a new command would.
 
 | Exit code | Meaning |
 |-|-|
@@ -155,8 +155,8 @@ doesn't come straight back.
 
 A batch that waits leaves its changes in the journal, where other commands replay them as they would
 after a crash. To keep that short, it brings the record files up to date whenever it has waited ten
-times as long as that last took. At its next turn it keeps its cache if every file has the size and the change time
-that it left it with, and otherwise opens the store again.
+times as long as that last took. At its next turn it keeps its cache if every file has the size and
+the change time that it left it with, and otherwise opens the store again.
 
 On a 4-core Linux machine, a batch loaded 10 million edges among a million nodes in 25 s and 300 MB.
 Another changed the types of 2 million edges among 100,000 nodes in 9 s.

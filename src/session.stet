@@ -72,7 +72,7 @@ pub fn run_batch(folder: Path, tuning: Tuning = Tuning {}) {
     batch.print_answers()
   }
 
-  batch.streak = none
+  batch.streak = none  // The last turn queues, and mustn't wait for this batch's own streak.
   finish(between, folder) catch io.Error(e) { warn_of_checkpoint(e) }
   if batch.stopped is some(failure) { fail failure }
 }

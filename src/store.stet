@@ -123,6 +123,7 @@ fn has_store(folder: Path) -> Bool {
 
 fn has_data(path: Path) -> Bool { io.stat(path) is some(stat) and stat.size > 0 }
 
+// Waits for its turn, which readers can share.
 pub fn Store.open(folder: Path, access: Access, tuning: Tuning = Tuning {}) -> Store {
   Store.open_in(wait_for_turn(folder, access), tuning)
 }
