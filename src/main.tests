@@ -1424,3 +1424,82 @@ test "an edge of a store from before names can be given another type" with scena
     expect answer("check") == "ok: 3 nodes, 4 edges, 3 groups\n"
   })
 }
+
+test "a store is made, loaded and changed, and then outlives a bad receipt but not a bad journal"
+    with scenarios {
+  scenarios.run(main, autostart: false, () => {
+    expect run_command("db counts 1")
+      == refused("there's no store in that folder. Make one with init")
+    expect answer("init --crowded-at 3 --step-size 1") == ""
+    expect run_command("db init") == refused("that folder already has a store's files")
+
+    expect_batch(
+      [
+        "\u{feff}add-edge ann knows bob --create\r",
+        "add-edge bob likes ann\r",
+        "add-edge ann knows cy --create\r",
+        "counts ann\r",
+        "retype-edge 1 likes\r",
+        "neighbors ann --type likes --direction in\r",
+        "check\r",
+      ],
+      [
+        "1",
+        "2",
+        "3",
+        "node ann: 2 out, 1 in, regrouped",
+        "edge 1 is ann likes bob",
+        "in likes node bob edge 2",
+        "visited 4 records: node 1, group 1, group 2, edge 2",
+        "ok: 3 nodes, 3 edges, 2 groups",
+      ],
+    )
+
+    expect_batch(
+      [
+        "retype-edge 3 -- -x",
+        "neighbors +1 --type=-x",
+        "neighbors ann --type knows",
+        "neighbors ann --type never",
+        "check",
+      ],
+      [
+        "edge 3 is ann -x cy",
+        "out -x node cy edge 3",
+        "visited 4 records: node 1, group 2, group 1, edge 3",
+        "visited 2 records: node 1, group 2",
+        "visited 1 record: node 1",
+        "ok: 3 nodes, 3 edges, 2 groups",
+      ],
+    )
+
+    expect_batch(
+      [
+        "delete-edge 1",
+        "delete-edge 3",
+        "add-edge cy knows bob",
+        "add-edge cy knows cy",
+        "counts ann",
+        "counts cy",
+        "init",
+        "add-node",
+      ],
+      [
+        "deleted edge 1",
+        "deleted edge 3",
+        "3",
+        "1",
+        "node ann: 0 out, 1 in, regrouped",
+        "node cy: 2 out, 1 in, regrouped",
+      ],
+      exit_code: 2,
+      error: "line 7: ",
+    )
+
+    write_file("db/receipt", "junk")
+    expect answer("check") == "ok: 3 nodes, 3 edges, 2 groups\n"
+    write_file("db/journal", "junk")
+    outcome = run_command("db add-node")
+    expect outcome.exit_code == 4 and outcome.stdout == "" and outcome.stderr.contains("damaged")
+  })
+}
