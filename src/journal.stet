@@ -88,14 +88,10 @@ pub fn Journal.open<E>(
     else fail Damaged { problem: "the journal's first entry has a bad checksum" }
 
   replay(first)
-  var at = head_bytes + framed_size(first), last_checksum = first_checksum
-  has_more = at < contents.size
-  while read_entry(contents[at..], last_checksum) is some((entry, checksum)) {
-    replay(entry)
-    at += framed_size(entry)
-    last_checksum = checksum
-  }
-
+  first_end = head_bytes + framed_size(first)
+  has_more = first_end < contents.size
+  (later_size, last_checksum) = replay_entries(contents[first_end..], first_checksum, replay)
+  at = first_end + later_size
   if at < read_receipt(folder, salt) {
     fail Damaged { problem: "the journal has lost changes that were saved, from byte {at} on" }
   }
@@ -124,12 +120,19 @@ pub fn Journal.reread<E>(self, replay: fn([u8]) fails E) {
   (found, _) = Journal.open(@folder, will_write: false, replay)
   if found.synced_checksum != @synced_checksum { fail io.error(journal_path(@folder), :changed) }
 
-  var at = 0, last_checksum = @synced_checksum
-  while read_entry(@unsynced[at..], last_checksum) is some((entry, checksum)) {
+  _ = replay_entries(@unsynced, @synced_checksum, replay)
+}
+
+// Passes on the whole entries at the start of `bytes`. Returns their size, and the last checksum.
+fn replay_entries<E>(bytes: [u8], previous_checksum: u32, replay: fn([u8]) fails E) -> (Size, u32) {
+  var at = 0, last_checksum = previous_checksum
+  while read_entry(bytes[at..], last_checksum) is some((entry, checksum)) {
     replay(entry)
     at += framed_size(entry)
     last_checksum = checksum
   }
+
+  (at, last_checksum)
 }
 
 fn Journal.take_stamps(edit self) {
