@@ -143,23 +143,24 @@ fn Journal.take_stamps(edit self) {
 // Compares the folder's journal with this one, as it was last synced. Its last checksum stands for
 // the salt and every entry. A copy, as a writer saves when it recovers, counts as another journal
 // once this has the file open.
-pub fn Journal.standing(edit self) -> Standing {
-  file = io.open(journal_path(@folder)) catch io.Error { reason: :missing, .. } { return :replaced }
+pub fn Journal.standing(self) -> Standing {
+  path = journal_path(@folder)
+  file = io.open(path) catch io.Error { reason: :missing, .. } { return :mismatched(path) }
   now = Stamp.of(file)
   if (@file is not none and @stamp is some(stamp) and not now.is_same_file(stamp))
       or now.size != @synced_size
       or file.read_exact(@synced_size - checksum_bytes, checksum_bytes)?.le32(0)
         != @synced_checksum {
-    return :replaced
+    return :mismatched(path)
   }
 
-  if Stamp.at(receipt_path(@folder)) != @receipt_stamp {
-    @receipt_file = none  // It may be gone, and then the next sync makes another.
-    return :touched
-  }
-
-  if now == @stamp { :untouched } else { :touched }
+  // The store can do without its receipt, so whatever befalls that counts only as a touch.
+  is_same_receipt = Stamp.at(receipt_path(@folder)) == @receipt_stamp
+  if is_same_receipt and now == @stamp { :untouched } else { :touched }
 }
+
+// The next sync opens the receipt again, or makes another if it's gone.
+pub fn Journal.close_receipt(edit self) { @receipt_file = none }
 
 pub fn Journal.is_synced(self) -> Bool { @unsynced.is_empty() }
 

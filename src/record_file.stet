@@ -27,6 +27,7 @@ data Change { number: RecordNumber, words: Words }
 
 pub type RecordFile {
   file: io.File,
+  path: Path,
   stamp: Stamp,  // The file as it was opened, or last flushed.
   name: Text,
   flushed_count: RecordCount,  // Anything in the file past this many records is left from a crash.
@@ -40,13 +41,14 @@ pub type RecordFile {
 // `count` is the number of records that the file had after its last complete flush.
 pub fn RecordFile.new(
   take file: io.File,
+  path: Path,
   name: Str,
   count: RecordCount,
   max_clean_pages: Size,
 ) -> RecordFile {
   stamp = Stamp.of(file)
   if stamp.size < count * record_bytes { fail Damaged { problem: "the {name} file is too short" } }
-  RecordFile { file, stamp, name, flushed_count: count, count, max_clean_pages }
+  RecordFile { file, path, stamp, name, flushed_count: count, count, max_clean_pages }
 }
 
 // A file only grows by records that have been journaled. So once the journal has been replayed, any
@@ -57,10 +59,10 @@ pub fn RecordFile.fail_if_too_long(self) {
   }
 }
 
-// Compares what `path` leads to with the file that this has open.
-pub fn RecordFile.standing(self, path: Path) -> Standing {
-  now = Stamp.at(path) else return :replaced
-  if not now.is_same_file(@stamp) or now.size != @stamp.size { return :replaced }
+// Compares what the path now leads to with the file that this has open.
+pub fn RecordFile.standing(self) -> Standing {
+  now = Stamp.at(@path) else return :mismatched(@path)
+  if not now.is_same_file(@stamp) or now.size != @stamp.size { return :mismatched(@path) }
   if now == @stamp { :untouched } else { :touched }
 }
 

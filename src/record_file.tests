@@ -3,7 +3,7 @@ import system { FakeDisk }
 with Fs, Disk, FileInfo, FileControl = FakeDisk.new()
 
 fn open(count: RecordCount) -> RecordFile {
-  RecordFile(io.open_to_write("things"), "things", count, max_clean_pages: 1)
+  RecordFile(io.open_to_write("things"), path: "things", name: "things", count, max_clean_pages: 1)
 }
 
 fn words_of(value: u32) -> Words { [value, 1, 2, 3, 4, 5, ~value] }

@@ -9,9 +9,11 @@ pub type Stamp { device: Int, inode: Int, pub readonly size: Int, changed: FileT
 
 pub Stamp is Equal
 
-// How a file compares with what a writer last left there. One that's been touched may hold
-// anything, though it's in its place and has the right length.
-pub type Standing = untouched | touched | replaced
+// How a file compares with what a writer last left there.
+pub type Standing =
+  | untouched
+  | touched           // It's in its place and has the right length, but may hold anything.
+  | mismatched(Path)  // It's missing, has been replaced, or has been cut or has grown.
 
 pub fn Stamp.of(file: io.File) -> Stamp { stamp(file_details.metadata_of(file)) }
 

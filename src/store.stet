@@ -10,6 +10,7 @@ import io
 import ./journal { Journal, journal_path, receipt_path }
 import ./record_file { Damaged, RecordCount, RecordFile, RecordNumber, Words }
 import ./turns { Access, Turn }
+import ./watch { Watch }
 
 pub table Table | noun: Str {
   nodes         | "node"
@@ -94,9 +95,9 @@ pub type Store {
   scratch: List<u8> = [],
   // Nothing has been committed since `can_resume` looked at the files.
   is_as_resumed: Bool = false,
-  is_touched: Bool = false,  // Someone else has been at the files, so the cache may be out of date.
-  has_old_cache: Bool = false,  // The cache dates from an earlier turn.
-  paused_time: Duration = 0s,  // The pauses since the last checkpoint, added up.
+  watch: Watch = Watch(),
+  has_old_cache: Bool = false,      // The cache dates from an earlier turn.
+  paused_time: Duration = 0s,       // The pauses since the last checkpoint, added up.
   checkpoint_time: Duration = 5ms,  // How long the last one took, or at first a guess.
 }
 
@@ -150,7 +151,9 @@ pub fn Store.open_in(take turn: Turn, tuning: Tuning) -> Store {
     for table in Table.all[files.size..entry.header.usage.size] {
       count = if is_first { entry.header.usage[Int(table)].allocated } else { 0 }
       file = open_table(folder, table, access)
-      files.push(RecordFile(file, table.name, count, tuning.max_clean_pages))
+      files.push(
+        RecordFile(file, table_path(folder, table), table.name, count, tuning.max_clean_pages)
+      )
     }
 
     replay(entry, access, edit files)
@@ -197,7 +200,7 @@ pub fn Store.reread(edit self) {
   require not @has_old_cache or @change.writes.is_empty()
 
   if not @has_old_cache { return }
-  @fail_if_replaced()
+  @fail_if_mismatched()
   for edit file in @files { file.forget() }
   @journal.reread(encoded => replay(decode_entry(encoded), :writable, edit @files))
   @has_old_cache = false
@@ -221,12 +224,11 @@ pub fn Store.pause(edit self) {
 }
 
 // True if a paused store is still as it was left. If not, this Store is out of date, and has to be
-// dropped. No command's change can escape notice, since each one either adds to the journal or
-// replaces it. Anything else shows in a file's stamp.
+// dropped.
 pub fn Store.can_resume(edit self, turn: Turn) -> Bool {
   require turn.access is :writable
 
-  @is_as_resumed = @look_at_files() is none and not @is_touched
+  @is_as_resumed = @is_untouched()
   @is_as_resumed
 }
 
@@ -268,12 +270,13 @@ pub fn Store.has_leftover_names(self) -> Bool {
 pub fn Store.add_name_tables(edit self) {
   require not @has_name_tables()
 
-  @fail_if_replaced()
+  @fail_if_mismatched()
   for table in name_tables {
-    file = io.open_to_write(table_path(@folder, table))
+    path = table_path(@folder, table)
+    file = io.open_to_write(path)
     file.resize(0)
     file.sync()
-    @files.push(RecordFile(file, table.name, 0, @tuning.max_clean_pages))
+    @files.push(RecordFile(file, path, table.name, 0, @tuning.max_clean_pages))
   }
 
   @change.header.usage = @change.header.usage + name_tables.map(_ => Usage {})
@@ -372,36 +375,14 @@ pub fn Store.sync(edit self) {
   claim if succeeds { Journal.sync returned _ }
 
   // Looking takes longer than a question does, so a turn with nothing to save doesn't look twice.
-  if not @is_as_resumed { @fail_if_replaced() }
+  if not @is_as_resumed { @fail_if_mismatched() }
   @journal.sync()
 }
 
-// The lock keeps out other commands, but not someone who moves the folder, restores a backup or
-// cuts a file. Going on would ruin whichever store is there now, or hide the damage.
-fn Store.fail_if_replaced(edit self) {
-  if @look_at_files() is some(path) { fail io.error(path, :changed) }
-}
+fn Store.fail_if_mismatched(edit self) { @watch.fail_if_mismatched(edit @journal, @files) }
 
-// Returns a file that has been replaced. It remembers if one has only been touched, since this
-// writer's next save renews the stamp.
-fn Store.look_at_files(edit self) -> Path? {
-  match @journal.standing() {
-    :replaced => return journal_path(@folder)
-    :touched => @is_touched = true
-    :untouched => {}
-  }
-
-  for table in Table.all[..@files.size] {
-    path = table_path(@folder, table)
-    match @files[Int(table)].standing(path) {
-      :replaced => return path
-      :touched => @is_touched = true
-      :untouched => {}
-    }
-  }
-
-  none
-}
+// If this is false, the cache may be out of date.
+pub fn Store.is_untouched(self) -> Bool { @watch.is_untouched(@journal, @files) }
 
 pub fn Store.is_checkpoint_due(self) -> Bool {
   @journal.synced_size >= @tuning.checkpoint_bytes
@@ -421,12 +402,12 @@ pub fn Store.checkpoint(edit self) {
   }
 
   start = Clock.monotonic()
-  @fail_if_replaced()
+  @fail_if_mismatched()
   @journal.sync()
   for edit file in @files { file.flush() }
 
   // Flushing can take seconds.
-  @fail_if_replaced()
+  @fail_if_mismatched()
   @journal = Journal.create(@folder, bytes.encode(@change))
   (@paused_time, @checkpoint_time) = (0s, Clock.monotonic() - start)
 }
