@@ -110,8 +110,8 @@ fn Graph.open_holding(take turn: Turn, tuning: Tuning, held: ProofOnly<Snapshot>
   Graph { linker, access }
 }
 
+pub fn Graph.store(self) -> read Store { @linker.tables.store }
 pub fn Graph.sync(edit self) { @linker.tables.sync() }
-pub fn Graph.is_checkpoint_due(self) -> Bool { @linker.tables.store.is_checkpoint_due() }
 pub fn Graph.checkpoint(edit self) { @linker.tables.checkpoint() }
 pub fn Graph.type_name(self, id: TypeId) -> Str { @linker.tables.types.name(id) }
 
@@ -125,24 +125,15 @@ pub fn Graph.pause(take self) -> PausedGraph {
   PausedGraph { graph: self }
 }
 
-// Goes on in a later turn. It opens the store again if that has changed meanwhile, and keeps the
-// turn for that, so that nobody who came later gets in first.
-pub fn PausedGraph.resume(take self, take turn: Turn) -> Graph {
-  if @graph.linker.tables.can_resume(turn) { return @go_on(turn) }
+pub type Resumption = resumed(Graph) | out_of_date(Turn)
 
-  tuning = @graph.linker.tables.store.tuning
-  _ = take self
-  Graph.open_in(turn, tuning)
-}
+// Goes on in a later turn, unless someone else has been at the store. It then hands the turn back,
+// so that the caller can open the store again before anyone who came later.
+pub fn PausedGraph.resume(take self, take turn: Turn) -> Resumption {
+  if not @graph.linker.tables.can_resume(turn) { return :out_of_date(turn) }
 
-// Returns none if the store has changed meanwhile.
-pub fn PausedGraph.resume_if_unchanged(take self, take turn: Turn) -> Graph? {
-  if @graph.linker.tables.can_resume(turn) { @go_on(turn) } else { none }
-}
-
-fn PausedGraph.go_on(take self, take turn: Turn) -> Graph {
   @graph.linker.tables.resume(turn)
-  take @graph
+  :resumed(take @graph)
 }
 
 pub fn Graph.given_node(edit self, id: NodeId) -> Node {

@@ -3,6 +3,7 @@ import io
 import system { Stdin, Stdout }
 import ./commands { Command }
 import ./graph { Graph, PausedGraph, Refusal, has_committed_writes }
+import ./pacing
 import ./store { Store, Tuning }
 import ./turns { Streak, Turn }
 
@@ -45,15 +46,20 @@ pub fn run_one(folder: Path, command: Command) {
 }
 
 type Batch {
+  folder: Path,
+  tuning: Tuning,
   input: io.Reader,
   line_number: Int = 0,
   answers: Text = "",  // These haven't been printed yet.
   stopped: Stopped? = none,
   streak: Streak? = none,
+  paused_time: Duration = 0s,  // Since the store was opened, or had its last checkpoint.
 }
 
+type Pause { graph: PausedGraph, start: MonotonicTime }
+
 // A checkpoint's failure is kept for the next turn, so it stops only a batch that has more to run.
-type BetweenTurns = paused(PausedGraph) | checkpoint_failed(io.Error)
+type BetweenTurns = paused(Pause) | checkpoint_failed(io.Error)
 
 // Runs a command from each line of standard input. All the lines that are ready share one turn at
 // the store, and one sync. Either end of a pipe may be a command that needs the store, so it's let
@@ -63,12 +69,16 @@ pub fn run_batch(folder: Path, tuning: Tuning = Tuning {}) {
   claim never uses commands.execute except [run_line]
   claim before print(_) { has_committed_writes() and has_synced_commits() }
 
-  var batch = Batch { input: io.stdin() }
+  var batch = Batch { folder, tuning, input: io.stdin() }
   _ = wait_for_line(edit batch.input)
-  var between = batch.take_turn(Graph.open_in(batch.wait_for_turn(folder), tuning))
+  var between = batch.take_turn(Graph.open_in(batch.wait_for_turn(), tuning))
   batch.print_answers()
   while batch.stopped is none and wait_for_line(edit batch.input) {
-    between = batch.take_turn(batch.resume(between, folder))
+    graph = batch.resume(between.into_pause()) catch store.NoStore(_) {
+      fail io.error(folder, :changed)
+    }
+
+    between = batch.take_turn(graph)
     batch.print_answers()
   }
 
@@ -81,32 +91,42 @@ spec fn has_synced_commits() -> Bool {
   after Store.commit(_) returned _ { Store.sync returned _ }
 }
 
-fn BetweenTurns.into_paused(take self) -> PausedGraph {
+fn BetweenTurns.into_pause(take self) -> Pause {
   match take self {
-    :paused(graph) => graph
+    :paused(pause) => pause
     :checkpoint_failed(error) => fail error
   }
 }
 
-fn Batch.wait_for_turn(edit self, folder: Path) -> Turn {
-  if @streak is some(streak) and streak.next_turn(folder) is some(turn) { return turn }
+fn Batch.wait_for_turn(edit self) -> Turn {
+  if @streak is some(streak) and streak.next_turn(@folder) is some(turn) { return turn }
 
   @streak = none
-  var turn = store.wait_for_turn(folder, :writable)
+  var turn = store.wait_for_turn(@folder, :writable)
   if @input.buffered().size >= bulk_bytes { @streak = Streak.begin(edit turn) }
   turn
 }
 
-fn Batch.resume(edit self, take between: BetweenTurns, folder: Path) -> Graph {
-  paused = between.into_paused()
-  paused.resume(@wait_for_turn(folder)) catch store.NoStore(_) { fail io.error(folder, :changed) }
+// Waits for the next turn, and opens the store again if it has changed meanwhile.
+fn Batch.resume(edit self, take pause: Pause) -> Graph {
+  Pause { graph: paused, start } = take pause
+  match paused.resume(@wait_for_turn()) {
+    :resumed(graph) => {
+      @paused_time += Clock.monotonic() - start
+      graph
+    }
+    :out_of_date(turn) => {
+      @paused_time = 0s
+      Graph.open_in(turn, @tuning)
+    }
+  }
 }
 
 // Takes a last turn, for a checkpoint. If another writer has been here since, that was its job.
 fn finish(take between: BetweenTurns, folder: Path) {
-  paused = between.into_paused()
+  pause = between.into_pause()
   turn = store.wait_for_turn(folder, :writable) catch store.NoStore(_) { return }
-  if paused.resume_if_unchanged(turn) is some(graph) { close(graph) }
+  if pause.graph.resume(turn) is :resumed(graph) { close(graph) }
 }
 
 // Runs the lines that have arrived, and saves their changes.
@@ -133,11 +153,12 @@ fn Batch.take_turn(edit self, take graph: Graph) -> BetweenTurns {
   graph.sync()
 
   // Other commands have to replay the journal that's left, so it mustn't be a long one.
-  if graph.is_checkpoint_due() {
+  if pacing.is_checkpoint_due(graph.store(), @paused_time) {
     graph.checkpoint() catch error { return :checkpoint_failed(error) }
+    @paused_time = 0s
   }
 
-  :paused(graph.pause())
+  :paused(Pause { graph: graph.pause(), start: Clock.monotonic() })
 }
 
 fn Batch.print_answers(edit self) {

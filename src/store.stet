@@ -69,12 +69,6 @@ pub data Tuning {
   checkpoint_pages: Size = 1 << 17,
 }
 
-// Each command that comes during a pause replays the journal, and the writer can't tell how many
-// do. So a checkpoint is also due once the journal is this long, if the pauses since the last one
-// have lasted this many times as long as that took. A writer that's alone loses little by that.
-const short_journal_bytes = 1 << 18
-const pauses_per_checkpoint = 10
-
 pub data NoStore {}
 pub data AlreadyExists {}
 pub data TableFull { table: Table }
@@ -83,7 +77,7 @@ pub fn broken(table: Table, number: Int) -> Damaged {
   Damaged { problem: "{table.noun} {number} is missing or malformed" }
 }
 
-type State = in_turn(Turn) | paused(since: MonotonicTime)
+type State = in_turn(Turn) | paused
 
 pub type Store {
   state: State,
@@ -96,9 +90,8 @@ pub type Store {
   // Nothing has been committed since `can_resume` looked at the files.
   is_as_resumed: Bool = false,
   watch: Watch = Watch(),
-  has_old_cache: Bool = false,      // The cache dates from an earlier turn.
-  paused_time: Duration = 0s,       // The pauses since the last checkpoint, added up.
-  checkpoint_time: Duration = 5ms,  // How long the last one took, or at first a guess.
+  has_old_cache: Bool = false,                     // The cache dates from an earlier turn.
+  pub readonly checkpoint_time: Duration? = none,  // How long the last one took.
 }
 
 fn table_path(folder: Path, table: Table) -> Path { "{folder}/{table.name}" }
@@ -218,7 +211,7 @@ fn Store.start_receipts(edit self) {
 pub fn Store.pause(edit self) {
   require @change.writes.is_empty() and @journal.is_synced()
 
-  @state = :paused(Clock.monotonic())
+  @state = :paused
   @has_old_cache = true
   @is_as_resumed = false
 }
@@ -235,7 +228,6 @@ pub fn Store.can_resume(edit self, turn: Turn) -> Bool {
 pub fn Store.resume(edit self, take turn: Turn) {
   require @is_as_resumed
 
-  if @state is :paused(since) { @paused_time += Clock.monotonic() - since }
   @state = :in_turn(turn)
 }
 
@@ -384,12 +376,8 @@ fn Store.fail_if_mismatched(edit self) { @watch.fail_if_mismatched(edit @journal
 // If this is false, the cache may be out of date.
 pub fn Store.is_untouched(self) -> Bool { @watch.is_untouched(@journal, @files) }
 
-pub fn Store.is_checkpoint_due(self) -> Bool {
-  @journal.synced_size >= @tuning.checkpoint_bytes
-    or @files.sum(file => file.dirty_page_count) >= @tuning.checkpoint_pages
-    or (@journal.synced_size >= short_journal_bytes
-      and @paused_time >= @checkpoint_time * pauses_per_checkpoint)
-}
+pub fn Store.journal_size(self) -> Size { @journal.synced_size }
+pub fn Store.dirty_page_count(self) -> Int { @files.sum(file => file.dirty_page_count) }
 
 // Brings the tables' files up to date, and empties the journal.
 pub fn Store.checkpoint(edit self) {
@@ -409,5 +397,5 @@ pub fn Store.checkpoint(edit self) {
   // Flushing can take seconds.
   @fail_if_mismatched()
   @journal = Journal.create(@folder, bytes.encode(@change))
-  (@paused_time, @checkpoint_time) = (0s, Clock.monotonic() - start)
+  @checkpoint_time = Clock.monotonic() - start
 }

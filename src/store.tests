@@ -54,19 +54,6 @@ test "a reader sees what was committed and synced, and repairs nothing" {
   expect stored_values(:nodes) == [some(7)]
 }
 
-test "a checkpoint is due when the journal or the changed pages reach their limit" {
-  create("db", Settings {})
-  tuning = each(Tuning { checkpoint_bytes: 100 }, Tuning { checkpoint_pages: 2 })
-  var store = Store.open("db", :writable, tuning)
-  expect not store.is_checkpoint_due()
-  for table in [Table.nodes, Table.edges] { _ = store.insert(table, words_of(7)) }
-  store.commit()
-  store.sync()
-  expect store.is_checkpoint_due()
-  store.checkpoint()
-  expect not store.is_checkpoint_due()
-}
-
 test "a store doesn't open if a file has more or fewer records than its journal says" {
   (table, count) = (each(Table.all), each(0, 1, 128))
   var store = new_store()
