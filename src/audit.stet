@@ -4,15 +4,16 @@ part of graph
 pub data Totals { nodes: Int, edges: Int, groups: Int }
 
 // Reads every record from the files, and fails with the first thing that's wrong.
-pub fn Graph.audit(edit self) -> Totals { @linker.audit() }
+pub fn Graph.audit(edit self) -> Totals {
+  // A failing disk can spoil a file and leave its stamp as it was, so a kept cache won't do.
+  @linker.tables.audit(afresh: @cache is :kept)
+  if @cache is :kept { @cache = :kept_then_reread }
+  @linker.audit()
+}
 
 // Its job is to look at stores that the proofs don't cover, so nothing is claimed of its verdict.
 fn Linker.audit(edit self) -> Totals {
   proved require if @is_faithful() { @is_coherent() }
-
-  @tables.reread()
-  for table in Table.all { @tables.audit_free_list(table) }
-  @tables.audit_names()
 
   var reached = BitSet(), groups = 0
   for number in 1..=@tables.store.usage(:nodes).allocated {

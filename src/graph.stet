@@ -44,13 +44,22 @@ pub Refusal is Shown {
   }
 }
 
-pub type Graph { linker: Linker, access: Access }
+// Where a graph's cached records come from.
+type Cache =
+  | this_turn         // The store was opened in this turn.
+  | kept              // They're from an earlier turn, and this one found the files untouched.
+  | kept_then_reread  // They were kept, but then `audit` read them again.
+
+// It holds its turn, so nobody can use a graph without one.
+pub type Graph { turn: Turn, linker: Linker, cache: Cache = :this_turn }
   // Each edge is on a chain at both of its ends, each count is exact, and each group's chains have
   // only its type. See soundness.stet, and tables.stet for what `is_faithful` takes for granted.
   claim if @linker.is_faithful() { @linker.is_sound() }
 
   // Only a reader can meet a node that's half regrouped.
-  claim if @linker.is_faithful() and @access is :writable { @linker.tables.regrouping.is_empty() }
+  claim if @linker.is_faithful() and @turn.access is :writable {
+    @linker.tables.regrouping.is_empty()
+  }
 
 // True if a commit has followed each write.
 pub spec fn has_committed_writes() -> Bool {
@@ -98,7 +107,6 @@ fn Graph.open_holding(take turn: Turn, tuning: Tuning, held: ProofOnly<Snapshot>
   claim if succeeds and result.is_faithful() { identical(result.names(), held.records.names) }
   claim if succeeds and result.is_faithful() { identical(result.edges(), held.plain) }
 
-  access = turn.access
   var linker = Linker {
     tables: Tables.open(turn, tuning, proof_only(held.records)),
     plain: proof_only(held.plain),
@@ -106,23 +114,25 @@ fn Graph.open_holding(take turn: Turn, tuning: Tuning, held: ProofOnly<Snapshot>
     group_ids: proof_only(held.group_ids),
   }
 
-  if access is :writable { linker.finish_regrouping() }
-  Graph { linker, access }
+  if turn.access is :writable { linker.finish_regrouping() }
+  Graph { turn, linker }
 }
 
 pub fn Graph.store(self) -> read Store { @linker.tables.store }
-pub fn Graph.sync(edit self) { @linker.tables.sync() }
+pub fn Graph.sync(edit self) { @linker.tables.sync(has_looked: @cache is not :this_turn) }
 pub fn Graph.checkpoint(edit self) { @linker.tables.checkpoint() }
 pub fn Graph.type_name(self, id: TypeId) -> Str { @linker.tables.types.name(id) }
 
 // A graph that has let go of its store, so that other commands can have their turns. It keeps its
 // cache, but can't be used until it's resumed.
-pub type PausedGraph { graph: Graph }
+pub type PausedGraph { linker: Linker }
+  claim if @linker.is_faithful() { @linker.is_sound() and @linker.tables.regrouping.is_empty() }
 
-// Call this only after a sync.
+// Ends a writer's turn. There's no checkpoint, so others find the store as a kill would leave it.
 pub fn Graph.pause(take self) -> PausedGraph {
-  @linker.tables.pause()
-  PausedGraph { graph: self }
+  require @turn.access is :writable, @store().is_saved()
+
+  PausedGraph { linker: take @linker }
 }
 
 pub type Resumption = resumed(Graph) | out_of_date(Turn)
@@ -130,10 +140,10 @@ pub type Resumption = resumed(Graph) | out_of_date(Turn)
 // Goes on in a later turn, unless someone else has been at the store. It then hands the turn back,
 // so that the caller can open the store again before anyone who came later.
 pub fn PausedGraph.resume(take self, take turn: Turn) -> Resumption {
-  if not @graph.linker.tables.can_resume(turn) { return :out_of_date(turn) }
+  require turn.access is :writable
 
-  @graph.linker.tables.resume(turn)
-  :resumed(take @graph)
+  if not @linker.tables.store.is_untouched() { return :out_of_date(turn) }
+  :resumed(Graph { turn, linker: take @linker, cache: :kept })
 }
 
 pub fn Graph.given_node(edit self, id: NodeId) -> Node {
@@ -168,7 +178,7 @@ pub fn Graph.edge_nodes(edit self, id: EdgeId) -> (NodeId, NodeId) {
 }
 
 pub fn Graph.add_node(edit self, name: NodeName? = none) -> NodeId {
-  require @access is :writable
+  require @turn.access is :writable
   claim if succeeds { Store.commit returned _ and has_committed_writes() }
   claim if fails Refusal { Store.write never called }
   claim Store.commit.calls.size <= 1
@@ -194,7 +204,7 @@ pub fn Graph.add_node(edit self, name: NodeName? = none) -> NodeId {
 
 // Deletes a node together with its edges, and returns how many there were.
 pub fn Graph.delete_node(edit self, id: NodeId) -> Int {
-  require @access is :writable
+  require @turn.access is :writable
   claim if succeeds { Store.commit returned _ and has_committed_writes() }
   claim if fails Refusal { Store.write never called }
   claim Store.commit.calls.size <= 1
@@ -223,7 +233,7 @@ pub fn Graph.delete_node(edit self, id: NodeId) -> Int {
 
 // Also regroups either node, if this edge crowds it.
 pub fn Graph.add_edge(edit self, source: NodeId, type_name: TypeName, target: NodeId) -> EdgeId {
-  require @access is :writable
+  require @turn.access is :writable
   claim if succeeds { Store.commit returned _ and has_committed_writes() }
   claim if fails Refusal { Store.write never called }
   claim if @is_faithful() {
@@ -273,7 +283,7 @@ pub fn Graph.add_edge(edit self, source: NodeId, type_name: TypeName, target: No
 }
 
 pub fn Graph.delete_edge(edit self, id: EdgeId) {
-  require @access is :writable
+  require @turn.access is :writable
   claim if succeeds { Store.commit returned _ and has_committed_writes() }
   claim if fails Refusal { Store.write never called }
   claim if @is_faithful() {
@@ -296,7 +306,7 @@ pub fn Graph.delete_edge(edit self, id: EdgeId) {
 }
 
 pub fn Graph.retype_edge(edit self, id: EdgeId, type_name: TypeName) {
-  require @access is :writable
+  require @turn.access is :writable
   claim if succeeds { has_committed_writes() }
   claim if fails Refusal { Store.write never called }
   claim Store.commit.calls.size <= 1

@@ -1,5 +1,7 @@
+import io
 import random
 import system { FakeDisk }
+import ./helpers { open_store }
 import ./store { Settings }
 
 with Fs, Disk, FileInfo, FileControl = FakeDisk.new()
@@ -258,11 +260,51 @@ fn sample_graph() -> Graph {
   graph
 }
 
+// Pauses a graph, and resumes it in a new turn.
+fn resumed(take graph: Graph) -> Graph {
+  graph.sync()
+  paused = graph.pause()
+  :resumed(kept) = paused.resume(Turn.wait("db", :writable)) else panic("nobody else has been here")
+  kept
+}
+
+test "a sync looks at the files, unless a resumed turn has nothing to save" {
+  (is_resumed, has_change) = (each(false, true), each(false, true))
+  var graph = sample_graph()
+  if is_resumed { graph = resumed(graph) } else { graph.sync() }
+  if each(false, true) { _ = graph.audit() }
+  if has_change { _ = graph.add_node() }
+
+  io.remove("db/types")
+  if is_resumed and not has_change {
+    graph.sync()
+  } else {
+    expect graph.sync() fails io.Error { reason: :changed, .. }
+  }
+}
+
+test "only the first audit after each pause reads the journal again" {
+  var graph = sample_graph()
+  for _ in 0..each(1, 2) {
+    _ = graph.audit()
+    graph = resumed(graph)
+  }
+
+  if each(false, true) {
+    _ = graph.audit()
+    Fs.files["db/journal"][30] ^= 1
+    expect graph.audit().edges == 4
+  } else {
+    Fs.files["db/journal"][30] ^= 1
+    expect graph.audit() fails Damaged { .. }
+  }
+}
+
 // Closes a graph, and returns its store for a test to tamper with.
 fn into_store(take graph: Graph) -> Store {
   graph.sync()
   _ = take graph
-  Store.open("db", :writable)
+  open_store(:writable)
 }
 
 fn audit_of(take store: Store) -> Totals {

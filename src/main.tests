@@ -581,10 +581,9 @@ test "whoever arrives while the store is locked, they go in the order that they 
 fn keep_taking_turns(name: Str) -> u8 {
   loop {
     start = Clock.monotonic()
-    _store = store.Store.open("db", if name == "reader" { :read_only } else { :writable }) catch _ {
-      return 1
-    }
-
+    access: turns.Access = if name == "reader" { :read_only } else { :writable }
+    turn = turns.Turn.wait("db", access) catch _ { return 1 }
+    _ = store.Store.open(turn, store.Tuning {}) catch _ { return 1 }
     Console.print("{(Clock.monotonic() - start).ms()}")
     _ = tasks.sleep(300ms)
   }

@@ -69,7 +69,7 @@ pub fn Graph.nodes(edit self) -> List<(NodeId, NodeName?)> {
 
 // Names or renames a node.
 pub fn Graph.name_node(edit self, id: NodeId, name: NodeName) {
-  require @access is :writable
+  require @turn.access is :writable
   claim if succeeds { has_committed_writes() }
   claim if fails Refusal { Store.write never called }
   claim Store.commit.calls.size <= 1
@@ -106,7 +106,7 @@ pub fn Graph.add_edge_creating(
   type_name: TypeName,
   target: NodeRef,
 ) -> EdgeId {
-  require @access is :writable
+  require @turn.access is :writable
   claim if succeeds { Store.commit returned _ and has_committed_writes() }
   claim if fails Refusal { Store.write never called }
   claim if @is_faithful() {

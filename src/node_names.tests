@@ -1,5 +1,6 @@
 import random
 import system { FakeDisk }
+import ./helpers { open_store }
 import ./store { Settings, Table }
 
 with Fs, Disk, FileInfo, FileControl = FakeDisk.new()
@@ -14,7 +15,7 @@ expect hash_of(twins[0]) == hash_of(twins[1])
 
 fn store_with_nodes(count: Int) -> Store {
   store.create("db", Settings {})
-  var db = Store.open("db", :writable)
+  var db = open_store(:writable)
   for _ in 0..count { _ = db.insert(:nodes, Node {}.words()) }
   db
 }
@@ -47,7 +48,7 @@ fn rename(edit db: Store, edit model: Model, id: NodeId, name: NodeName) {
 
 fn expect_agreement(edit db: Store, model: Model) {
   audit(edit db)
-  db.audit_free_list(:names)
+  db.audit()
   for id, name in model {
     expect find(edit db, name) == id and name_of(edit db, id, hash_of(name)) == name
   }

@@ -1,12 +1,13 @@
 import system { FakeDisk, FakeLog, FakeStdin, FakeStdout }
 import tasks
+import ./helpers { open_store }
 import ./store { Settings }
 import ./turns
 
 with Fs, Disk, FileInfo, FileControl = FakeDisk.new()
 with Stdin = FakeStdin.new(""), Stdout, Console = FakeStdout.new()
 
-fn node_count() -> Int { Store.open("db", :read_only).usage(:nodes).live }
+fn node_count() -> Int { open_store(:read_only).usage(:nodes).live }
 
 test "whichever answer is lost, a batch says truly how far it got" {
   store.create("db", Settings {})
@@ -91,7 +92,7 @@ type Millis = Int where 0 <= it <= 3000
 fn wait_for_store(delay: Duration, access: turns.Access) -> Duration {
   _ = tasks.sleep(delay)
   start = Clock.monotonic()
-  _ = Store.open("db", access)
+  _ = open_store(access)
   Clock.monotonic() - start
 }
 
@@ -141,7 +142,8 @@ fn longest_replay(gap: Duration, count: Int) -> Int {
   var longest = 0
   for _ in 0..count {
     _ = tasks.sleep(gap)
-    _store = Store.open("db", :read_only)
+    turn = Turn.wait("db", :read_only)
+    _ = Store.open(turn, Tuning {})
     longest = max(longest, io.read("db/journal").size)
   }
 

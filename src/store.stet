@@ -77,20 +77,14 @@ pub fn broken(table: Table, number: Int) -> Damaged {
   Damaged { problem: "{table.noun} {number} is missing or malformed" }
 }
 
-type State = in_turn(Turn) | paused
-
 pub type Store {
-  state: State,
   folder: Path,
   pub readonly tuning: Tuning,
   journal: Journal,
   files: List<RecordFile>,
   change: Entry,  // The header as it is now, and the writes that haven't been committed.
   scratch: List<u8> = [],
-  // Nothing has been committed since `can_resume` looked at the files.
-  is_as_resumed: Bool = false,
   watch: Watch = Watch(),
-  has_old_cache: Bool = false,                     // The cache dates from an earlier turn.
   pub readonly checkpoint_time: Duration? = none,  // How long the last one took.
 }
 
@@ -117,11 +111,6 @@ fn has_store(folder: Path) -> Bool {
 
 fn has_data(path: Path) -> Bool { io.stat(path) is some(stat) and stat.size > 0 }
 
-// Waits for its turn, which readers can share.
-pub fn Store.open(folder: Path, access: Access, tuning: Tuning = Tuning {}) -> Store {
-  Store.open_in(wait_for_turn(folder, access), tuning)
-}
-
 pub fn wait_for_turn(folder: Path, access: Access) -> Turn {
   claim if succeeds { result.access == access }
 
@@ -131,7 +120,8 @@ pub fn wait_for_turn(folder: Path, access: Access) -> Turn {
 }
 
 // After a crash a writer repairs the files, while a reader only replays the journal into its cache.
-pub fn Store.open_in(take turn: Turn, tuning: Tuning) -> Store {
+// Use the Store only during this turn, or during a later one that finds it untouched.
+pub fn Store.open(turn: Turn, tuning: Tuning) -> Store {
   (folder, access) = (turn.folder, turn.access)
   if not has_store(folder) { fail NoStore {} }
 
@@ -155,15 +145,7 @@ pub fn Store.open_in(take turn: Turn, tuning: Tuning) -> Store {
 
   for file in files { file.fail_if_too_long() }
 
-  var store = Store {
-    state: :in_turn(turn),
-    folder,
-    tuning,
-    journal,
-    files,
-    change: Entry { header },
-  }
-
+  var store = Store { folder, tuning, journal, files, change: Entry { header } }
   if access is :writable {
     if was_interrupted { store.checkpoint() }
     if not io.exists(receipt_path(folder)) { store.start_receipts() }
@@ -187,48 +169,12 @@ fn replay(entry: Entry, access: Access, edit files: [RecordFile]) {
   }
 }
 
-// Drops what was cached in earlier turns, so that each record reads as it would for a new command.
-// A failing disk can spoil a file and leave its stamp as it was.
-pub fn Store.reread(edit self) {
-  require not @has_old_cache or @change.writes.is_empty()
-
-  if not @has_old_cache { return }
-  @fail_if_mismatched()
-  for edit file in @files { file.forget() }
-  @journal.reread(encoded => replay(decode_entry(encoded), :writable, edit @files))
-  @has_old_cache = false
-}
-
 // Restoring a backup that has no receipt leaves the present one in place. If that were for the same
 // journal, the backup would seem to have lost changes. So the journal gets a new salt, and later
 // backups get a receipt, if only an empty one.
 fn Store.start_receipts(edit self) {
   @checkpoint()
   @journal.create_empty_receipt()
-}
-
-// Ends a writer's turn. There's no checkpoint, so others find the store as a kill would leave it.
-pub fn Store.pause(edit self) {
-  require @change.writes.is_empty() and @journal.is_synced()
-
-  @state = :paused
-  @has_old_cache = true
-  @is_as_resumed = false
-}
-
-// True if a paused store is still as it was left. If not, this Store is out of date, and has to be
-// dropped.
-pub fn Store.can_resume(edit self, turn: Turn) -> Bool {
-  require turn.access is :writable
-
-  @is_as_resumed = @is_untouched()
-  @is_as_resumed
-}
-
-pub fn Store.resume(edit self, take turn: Turn) {
-  require @is_as_resumed
-
-  @state = :in_turn(turn)
 }
 
 fn open_table(folder: Path, table: Table, access: Access) -> io.File {
@@ -322,8 +268,23 @@ fn Store.next_free(edit self, table: Table, number: RecordNumber) -> RecordNumbe
   RecordNumber.of(Int(words[1]))
 }
 
+// Checks each table's free list. With `afresh` it first drops a writer's cache, so that each record
+// reads as it would for a new command.
+pub fn Store.audit(edit self, afresh: Bool = false) {
+  if afresh { @reread() }
+  for table in Table.all { @audit_free_list(table) }
+}
+
+fn Store.reread(edit self) {
+  require @change.writes.is_empty()
+
+  @fail_if_mismatched()
+  for edit file in @files { file.forget() }
+  @journal.reread(encoded => replay(decode_entry(encoded), :writable, edit @files))
+}
+
 // The header's count has to be right, and every record that isn't in use has to be on the list.
-pub fn Store.audit_free_list(edit self, table: Table) {
+fn Store.audit_free_list(edit self, table: Table) {
   usage = @usage(table)
   var live = 0, free = 0, next = usage.first_free
   for number in 1..=usage.allocated { live += Int(@get(table, number) is not none) }
@@ -359,17 +320,19 @@ pub fn Store.commit(edit self) {
   bytes.encode_to(@change, edit @scratch)
   @journal.add(@scratch)
   @change.writes.clear()
-  @is_as_resumed = false
 }
 
-// Makes the committed transactions durable.
-pub fn Store.sync(edit self) {
+// Makes the committed transactions durable. `has_looked` says that this turn began by finding the
+// store untouched.
+pub fn Store.sync(edit self, has_looked: Bool = false) {
   claim if succeeds { Journal.sync returned _ }
 
   // Looking takes longer than a question does, so a turn with nothing to save doesn't look twice.
-  if not @is_as_resumed { @fail_if_mismatched() }
+  if not (has_looked and @journal.is_synced()) { @fail_if_mismatched() }
   @journal.sync()
 }
+
+pub fn Store.is_saved(self) -> Bool { @change.writes.is_empty() and @journal.is_synced() }
 
 fn Store.fail_if_mismatched(edit self) { @watch.fail_if_mismatched(edit @journal, @files) }
 

@@ -1,6 +1,7 @@
 import sim
 import system { FakeDisk }
 import tasks
+import ./helpers { open_store }
 
 with Fs, Disk, FileInfo, FileControl = FakeDisk.new()
 
@@ -8,12 +9,12 @@ fn words_of(value: u32) -> Words { [1, value, 0, 0, 0, 0, 0] }
 
 fn new_store() -> Store {
   create("db", Settings {})
-  Store.open("db", :writable)
+  open_store(:writable)
 }
 
 // Returns the value in each of a table's records, as a new reader sees it.
 fn stored_values(table: Table) -> List<u32?> {
-  var store = Store.open("db", :read_only)
+  var store = open_store(:read_only)
   List.filled_by(store.usage(table).allocated, index => store.get(table, index + 1).map(w => w[1]))
 }
 
@@ -49,7 +50,7 @@ test "a reader sees what was committed and synced, and repairs nothing" {
   expect stored_values(:nodes) == [some(7)]
   expect Fs.files == before and Fs.files["db/nodes"].is_empty()
 
-  _ = Store.open("db", :writable)
+  _ = open_store(:writable)
   expect Fs.files["db/nodes"].size == 32
   expect stored_values(:nodes) == [some(7)]
 }
@@ -72,7 +73,7 @@ test "a store doesn't open if a file has more or fewer records than its journal 
   path = "db/{each("journal", table.name)}"
   Fs.files[path] = copy older[path]
   before = folder_contents()
-  expect Store.open("db", each(Access.all)) fails Damaged { .. }
+  expect open_store(each(Access.all)) fails Damaged { .. }
   expect folder_contents() == before
 }
 
@@ -83,9 +84,7 @@ test "creating a store overwrites nothing" {
   expect Fs.files["db/{name}"] == "mine".bytes
 }
 
-test "a folder with no journal isn't a store" {
-  expect Store.open("db", :writable) fails NoStore {}
-}
+test "a folder with no journal isn't a store" { expect open_store(:writable) fails NoStore {} }
 
 test "a folder with no journal is either free for a new store, or a damaged one" {
   var store = new_store()
@@ -105,17 +104,17 @@ test "a folder with no journal is either free for a new store, or a damaged one"
   }
 
   if has_data_left {
-    expect Store.open("db", each(Access.all)) fails Damaged { .. }
+    expect open_store(each(Access.all)) fails Damaged { .. }
     expect create("db", Settings {}) fails AlreadyExists {}
   } else {
-    expect Store.open("db", each(Access.all)) fails NoStore {}
+    expect open_store(each(Access.all)) fails NoStore {}
     create("db", Settings {})
   }
 }
 
 // Adds a record to each of two tables, and returns once that's durable.
 fn add_pair(edit saved: Int) {
-  var store = Store.open("db", :writable)
+  var store = open_store(:writable)
   for table in [Table.nodes, Table.edges] { _ = store.insert(table, words_of(7)) }
   store.commit()
   store.sync()
@@ -220,7 +219,7 @@ test "a power cut that garbles a write spoils only an older record, and that's r
   add_pair(edit saved) catch _ {}
   Disk.restart(each(0..8))
 
-  var store = Store.open("db", :writable)
+  var store = open_store(:writable)
   count = store.usage(:nodes).allocated
   expect saved <= count <= 2 and store.usage(:edges).allocated == count
   for table in [Table.nodes, Table.edges] {
@@ -259,7 +258,7 @@ test "a writer whose files have been replaced saves nothing more, and says so" {
   meddling: Meddling = each(:swap_folder, :overwrite_all, :swap_file(name), :remove_file(name))
 
   create("other", Settings {})
-  var other = Store.open("other", :writable), store = new_store()
+  var other = Store.open(Turn.wait("other", :writable), Tuning {}), store = new_store()
   for table in Table.all { _ = other.insert(table, words_of(8)) }
   other.commit()
   other.checkpoint()
@@ -295,20 +294,17 @@ test "a writer notices files that were replaced during a pause, or in the turn a
   _ = store.insert(:nodes, words_of(7))
   store.commit()
   store.sync()
-  store.pause()
 
   if each(false, true) {
     meddle(meddling)
-    expect not store.can_resume(Turn.wait("db", :writable))
+    expect not store.is_untouched()
   } else {
-    turn = Turn.wait("db", :writable)
-    expect store.can_resume(turn)
-    store.resume(turn)
+    expect store.is_untouched()
     meddle(meddling)
     before = copy Fs.files
     _ = store.insert(:edges, words_of(7))
     store.commit()
-    expect store.sync() fails io.Error { reason: :changed, .. }
+    expect store.sync(has_looked: true) fails io.Error { reason: :changed, .. }
     expect Fs.files == before
   }
 }
@@ -350,8 +346,7 @@ test "a writer's own saves don't hide what was overwritten earlier in its turn" 
   add_record(edit store)
   if each(false, true) { store.sync() } else { store.checkpoint() }
 
-  store.pause()
-  expect not store.can_resume(Turn.wait("db", :writable))
+  expect not store.is_untouched()
 }
 
 test "a writer replaces a receipt that's removed during its turn" {
@@ -362,7 +357,7 @@ test "a writer replaces a receipt that's removed during its turn" {
   _ = take store
 
   _ = Fs.files["db/journal"].pop()
-  expect Store.open("db", :read_only) fails Damaged { .. }
+  expect open_store(:read_only) fails Damaged { .. }
 }
 
 // Holds the store for `turn` at a time, over and over for 15 seconds.
@@ -370,7 +365,7 @@ fn keep_reading(delay: Duration, turn: Duration) {
   _ = tasks.sleep(delay)
   start = Clock.monotonic()
   while Clock.monotonic() - start < 15s {
-    _store = Store.open("db", :read_only)
+    _turn = Turn.wait("db", :read_only)
     _ = tasks.sleep(turn)
   }
 }
@@ -379,7 +374,7 @@ fn keep_reading(delay: Duration, turn: Duration) {
 fn writer_wait(delay: Duration) -> Duration {
   _ = tasks.sleep(delay)
   start = Clock.monotonic()
-  _ = Store.open("db", :writable)
+  _ = open_store(:writable)
   Clock.monotonic() - start
 }
 
@@ -413,7 +408,7 @@ test "a writer waits only for the readers that came before it" (readers: Readers
 fn start_of_turn(arrival: Duration, access: Access) -> Duration {
   start = Clock.monotonic()
   _ = tasks.sleep(arrival)
-  _store = Store.open("db", access)
+  _turn = Turn.wait("db", access)
   got = Clock.monotonic() - start
   _ = tasks.sleep(100ms)
   got
@@ -438,7 +433,7 @@ fn create_without_names() {
 }
 
 fn add_name_pair(edit saved: Int) {
-  var store = Store.open("db", :writable)
+  var store = open_store(:writable)
   if not store.has_name_tables() { store.add_name_tables() }
   for table in name_tables { _ = store.insert(table, words_of(7)) }
   store.commit()
@@ -471,7 +466,7 @@ test "a writer whose store has been replaced doesn't empty the new one's name fi
   create("other", Settings {})
   io.save("other/names", "theirs")
   create_without_names()
-  var store = Store.open("db", :writable)
+  var store = open_store(:writable)
   meddle(each(:swap_folder, :overwrite_all))
 
   expect store.add_name_tables() fails io.Error { reason: :changed, .. }

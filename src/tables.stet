@@ -39,7 +39,7 @@ pub spec fn names_agree(names: Names, owners: Owners, nodes: SpecMap<NodeId, Nod
 }
 
 pub type Tables {
-  pub readonly store: Store,
+  pub readonly store: Store,  // Anyone may ask about it, but only Tables changes it.
   pub readonly types: TypeNames,
   pub readonly crowded_at: Positive,  // The store's setting, where a proof can see that it's fixed.
   pub readonly visited: List<Visit>? = none,  // The records read since `start_visits`.
@@ -75,11 +75,11 @@ pub spec fn Tables.picture(self) -> Picture {
 }
 
 // `held` is what the proof supposes that the files hold.
-pub fn Tables.open(take turn: Turn, tuning: Tuning, held: ProofOnly<Picture>) -> Tables {
+pub fn Tables.open(turn: Turn, tuning: Tuning, held: ProofOnly<Picture>) -> Tables {
   proved require names_agree(held.names, held.owners, held.nodes)
   claim if succeeds { result.is_faithful and identical(result.picture(), held) }
 
-  var store = Store.open_in(turn, tuning)
+  var store = Store.open(turn, tuning)
   types = TypeNames.load(edit store)
   crowded_at = store.settings().crowded_at
   Tables {
@@ -99,14 +99,14 @@ pub fn Tables.open(take turn: Turn, tuning: Tuning, held: ProofOnly<Picture>) ->
 fn Tables.doubt(edit self) -> ProofOnly<Bool> { replace(edit @is_faithful, proof_only(false)) }
 
 pub fn Tables.commit(edit self) { @store.commit() }
-pub fn Tables.sync(edit self) { @store.sync() }
+pub fn Tables.sync(edit self, has_looked: Bool = false) { @store.sync(has_looked) }
 pub fn Tables.checkpoint(edit self) { @store.checkpoint() }
-pub fn Tables.pause(edit self) { @store.pause() }
-pub fn Tables.can_resume(edit self, turn: Turn) -> Bool { @store.can_resume(turn) }
-pub fn Tables.resume(edit self, take turn: Turn) { @store.resume(turn) }
-pub fn Tables.reread(edit self) { @store.reread() }
-pub fn Tables.audit_free_list(edit self, table: Table) { @store.audit_free_list(table) }
-pub fn Tables.audit_names(edit self) { node_names.audit(edit @store) }
+
+// Checks the records that aren't part of the graph: the free ones, and the names.
+pub fn Tables.audit(edit self, afresh: Bool) {
+  @store.audit(afresh)
+  node_names.audit(edit @store)
+}
 
 pub fn Tables.start_visits(edit self) { @visited = List<Visit>() }
 pub fn Tables.take_visits(edit self) -> List<Visit> { @visited.take() else panic("none started") }

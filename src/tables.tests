@@ -73,8 +73,8 @@ fn take_step(edit tables: Tables, edit model: Model, step: Step) {
 }
 
 fn expect_faithful(edit tables: Tables, model: Model) {
+  tables.store.audit()
   for table in Table.all {
-    tables.audit_free_list(table)
     for number in 1..=tables.store.usage(table).allocated + 1 {
       expect tables.find_node(NodeId(number)) == model.nodes.get(NodeId(number))
       expect tables.find_edge(EdgeId(number)) == model.edges.get(EdgeId(number))

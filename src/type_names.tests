@@ -1,4 +1,5 @@
 import system { FakeDisk }
+import ./helpers { open_store }
 import ./store { Settings }
 
 with Fs, Disk, FileInfo, FileControl = FakeDisk.new()
@@ -8,7 +9,7 @@ test "names of any length are stored once, and load again" {
   names: List<TypeName> = ["knows", "x".repeat(size), "a" + "é".repeat(size), "knows"]
 
   store.create("db", Settings {})
-  var db = Store.open("db", :writable), types = TypeNames.load(edit db)
+  var db = open_store(:writable), types = TypeNames.load(edit db)
   ids = names.map(name => types.find_or_add(edit db, name))
   expect ids[0] == ids[3] and Set.of(ids).size == 3
 
