@@ -137,7 +137,7 @@ fn take_step(edit named: Graph, edit plain: Graph, edit model: Model, step: Step
 
 fn new_graph(folder: Path, tuning: Tuning) -> Graph {
   store.create(folder, Settings { crowded_at: 3, step_size: 1 })
-  Graph.open(folder, :writable, tuning)
+  Graph.open(turns.Turn.wait(folder, :writable), tuning)
 }
 
 test "names agree with a plain map, and a command does the same by name as by number" (

@@ -22,7 +22,7 @@ import ./records {
 }
 import ./store { Store, Table, Tuning, broken }
 import ./tables { Names, Picture, Tables, Visit, is_free, is_renamed, names_agree, visits }
-import ./turns { Access, Turn }
+import ./turns { Turn }
 import ./type_names { TypeId, TypeName, TypeNames }
 
 // A change or a question that's refused has changed nothing, so the Graph can still be used. After
@@ -90,18 +90,13 @@ type Linker {
     if @is_faithful() { (old self).is_faithful() }
   }
 
-pub fn Graph.open(folder: Path, access: Access, tuning: Tuning = Tuning {}) -> Graph {
-  Graph.open_in(store.wait_for_turn(folder, access), tuning)
-}
-
-pub fn Graph.open_in(take turn: Turn, tuning: Tuning) -> Graph {
-  Graph.open_holding(turn, tuning, proof_only(Snapshot {}))
-}
-
-// `held` is what the proof supposes that the files hold. Nothing that runs can see it, so it
-// doesn't matter what `open_in` passes: the claims are proved for every sound one, and so for the
-// true one.
-fn Graph.open_holding(take turn: Turn, tuning: Tuning, held: ProofOnly<Snapshot>) -> Graph {
+// `held` is what the proof supposes that the files hold. Nothing that runs can see it, so callers
+// leave it out: the claims are proved for every sound one, and so for the true one.
+pub fn Graph.open(
+  take turn: Turn,
+  tuning: Tuning,
+  held: ProofOnly<Snapshot> = empty_snapshot(),
+) -> Graph {
   proved require held.is_sound()
   proved require names_agree(held.records.names, held.records.owners, held.records.nodes)
   claim if succeeds and result.is_faithful() { identical(result.names(), held.records.names) }
@@ -116,6 +111,12 @@ fn Graph.open_holding(take turn: Turn, tuning: Tuning, held: ProofOnly<Snapshot>
 
   if turn.access is :writable { linker.finish_regrouping() }
   Graph { turn, linker }
+}
+
+fn empty_snapshot() -> ProofOnly<Snapshot> {
+  claim identical(result, Snapshot {})
+
+  proof_only(Snapshot {})
 }
 
 pub fn Graph.store(self) -> read Store { @linker.tables.store }

@@ -7,7 +7,9 @@ import ./store { Settings }
 with Fs, Disk, FileInfo, FileControl = FakeDisk.new()
 
 // The cache is as small as it can be, so that pages keep being dropped and read again.
-fn open_graph(access: Access) -> Graph { Graph.open("db", access, Tuning { max_clean_pages: 1 }) }
+fn open_graph(access: turns.Access) -> Graph {
+  Graph.open(Turn.wait("db", access), Tuning { max_clean_pages: 1 })
+}
 
 fn new_graph(settings: Settings) -> Graph {
   store.create("db", settings)

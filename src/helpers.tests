@@ -1,8 +1,8 @@
 // What the tests of several modules share. Each keeps its store in the folder db.
 import ./store { Store, Tuning }
-import ./turns { Access }
+import ./turns { Access, Turn }
 
 // The turn lasts only while the store is opened, so this suits a test with one command at a time.
 pub fn open_store(access: Access, tuning: Tuning = Tuning {}) -> Store {
-  Store.open(store.wait_for_turn("db", access), tuning)
+  Store.open(Turn.wait("db", access), tuning)
 }

@@ -62,7 +62,7 @@ fn main() -> u8 {
       } else {
         report(:output_lost, "the work was done, but its answer was lost: {lost.error}")
       }
-      store.NoStore(_) => report(:refused, "there's no store in that folder. Make one with init")
+      turns.NoStore(_) => report(:refused, "there's no store in that folder. Make one with init")
       store.AlreadyExists(_) => report(:refused, "that folder already has a store's files")
       store.TableFull(full) => report(:io_error, "the {full.table.name} file can't hold any more")
       io.Error(error) => report(:io_error, "{error}")

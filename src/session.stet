@@ -5,7 +5,7 @@ import ./commands { Command }
 import ./graph { Graph, PausedGraph, Refusal, has_committed_writes }
 import ./pacing
 import ./store { Store, Tuning }
-import ./turns { Streak, Turn }
+import ./turns { NoStore, Streak, Turn }
 
 // A batch prints its answers once it has this much of them, even if more input is ready.
 const max_held_bytes = 1 << 20
@@ -32,7 +32,7 @@ pub fn run_one(folder: Path, command: Command) {
   claim before Store.commit(_) { Store.sync never called }
   claim before print(_) { Store.commit never called or Store.sync returned _ }
 
-  var graph = Graph.open(folder, command.access()), answer = ""
+  var graph = Graph.open(Turn.wait(folder, command.access()), Tuning {}), answer = ""
   commands.execute(edit graph, command, edit answer)
   if command.access() is :writable {
     graph.sync()
@@ -71,12 +71,10 @@ pub fn run_batch(folder: Path, tuning: Tuning = Tuning {}) {
 
   var batch = Batch { folder, tuning, input: io.stdin() }
   _ = wait_for_line(edit batch.input)
-  var between = batch.take_turn(Graph.open_in(batch.wait_for_turn(), tuning))
+  var between = batch.take_turn(Graph.open(batch.wait_for_turn(), tuning))
   batch.print_answers()
   while batch.stopped is none and wait_for_line(edit batch.input) {
-    graph = batch.resume(between.into_pause()) catch store.NoStore(_) {
-      fail io.error(folder, :changed)
-    }
+    graph = batch.resume(between.into_pause()) catch NoStore(_) { fail io.error(folder, :changed) }
 
     between = batch.take_turn(graph)
     batch.print_answers()
@@ -102,7 +100,7 @@ fn Batch.wait_for_turn(edit self) -> Turn {
   if @streak is some(streak) and streak.next_turn(@folder) is some(turn) { return turn }
 
   @streak = none
-  var turn = store.wait_for_turn(@folder, :writable)
+  var turn = Turn.wait(@folder, :writable)
   if @input.buffered().size >= bulk_bytes { @streak = Streak.begin(edit turn) }
   turn
 }
@@ -117,7 +115,7 @@ fn Batch.resume(edit self, take pause: Pause) -> Graph {
     }
     :out_of_date(turn) => {
       @paused_time = 0s
-      Graph.open_in(turn, @tuning)
+      Graph.open(turn, @tuning)
     }
   }
 }
@@ -125,7 +123,7 @@ fn Batch.resume(edit self, take pause: Pause) -> Graph {
 // Takes a last turn, for a checkpoint. If another writer has been here since, that was its job.
 fn finish(take between: BetweenTurns, folder: Path) {
   pause = between.into_pause()
-  turn = store.wait_for_turn(folder, :writable) catch store.NoStore(_) { return }
+  turn = Turn.wait(folder, :writable) catch NoStore(_) { return }
   if pause.graph.resume(turn) is :resumed(graph) { close(graph) }
 }
 

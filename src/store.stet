@@ -9,7 +9,7 @@ import cli
 import io
 import ./journal { Journal, journal_path, receipt_path }
 import ./record_file { Damaged, RecordCount, RecordFile, RecordNumber, Words }
-import ./turns { Access, Turn }
+import ./turns { Access, NoStore, Turn }
 import ./watch { Watch }
 
 pub table Table | noun: Str {
@@ -69,7 +69,6 @@ pub data Tuning {
   checkpoint_pages: Size = 1 << 17,
 }
 
-pub data NoStore {}
 pub data AlreadyExists {}
 pub data TableFull { table: Table }
 
@@ -93,7 +92,7 @@ fn table_path(folder: Path, table: Table) -> Path { "{folder}/{table.name}" }
 // The journal comes last, since it's what makes a folder a store.
 pub fn create(folder: Path, settings: Settings) {
   io.make_folders(folder)
-  _turn = Turn.wait(folder, :writable)
+  _turn = Turn.wait(folder, :writable) catch NoStore(_) { fail io.error("{folder}/", :missing) }
   if has_store(folder) { fail AlreadyExists {} }
 
   for table in Table.all { io.open_to_write(table_path(folder, table)).sync() }
@@ -110,14 +109,6 @@ fn has_store(folder: Path) -> Bool {
 }
 
 fn has_data(path: Path) -> Bool { io.stat(path) is some(stat) and stat.size > 0 }
-
-pub fn wait_for_turn(folder: Path, access: Access) -> Turn {
-  claim if succeeds { result.access == access }
-
-  Turn.wait(folder, access) catch io.Error { reason: :missing | :not_folder, .. } {
-    fail NoStore {}
-  }
-}
 
 // After a crash a writer repairs the files, while a reader only replays the journal into its cache.
 // Use the Store only during this turn, or during a later one that finds it untouched.

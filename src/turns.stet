@@ -13,6 +13,9 @@ import system { Disk }
 
 pub type Access = read_only | writable
 
+// The folder has no store, or isn't there at all.
+pub data NoStore {}
+
 // tasks.sleep and time limits would bring in a runtime that makes every command slower to start.
 const look_interval = 500us
 
@@ -50,7 +53,14 @@ pub fn Turn.wait(folder: Path, access: Access) -> Turn {
 
   queue = open_queue(folder)
   if queue is some(file) { wait_for_front(file, access) }
-  Turn { folder, access, lock: io.lock("{folder}/", shared: access is :read_only) }
+  lock = io.lock("{folder}/", shared: access is :read_only) catch io.Error {
+    reason: :missing | :not_folder,
+    ..,
+  } {
+    fail NoStore {}
+  }
+
+  Turn { folder, access, lock }
 }
 
 // Makes a writer's turn the first of a streak.
