@@ -2,6 +2,10 @@
 import ./store { Store, Tuning }
 import ./turns { Access, Turn }
 
+pub const file_names: List<Text> = [
+  "journal", "receipt", "nodes", "edges", "groups", "types", "names", "buckets",
+]
+
 // The turn lasts only while the store is opened, so this suits a test with one command at a time.
 pub fn open_store(access: Access, tuning: Tuning = Tuning {}) -> Store {
   Store.open(Turn.wait("db", access), tuning)

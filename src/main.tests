@@ -1,27 +1,22 @@
 // These tests run the real main on a simulated machine.
 import server/scenarios {
-  CommandResult, HostProcess, check_all_or_nothing, check_concurrent, kill, power_loss,
-  read_file_bytes, remove_file, run_command, start_command, wait, write_file,
+  CommandResult, HostProcess, check_concurrent, kill, power_loss, read_file_bytes, remove_file,
+  run_command, start_command, wait, write_file,
 }
 import tasks
-
-// Runs a scene on a machine that has an empty store in the folder db.
-fn with_store(settings: Str, scene: fn()) {
-  scenarios.run(main, autostart: false, () => {
-    expect run_command("db init {settings}") == CommandResult {}
-    scene()
-  })
+import ./helpers { file_names }
+import ./scenes/files { record_files, restore, store_files }
+import ./scenes/steps {
+  add_sample_graph, answer, copy_old_store, expect_all_or_nothing, expect_batch, graph_questions,
+  long_name, name_questions, neighbor_lines, refused, send, with_named_store, with_old_store,
+  with_store,
 }
 
-// Runs a command that has to succeed, and returns what it prints.
-fn answer(command: Str) -> Text {
-  outcome = run_command("db {command}")
-  expect outcome.exit_code == 0 and outcome.stderr == ""
-  outcome.stdout
-}
+pub fn with_machine(scene: fn()) { scenarios.run(main, autostart: false, scene) }
 
-fn refused(message: Str) -> CommandResult {
-  CommandResult { exit_code: 1, stderr: "edges: {message}\n" }
+// `other_programs` is called with the name of any program but main that the scene starts.
+pub fn with_programs(other_programs: concurrent fn(Str) -> u8, scene: fn()) {
+  scenarios.run(main, autostart: false, other_programs: other_programs, scene)
 }
 
 test "nodes are added and deleted, and a deleted node's number is used again" with scenarios {
@@ -34,14 +29,6 @@ test "nodes are added and deleted, and a deleted node's number is used again" wi
     expect run_command("db delete-node 1") == refused("there's no node 1")
     expect answer("add-node") == "1\n"
   })
-}
-
-// Node 1 has two parallel edges to node 2, a loop, and an edge from node 3.
-fn add_sample_graph() {
-  for _ in 0..3 { _ = answer("add-node") }
-  for index, edge in ["1 knows 2", "1 knows 2", "1 likes 1", "3 likes 1"] {
-    expect answer("add-edge {edge}") == "{index + 1}\n"
-  }
 }
 
 test "loops and parallel edges are counted as they come and go" with scenarios {
@@ -93,15 +80,6 @@ test "a crowded node is regrouped, and a question then walks only the chains it 
     expect answer("check") == "ok: 3 nodes, 0 edges, 0 groups\n"
   })
 }
-
-const file_names: List<Text> = [
-  "journal", "receipt", "nodes", "edges", "groups", "types", "names", "buckets",
-]
-
-fn store_files() -> List<List<u8>?> { file_names.map(name => read_file_bytes("db/{name}")) }
-
-// A writer that closes a store starts a new journal, even if it has changed nothing.
-fn record_files() -> List<List<u8>?> { copy store_files()[2..] }
 
 test "a refused command changes nothing" with scenarios {
   with_store("", () => {
@@ -248,33 +226,18 @@ test "a mistaken command line exits with 2" with scenarios {
   })
 }
 
-const state_commands: List<Text> = ["db check", "db counts 1", "db neighbors 1", "db neighbors 2"]
-
-// Each journal has a random salt, so no two are the same, and nor are their receipts.
-const salted_files: List<Text> = ["db/journal", "db/receipt"]
-
 test "whatever fails, a change is made completely or not at all" with scenarios {
   set_time_limit(120s)
   command = each("add-node", "add-edge 2 hates 1", "delete-edge 3", "delete-node 1")
   with_store("--crowded-at 5", () => {
     add_sample_graph()
 
-    check_all_or_nothing("db {command}", reads: state_commands, ignored_files: salted_files)
+    expect_all_or_nothing("db {command}", reads: graph_questions)
   })
 }
 
 test "whatever fails, init makes a whole store or none" with scenarios {
-  scenarios.run(main, autostart: false, () => {
-    check_all_or_nothing("db init", reads: ["db check"], ignored_files: salted_files)
-  })
-}
-
-// The lines of a node's neighbors, without the records visited.
-fn neighbor_lines(node: Int) -> List<Text> {
-  answer("neighbors {node}")
-    .lines()
-    .filter(line => not line.starts_with("visited"))
-    .map(x => Text(x))
+  with_machine(() => { expect_all_or_nothing("db init", reads: ["db check"]) })
 }
 
 test "whatever fails while a node is regrouped, its edges stay at both ends" with scenarios {
@@ -310,7 +273,7 @@ test "two commands at once act as if one ran after the other" (
   set_time_limit(120s)
   with_store("--crowded-at 6", () => {
     add_sample_graph()
-    check_concurrent(first.arguments, second.arguments, reads: state_commands)
+    check_concurrent(first.arguments, second.arguments, reads: graph_questions)
   })
 }
 
@@ -515,7 +478,7 @@ fn hold_lock(_name: Str) -> u8 {
 
 // Runs a scene on a store that has one node, and in which the program flock can be started.
 fn with_flock(scene: fn()) {
-  scenarios.run(main, autostart: false, other_programs: hold_lock, () => {
+  with_programs(hold_lock, () => {
     for command in ["init", "add-node"] { _ = answer(command) }
     scene()
   })
@@ -600,7 +563,7 @@ test "whoever keeps asking for the store, a load gets most of the time, and they
     with scenarios {
   set_time_limit(120s)
   others: List<Text> = each(["reader"], ["reader", "reader", "reader"], ["writer"])
-  scenarios.run(main, autostart: false, other_programs: keep_taking_turns, () => {
+  with_programs(keep_taking_turns, () => {
     _ = answer("init")
     scenarios.set_disk_fault(:slow(10ms))
     alone = time_load()
@@ -662,18 +625,6 @@ test "wherever another command is killed, a waiting batch recovers the store" wi
     expect answer("check").starts_with("ok")
     expect answer("counts 2") == "node 2: 1 out, 2 in, mixed\n"
   })
-}
-
-// Copies a backup over the store, as `cp backup/* db` does.
-fn restore(backup: [List<u8>?]) {
-  for index, name in file_names {
-    if backup[index] is some(contents) { write_file("db/{name}", contents) }
-  }
-}
-
-fn send(batch: HostProcess, lines: Str) {
-  batch.type_text(lines)
-  wait(1s)
 }
 
 test "whenever a backup was made, a waiting batch goes on with it once it's restored"
@@ -933,7 +884,7 @@ test "whatever fails, a batch that goes on after a checkpoint keeps what it answ
     with scenarios {
   // The blanks are more than one read takes in, so the two edges are synced separately.
   input = "add-edge 1 is 1\n{" ".repeat(5000)}add-edge 1 has 1\n"
-  scenarios.run(main, autostart: false, other_programs: eager_batch, () => {
+  with_programs(eager_batch, () => {
     _ = answer("init --crowded-at 3")
     _ = answer("add-node")
     outcome = simulate(() => run_command("", input, program: "eager"))
@@ -950,26 +901,6 @@ test "a reader that goes away ends the tool quietly" with scenarios {
     process = start_command("db check")
     process.close_output()
     expect process.wait_for_exit(1m) == 141 and process.stderr() == ""
-  })
-}
-
-// The program wrote these before nodes had names. Each has the sample graph, crowded at 5, and a
-// kill left most of the second in its journal.
-const closed_old_store = embed "../test/old_stores/closed/"
-const killed_old_store = embed "../test/old_stores/killed/"
-
-fn copy_old_store(was_killed: Bool) {
-  if was_killed {
-    for (name, contents) in killed_old_store { write_file("db/{name}", contents) }
-  } else {
-    for (name, contents) in closed_old_store { write_file("db/{name}", contents) }
-  }
-}
-
-fn with_old_store(was_killed: Bool, scene: fn()) {
-  scenarios.run(main, autostart: false, () => {
-    copy_old_store(was_killed)
-    scene()
   })
 }
 
@@ -1049,12 +980,6 @@ test "a word that can't be a name is a mistake" with scenarios {
 
     expect answer("counts +1") == answer("counts 001") and answer("nodes") == "1\n"
   })
-}
-
-fn expect_batch(lines: [Text], answers: [Text], exit_code: u8 = 0, error: Str = "") {
-  outcome = run_command("db batch", lines.join("\n") + "\n")
-  expect outcome.stdout == answers.join("\n") + "\n" and outcome.exit_code == exit_code
-  expect outcome.stderr.contains(error) and outcome.stderr.is_empty() == error.is_empty()
 }
 
 test "a graph is loaded, asked about and changed by name" with scenarios {
@@ -1200,7 +1125,7 @@ test "a backup brings back just the names that it had, even for a waiting batch"
 }
 
 test "a journal from before the first name doesn't pass for a restored backup" with scenarios {
-  scenarios.run(main, autostart: false, () => {
+  with_machine(() => {
     if each(false, true) {
       copy_old_store(was_killed: false)
     } else {
@@ -1220,8 +1145,6 @@ test "a journal from before the first name doesn't pass for a restored backup" w
   })
 }
 
-const name_state_commands: List<Text> = ["db check", "db nodes", "db neighbors ann"]
-
 test "whatever fails, an old store gets its first name completely or not at all" with scenarios {
   set_time_limit(120s)
   with_old_store(was_killed: false, () => {
@@ -1230,21 +1153,7 @@ test "whatever fails, an old store gets its first name completely or not at all"
       copy_old_store(was_killed: false)
     }
 
-    check_all_or_nothing(
-      "db name-node 2 ann",
-      reads: name_state_commands,
-      ignored_files: salted_files,
-    )
-  })
-}
-
-// With ann's, this name's five records fill the first row of buckets, so one more splits it.
-const long_name: Text = "b".repeat(80)
-
-fn with_named_store(scene: fn()) {
-  with_store("--crowded-at 2", () => {
-    _ = answer("add-edge ann knows {long_name} --create")
-    scene()
+    expect_all_or_nothing("db name-node 2 ann", reads: name_questions)
   })
 }
 
@@ -1259,7 +1168,7 @@ test "whatever fails, a change to the names is made completely or not at all" wi
   set_time_limit(120s)
   change = each(NameChange.all)
   with_named_store(() => {
-    check_all_or_nothing(change.arguments, reads: name_state_commands, ignored_files: salted_files)
+    expect_all_or_nothing(change.arguments, reads: name_questions)
   })
 }
 
@@ -1269,7 +1178,7 @@ test "two changes to the names at once act as if one ran after the other" (
 ) with scenarios {
   set_time_limit(120s)
   with_named_store(() => {
-    check_concurrent(first.arguments, second.arguments, reads: name_state_commands)
+    check_concurrent(first.arguments, second.arguments, reads: name_questions)
   })
 }
 
@@ -1412,7 +1321,7 @@ test "whatever fails, an edge has its old type or its new one, at both ends" wit
   command = each("retype-edge 1 hates", "retype-edge 3 knows")
   with_store("--crowded-at 5", () => {
     add_sample_graph()
-    check_all_or_nothing("db {command}", reads: state_commands, ignored_files: salted_files)
+    expect_all_or_nothing("db {command}", reads: graph_questions)
   })
 }
 
@@ -1426,7 +1335,7 @@ test "an edge of a store from before names can be given another type" with scena
 
 test "a store is made, loaded and changed, and then outlives a bad receipt but not a bad journal"
     with scenarios {
-  scenarios.run(main, autostart: false, () => {
+  with_machine(() => {
     expect run_command("db counts 1")
       == refused("there's no store in that folder. Make one with init")
     expect answer("init --crowded-at 3 --step-size 1") == ""
