@@ -1,11 +1,11 @@
 // These tests run the real main on a simulated machine.
 import server/scenarios {
-  CommandResult, HostProcess, check_concurrent, kill, power_loss, read_file_bytes, remove_file,
-  run_command, start_command, wait, write_file,
+  CommandResult, HostProcess, check_concurrent, kill, power_loss, read_file_bytes, run_command,
+  start_command, wait, write_file,
 }
 import tasks
 import ./helpers { file_names }
-import ./scenes/files { record_files, restore, store_files }
+import ./scenes/files { contents_of, harm, record_files, restore, store_files }
 import ./scenes/steps {
   add_sample_graph, answer, copy_old_store, expect_all_or_nothing, expect_batch, graph_questions,
   long_name, name_questions, neighbor_lines, refused, send, with_named_store, with_old_store,
@@ -96,22 +96,21 @@ test "a refused command changes nothing" with scenarios {
 }
 
 test "damage to any file is reported" with scenarios {
-  path = "db/{each("journal", "nodes", "edges", "groups", "types")}"
-  is_cut = each(true, false)
+  name = each("journal", "nodes", "edges", "groups", "types")
   with_store("--crowded-at 5", () => {
     add_sample_graph()
     expect answer("check") == "ok: 3 nodes, 4 edges, 2 groups\n"
 
-    var contents = read_file_bytes(path) else panic("init made it")
-    if is_cut { _ = contents.pop() } else { contents[30] ^= 1 }
-    write_file(path, contents)
+    size = contents_of(name).size
+    harm(name, each(:cut_to(size - 1), :flipped(30)))
+    before = contents_of(name)
     for command in ["check", "neighbors 1", "delete-node 1", "retype-edge 1 likes"] {
       outcome = run_command("db {command}")
       expect outcome.exit_code == 4 and outcome.stdout == ""
       expect outcome.stderr.starts_with("edges: the store is damaged: ")
     }
 
-    expect read_file_bytes(path) == contents
+    expect contents_of(name) == before
   })
 }
 
@@ -136,10 +135,7 @@ test "whichever record is damaged, a command reports it or gives the true answer
     ]
     answers = questions.map(question => answer(question))
 
-    var contents = read_file_bytes("db/{name}") else panic("init made it")
-    contents[32 * (number - 1) + 4 * word] ^= 1
-    write_file("db/{name}", contents)
-
+    harm(name, :flipped(32 * (number - 1) + 4 * word))
     message = "edges: the store is damaged: record {number} of the {name} file has a bad checksum\n"
     reported = CommandResult { exit_code: 4, stderr: message }
     expect run_command("db check") == reported
@@ -164,9 +160,7 @@ test "damage to the journal that a crash left is reported, and doesn't pass for 
     if is_power_cut { power_loss() } else { kill() }
     expect answer("check") == "ok: 2 nodes, 20 edges, 0 groups\n"
 
-    var contents = read_file_bytes("db/journal") else panic("init made it")
-    contents[contents.size * quarters / 4 - 1] ^= 1
-    write_file("db/journal", contents)
+    harm("journal", :flipped(contents_of("journal").size * quarters / 4 - 1))
     before = store_files()
     for command in ["check", "neighbors 1", "add-node"] {
       outcome = run_command("db {command}")
@@ -182,9 +176,9 @@ test "a journal that's older than the record files is reported, and they aren't 
     with scenarios {
   with_store("", () => {
     _ = answer("add-node")
-    older = read_file_bytes("db/journal") else panic("init made it")
+    older = contents_of("journal")
     for _ in 0..3 { _ = answer("add-node") }
-    write_file("db/journal", older)
+    harm("journal", :rewritten(older))
 
     before = store_files()
     message =
@@ -201,7 +195,7 @@ test "a store that has lost its journal or a record file is reported as damaged"
   name = each("journal", "nodes", "edges", "groups", "types", "names", "buckets")
   with_store("", () => {
     add_sample_graph()
-    remove_file("db/{name}")
+    harm(name, :removed)
     lost = if name == "journal" { "the journal" } else { "the {name} file" }
     expect run_command("db counts 1")
       == CommandResult { exit_code: 4, stderr: "edges: the store is damaged: {lost} is missing\n" }
@@ -631,7 +625,7 @@ test "whenever a backup was made, a waiting batch goes on with it once it's rest
     with scenarios {
   with_store("", () => {
     if each(false, true) { _ = answer("add-node") }
-    if each(false, true) and read_file_bytes("db/receipt") is not none { remove_file("db/receipt") }
+    if each(false, true) and read_file_bytes("db/receipt") is not none { harm("receipt", :removed) }
 
     batch = start_command("db batch")
     for _ in 0..each(0..=2) { send(batch, each("check\n", "add-node\n")) }
@@ -677,7 +671,7 @@ test "a batch whose store is removed while it waits exits with 3" with scenarios
   with_store("", () => {
     batch = start_command("db batch")
     send(batch, "add-node\n")
-    for name in file_names { remove_file("db/{name}") }
+    for name in file_names { harm(name, :removed) }
     send(batch, "add-node\n")
     expect batch.exit_code() == 3 and store_files().all(file => file is none)
   })
@@ -697,9 +691,7 @@ fn batch_that_has_checked() -> HostProcess {
 test "a batch exits with 4 if a record file was cut or has grown while it waited" with scenarios {
   with_store("", () => {
     batch = batch_that_has_checked()
-    var contents = read_file_bytes("db/edges") else panic("init made it")
-    if each(true, false) { contents.truncate(3200) } else { contents.grow_by(3200, 0) }
-    write_file("db/edges", contents)
+    harm("edges", each(:cut_to(3200), :grown_by(3200)))
 
     before = store_files()
     send(batch, each("check\n", "add-edge 1 c 2\n", "\n", "nonsense\n"))
@@ -711,9 +703,7 @@ test "a batch exits with 4 if a record file was cut or has grown while it waited
 test "a batch's check reports a record that was overwritten while it waited" with scenarios {
   with_store("", () => {
     batch = batch_that_has_checked()
-    var contents = read_file_bytes("db/edges") else panic("init made it")
-    contents[100] = 'X'
-    write_file("db/edges", contents)
+    harm("edges", :overwritten(100, ['X']))
 
     send(batch, "check\n")
     expect batch.exit_code() == 4 and batch.stderr() == run_command("db check").stderr
@@ -724,7 +714,7 @@ test "a batch writes a new receipt if the old one was removed while it waited" w
   with_store("", () => {
     batch = start_command("db batch")
     send(batch, "add-node\n")
-    remove_file("db/receipt")
+    harm("receipt", :removed)
     send(batch, "add-node\n")
     expect batch.stdout() == "1\n2\n" and read_file_bytes("db/receipt")?.size == 12
   })
@@ -741,26 +731,6 @@ test "after a wait, a batch's check counts the changes just before it, and keeps
     expect batch.stdout() == "4\n5\nok: 5 nodes, 5 edges, 2 groups\ndeleted edge 1\n"
     expect answer("check") == "ok: 5 nodes, 4 edges, 2 groups\n"
   })
-}
-
-type Mishap = cut | emptied | grown | overwritten | removed | swapped_for_copy | put_back
-
-// `older` is what the file held some changes ago.
-fn cause(mishap: Mishap, path: Str, older: [u8]) {
-  var contents = read_file_bytes(path) else panic("the store has every file")
-  match mishap {
-    :cut => _ = contents.pop()
-    :emptied => contents.clear()
-    :grown => contents.grow_by(each(32, 3200), 0)
-    :overwritten => {
-      at = each(0, contents.size * 3 / 4)
-      contents[at] ^= 1
-    }
-    :removed | :swapped_for_copy => remove_file(path)
-    :put_back => contents = copy older
-  }
-
-  if mishap is not :removed { write_file(path, contents) }
 }
 
 // Returns a batch that has every page in its cache, and perhaps some changes in the journal.
@@ -789,12 +759,23 @@ fn expect_same_as_new_command(batch: HostProcess, line: Str) {
 test "whatever befalls a file while a batch waits, its next line goes as a new command would"
     with scenarios {
   set_time_limit(120s)
-  (name, mishap) = (each(file_names), each(Mishap.all))
+  name = each(file_names)
   with_named_store(() => {
     _ = answer("name-node 2 bob")
-    older = read_file_bytes("db/{name}") else panic("the store has every file")
+    older = contents_of(name)
     batch = batch_with_full_cache()
-    cause(mishap, "db/{name}", older)
+    size = contents_of(name).size
+    harm(
+      name,
+      each(
+        :flipped(each(0, size * 3 / 4)),
+        :cut_to(each(size - 1, 0)),
+        :grown_by(each(32, 3200)),
+        :rewritten(older),
+        :swapped_for_copy,
+        :removed,
+      ),
+    )
 
     expect_same_as_new_command(batch, each("check", "neighbors 1", "add-edge 1 is 2"))
 
@@ -804,17 +785,12 @@ test "whatever befalls a file while a batch waits, its next line goes as a new c
   })
 }
 
-// A failing disk leaves a file's size and times as they were.
 test "wherever a bit has rotted, a batch's check gives a new command's verdict" with scenarios {
   (name, quarters) = (each(file_names), each(0..4))
   with_named_store(() => {
     _ = answer("name-node 2 bob")
     batch = batch_with_full_cache()
-    scenarios.main_host().edit_disk(disk => {
-      edit contents = disk.files["db/{name}"]
-      contents[contents.size * quarters / 4] ^= 1
-    })
-
+    harm(name, :rotted(contents_of(name).size * quarters / 4))
     expect_same_as_new_command(batch, "check")
   })
 }
@@ -849,7 +825,7 @@ test "a batch's check sees the lines before it, and an emptied file stops the ne
       ],
     )
 
-    write_file("db/edges", "")
+    harm("edges", :cut_to(0))
     message = "edges: the store is damaged: the edges file is too short\n"
     reported = CommandResult { exit_code: 4, stderr: message }
     expect run_command("db batch", "counts cy\n") == reported
@@ -1132,9 +1108,9 @@ test "a journal from before the first name doesn't pass for a restored backup" w
       for command in ["init", "add-node"] { _ = answer(command) }
     }
 
-    older = read_file_bytes("db/journal") else panic("the store has one")
+    older = contents_of("journal")
     _ = answer("name-node 1 ann")
-    write_file("db/journal", older)
+    harm("journal", :rewritten(older))
 
     before = store_files()
     for command in ["check", "nodes", "counts ann", "counts 1", "add-node ann"] {
@@ -1182,22 +1158,13 @@ test "two changes to the names at once act as if one ran after the other" (
   })
 }
 
-type Harm = flipped | zeroed | cut | removed
-
 test "damage to a name is reported, and doesn't pass for a name that's free" with scenarios {
   set_time_limit(120s)
   (file, number) = each(("nodes", 2), ("buckets", 1), ("names", each(2..=6)))
   with_named_store(() => {
-    var contents = read_file_bytes("db/{file}") else panic("init made it")
-    (harm, start) = (each(Harm.all), 32 * (number - 1))
-    match harm {
-      :flipped => contents[start + 20] ^= 1
-      :zeroed => contents[start..start + 32].fill(0)
-      :cut => contents.truncate(start)
-      :removed => remove_file("db/{file}")
-    }
+    (start, zeros) = (32 * (number - 1), List.filled(32, u8(0)))
+    harm(file, each(:flipped(start + 20), :overwritten(start, zeros), :cut_to(start), :removed))
 
-    if harm is not :removed { write_file("db/{file}", contents) }
     before = store_files()
     by_name = ["counts", "add-node", "name-node 1", "add-edge --create cy is"]
     by_number: List<Text> = [
@@ -1404,9 +1371,9 @@ test "a store is made, loaded and changed, and then outlives a bad receipt but n
       error: "line 7: ",
     )
 
-    write_file("db/receipt", "junk")
+    harm("receipt", :rewritten(copy "junk".bytes))
     expect answer("check") == "ok: 3 nodes, 3 edges, 2 groups\n"
-    write_file("db/journal", "junk")
+    harm("journal", :rewritten(copy "junk".bytes))
     outcome = run_command("db add-node")
     expect outcome.exit_code == 4 and outcome.stdout == "" and outcome.stderr.contains("damaged")
   })
