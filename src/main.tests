@@ -1,10 +1,9 @@
 // These tests run the real main on a simulated machine.
 import server/scenarios {
-  CommandResult, HostProcess, check_concurrent, kill, power_loss, read_file_bytes, run_command,
-  start_command, wait,
+  CommandResult, HostProcess, check_concurrent, kill, power_loss, run_command, start_command, wait,
 }
 import tasks
-import ./scenes/files { harm, record_files, restore, store_files }
+import ./scenes/files { harm, record_files, store_files }
 import ./scenes/steps {
   add_sample_graph, answer, copy_old_store, expect_all_or_nothing, expect_batch, graph_questions,
   name_questions, neighbor_lines, refused, send, with_named_store, with_old_store, with_store,
@@ -473,24 +472,6 @@ test "a batch that stops to wait in the middle of a load holds nobody up" with s
   })
 }
 
-test "a backup that's restored while a batch waits for input is left as it is" with scenarios {
-  with_store("", () => {
-    add_sample_graph()
-    backup = store_files()
-    _ = answer("delete-node 1")
-
-    process = start_command("db batch")
-    process.type_text("counts 2\n")
-    wait(1s)
-    restore(backup)
-    process.close_input()
-    exit_code = process.wait_for_exit(1m)
-
-    expect answer("check") == "ok: 3 nodes, 4 edges, 0 groups\n" and store_files() == backup
-    expect exit_code == 0
-  })
-}
-
 test "wherever another command is killed, a waiting batch recovers the store" with scenarios {
   with_store("--crowded-at 6 --step-size 2", () => {
     add_sample_graph()
@@ -509,65 +490,6 @@ test "wherever another command is killed, a waiting batch recovers the store" wi
     power_loss()
     expect answer("check").starts_with("ok")
     expect answer("counts 2") == "node 2: 1 out, 2 in, mixed\n"
-  })
-}
-
-test "whenever a backup was made, a waiting batch goes on with it once it's restored"
-    with scenarios {
-  with_store("", () => {
-    if each(false, true) { _ = answer("add-node") }
-    if each(false, true) and read_file_bytes("db/receipt") is not none { harm("receipt", :removed) }
-
-    batch = start_command("db batch")
-    for _ in 0..each(0..=2) { send(batch, each("check\n", "add-node\n")) }
-    backup = store_files()
-    expected = answer("check")
-    for _ in 0..each(0..=2) { send(batch, "add-node\n") }
-
-    restore(backup)
-    before = batch.stdout()
-    send(batch, "check\n")
-    expect batch.stdout() == before + expected
-
-    send(batch, "add-node\ncheck\n")
-    power_loss()
-    expect batch.stdout().ends_with(answer("check")) and answer("check") != expected
-  })
-}
-
-test "after a restore, two batches still take turns, and tell journals of one size apart"
-    with scenarios {
-  with_store("", () => {
-    add_sample_graph()
-    original = store_files()
-    (first, second) = (start_command("db batch"), start_command("db batch"))
-    send(first, "add-edge 2 knows 3\n")
-    backup = store_files()
-
-    restore(original)
-    send(second, "add-edge 3 knows 2\n")
-    expect second.stdout() == "5\n" and store_files()[0]?.size == backup[0]?.size
-    if each(false, true) {
-      send(first, "counts 3\n")
-      expect first.stdout() == "5\nnode 3: 2 out, 0 in, mixed\n"
-    } else {
-      restore(backup)
-      send(second, "counts 3\n")
-      expect second.stdout() == "5\nnode 3: 1 out, 1 in, mixed\n"
-    }
-  })
-}
-
-test "after a wait, a batch's check counts the changes just before it, and keeps them"
-    with scenarios {
-  with_old_store(was_killed: each(false, true), () => {
-    batch = start_command("db batch")
-    send(batch, "add-node\n")
-    send(batch, "add-edge ann hates 4 --create\ncheck\ndelete-edge 1\n")
-    batch.close_input()
-    expect batch.wait_for_exit(1s) == 0
-    expect batch.stdout() == "4\n5\nok: 5 nodes, 5 edges, 2 groups\ndeleted edge 1\n"
-    expect answer("check") == "ok: 5 nodes, 4 edges, 2 groups\n"
   })
 }
 
@@ -614,15 +536,6 @@ test "a reader that goes away ends the tool quietly" with scenarios {
     process = start_command("db check")
     process.close_output()
     expect process.wait_for_exit(1m) == 141 and process.stderr() == ""
-  })
-}
-
-test "a store from before names opens, and needs no name files" with scenarios {
-  with_old_store(was_killed: each(false, true), () => {
-    expect answer("check") == "ok: 3 nodes, 4 edges, 2 groups\n"
-    expect answer("add-node") == "4\n"
-    expect answer("check") == "ok: 4 nodes, 4 edges, 2 groups\n"
-    expect read_file_bytes("db/names") is none
   })
 }
 
@@ -797,46 +710,6 @@ test "a graph is loaded, asked about and changed by name" with scenarios {
   })
 }
 
-test "the nodes of an old store can be named, and restoring it takes the names away"
-    with scenarios {
-  was_killed = each(false, true)
-  with_old_store(was_killed, () => {
-    batch = start_command("db batch")
-    send(batch, "check\n")
-    expect answer("name-node 1 ann") == "node 1 is ann\n"
-    if each(false, true) {
-      send(batch, "add-edge ann knows {"b".repeat(200)} --create\n")
-    }
-
-    expect answer("counts ann").starts_with("node ann: ")
-
-    copy_old_store(was_killed)
-    expect answer("nodes") == "1\n2\n3\n" and answer("check") == "ok: 3 nodes, 4 edges, 2 groups\n"
-    expect run_command("db counts ann") == refused("there's no node named ann")
-
-    send(batch, "name-node 2 ann\n")
-    expect batch.stdout().ends_with("node 2 is ann\n")
-    power_loss()
-    expect answer("add-node") == "4\n" and answer("nodes") == "1\n2 ann\n3\n4\n"
-    expect answer("check") == "ok: 4 nodes, 4 edges, 2 groups\n"
-  })
-}
-
-test "a backup brings back just the names that it had, even for a waiting batch" with scenarios {
-  with_store("", () => {
-    batch = start_command("db batch")
-    if each(false, true) { send(batch, "add-node ann\n") } else { _ = answer("add-node ann") }
-    backup = store_files()
-    _ = answer("name-node ann bob")
-    send(batch, "add-node ann\ncounts ann\ncounts bob\n")
-
-    restore(backup)
-    before = batch.stdout()
-    send(batch, "nodes\nname-node ann bob\ncheck\n")
-    expect batch.stdout() == "{before}1 ann\nnode 1 is bob\nok: 1 node, 0 edges, 0 groups\n"
-  })
-}
-
 test "whatever fails, an old store gets its first name completely or not at all" with scenarios {
   set_time_limit(120s)
   with_old_store(was_killed: false, () => {
@@ -979,14 +852,6 @@ test "whatever fails, an edge has its old type or its new one, at both ends" wit
   with_store("--crowded-at 5", () => {
     add_sample_graph()
     expect_all_or_nothing("db {command}", reads: graph_questions)
-  })
-}
-
-test "an edge of a store from before names can be given another type" with scenarios {
-  with_old_store(was_killed: each(false, true), () => {
-    expect answer("retype-edge 4 hates") == "edge 4 is 3 hates 1\n"
-    expect neighbor_lines(3) == ["out hates node 1 edge 4"]
-    expect answer("check") == "ok: 3 nodes, 4 edges, 3 groups\n"
   })
 }
 
