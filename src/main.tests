@@ -1,12 +1,10 @@
 // These tests run the real main on a simulated machine.
-import server/scenarios {
-  CommandResult, HostProcess, check_concurrent, kill, power_loss, run_command, start_command, wait,
-}
-import tasks
+import server/scenarios { CommandResult, power_loss, run_command, start_command }
 import ./scenes/files { harm, record_files, store_files }
 import ./scenes/steps {
-  add_sample_graph, answer, copy_old_store, expect_all_or_nothing, expect_batch, graph_questions,
-  name_questions, neighbor_lines, refused, send, with_named_store, with_old_store, with_store,
+  NameChange, add_sample_graph, answer, copy_old_store, expect_all_or_nothing, expect_batch,
+  graph_questions, name_questions, neighbor_lines, refused, send, with_named_store, with_old_store,
+  with_store,
 }
 
 pub fn with_machine(scene: fn()) { scenarios.run(main, autostart: false, scene) }
@@ -142,25 +140,6 @@ test "whatever fails while a node is regrouped, its edges stay at both ends" wit
   })
 }
 
-table Concurrent | arguments: Str {
-  add_edge       | "db add-edge 1 hates 2"
-  retype_edge    | "db retype-edge 1 hates"
-  delete_edge    | "db delete-edge 1"
-  delete_node    | "db delete-node 2"
-  read           | "db neighbors 1"
-}
-
-test "two commands at once act as if one ran after the other" (
-  first: Concurrent,
-  second: Concurrent,
-) with scenarios {
-  set_time_limit(120s)
-  with_store("--crowded-at 6", () => {
-    add_sample_graph()
-    check_concurrent(first.arguments, second.arguments, reads: graph_questions)
-  })
-}
-
 test "a batch answers each line, and later lines see the earlier ones" with scenarios {
   with_store("", () => {
     input = "add-node\n\n  add-edge 1 is 1\r\nneighbors 1 --direction in\ndelete-edge 1\n"
@@ -234,241 +213,6 @@ test "wherever its input is cut, a batch does just what the whole lines ask" wit
     expect run_command("db batch", input)
       == if is_rest_blank { expected } else { cut_off(line_number, expected.stdout) }
     expect answer("check") == run_command("other check").stdout
-  })
-}
-
-test "a batch takes no lock until it has input, and answers before it waits for more"
-    with scenarios {
-  with_store("", () => {
-    process = start_command("db batch")
-    wait(1s)
-    expect answer("add-node") == "1\n"
-
-    process.type_text("add-node\nadd-")
-    wait(1s)
-    expect process.stdout() == "2\n"
-    power_loss()
-    expect answer("check") == "ok: 2 nodes, 0 edges, 0 groups\n"
-  })
-}
-
-type Small = Int where 1 <= it <= 4
-
-type Line =
-  | add_node
-  | delete_node(Small)
-  | add_edge(Small, Small, Small)
-  | retype_edge(Small, Small)
-  | delete_edge(Small)
-  | neighbors(Small)
-  | counts(Small)
-  | name_node(Small, Small)
-  | create_edge(Small, Small)
-  | delete_named(Small)
-
-fn Line.words(self) -> Text {
-  match self {
-    :add_node => "add-node"
-    :delete_node(node) => "delete-node {node}"
-    :add_edge(source, type_number, target) => "add-edge {source} type{type_number} {target}"
-    :retype_edge(edge, type_number) => "retype-edge {edge} type{type_number}"
-    :delete_edge(edge) => "delete-edge {edge}"
-    :neighbors(node) => "neighbors {node}"
-    :counts(node) => "counts {node}"
-    :name_node(node, name) => "name-node {node} name{name}"
-    :create_edge(source, target) => "add-edge name{source} type1 name{target} --create"
-    :delete_named(name) => "delete-node name{name}"
-  }
-}
-
-// A batch that's kept open. It has been sent `line`, and waits for its newline.
-type OpenBatch { process: HostProcess, line: Text = "", answers: Text = "" }
-
-fn OpenBatch.new() -> OpenBatch { OpenBatch { process: start_command("db batch") } }
-
-fn OpenBatch.begin_line(edit self, line: Line) {
-  if not @line.is_empty() { @finish_line() }
-  @line = line.words()
-  @process.type_text(@line)
-}
-
-// The store in the folder model gets each line as a command of its own, with nothing else running.
-fn OpenBatch.finish_line(edit self) {
-  expected = if @line.is_empty() { CommandResult {} } else { run_command("model {@line}") }
-  @answers.add(expected.stdout)
-  @line.clear()
-  @process.type_text("\n")
-  wait(1s)
-  expect @process.stdout() == @answers
-  expect @process.exit_code() == if expected.exit_code == 0 { none } else { expected.exit_code }
-  if expected.exit_code != 0 { self = OpenBatch() }
-}
-
-type Which = Int where 0 <= it <= 1
-type Step = command(Line) | send(Which, Line) | begin(Which, Line) | kill(Which)
-type Steps = List<Step> where it.size <= 16
-
-test "commands and waiting batches take turns a line at a time, and none waits over a second" (
-  steps: Steps,
-) with scenarios {
-  set_time_limit(120s)
-  with_store("--crowded-at 3 --step-size 1", () => {
-    expect run_command("model init --crowded-at 3 --step-size 1") == CommandResult {}
-    var batches = [OpenBatch(), OpenBatch()]
-    for which in [0, 1, 0, 1] {
-      batches[which].begin_line(:add_node)
-      batches[which].finish_line()
-    }
-
-    for step in steps {
-      match step {
-        :command(line) => {
-          expected = run_command("model {line.words()}")
-          process = start_command("db {line.words()}")
-          expect process.wait_for_exit(1s) == expected.exit_code
-          expect process.stdout() == expected.stdout
-        }
-        :send(which, line) => {
-          batches[which].begin_line(line)
-          batches[which].finish_line()
-        }
-        :begin(which, line) => batches[which].begin_line(line)
-        :kill(which) => {
-          batches[which].process.signal(:kill)
-          batches[which] = OpenBatch()
-        }
-      }
-    }
-
-    for edit batch in batches {
-      batch.finish_line()
-      batch.process.close_input()
-      expect batch.process.wait_for_exit(1s) == 0
-    }
-
-    power_loss()
-    for question in ["check", "nodes", "neighbors 1", "neighbors 2", "neighbors 3", "neighbors 4"] {
-      expect run_command("db {question}") == run_command("model {question}")
-    }
-  })
-}
-
-// Stands for `flock db sleep 2`.
-fn hold_lock(_name: Str) -> u8 {
-  _lock = io.lock("db/") catch _ { return 1 }
-  _ = tasks.sleep(2s)
-  0
-}
-
-// Runs a scene on a store that has one node, and in which the program flock can be started.
-fn with_flock(scene: fn()) {
-  with_programs(hold_lock, () => {
-    for command in ["init", "add-node"] { _ = answer(command) }
-    scene()
-  })
-}
-
-fn start_and_wait(arguments: Str, program: Str = "main") -> HostProcess {
-  process = start_command(arguments, program: program)
-  wait(200ms)
-  process
-}
-
-test "a reader goes after a waiting writer, though another reader was waiting first"
-    with scenarios {
-  with_flock(() => {
-    _ = start_and_wait("", program: "flock")
-    first = start_and_wait("db counts 1")
-    _ = start_and_wait("db add-edge 1 a 1")
-    expect answer("counts 1") == "node 1: 1 out, 1 in, mixed\n"
-    expect first.stdout() == "node 1: 0 out, 0 in, mixed\n"
-  })
-}
-
-type Arrival = reader | writer | new_batch | waiting_batch | killed_reader | killed_writer
-
-test "whoever arrives while the store is locked, they go in the order that they came"
-    with scenarios {
-  set_time_limit(120s)
-  arrivals: List<Arrival> = [each(Arrival.all), each(Arrival.all), each(Arrival.all), :reader]
-  with_flock(() => {
-    // These have had a turn, so each finds at its next whether another writer has been there.
-    var batches = arrivals.filter(it => it is :waiting_batch).map(_ => start_command("db batch"))
-    for batch in batches { send(batch, "\n") }
-    _ = start_command("", program: "flock")
-    wait(1900ms)
-
-    var expected = List<(HostProcess, Text)>(), edge_count = 0
-    for arrival in arrivals {
-      process = match arrival {
-        :reader | :killed_reader => start_command("db counts 1")
-        :writer | :killed_writer => start_command("db add-edge 1 a 1")
-        :new_batch => start_command("db batch")
-        :waiting_batch => batches.pop() else panic("there's one for each")
-      }
-
-      if arrival is :new_batch | :waiting_batch { process.type_text("add-edge 1 a 1\n") }
-      wait(10ms)
-      match arrival {
-        :killed_reader | :killed_writer => process.signal(:kill)
-        :reader => expected.push((process, "node 1: {edge_count} out, {edge_count} in, mixed\n"))
-        :writer | :new_batch | :waiting_batch => {
-          edge_count += 1
-          expected.push((process, "{edge_count}\n"))
-        }
-      }
-    }
-
-    wait(1s)
-    for (process, printed) in expected { expect process.stdout() == printed }
-  })
-}
-
-// Takes one turn of 300 ms after another, and prints how many milliseconds it waited for each.
-fn keep_taking_turns(name: Str) -> u8 {
-  loop {
-    start = Clock.monotonic()
-    access: turns.Access = if name == "reader" { :read_only } else { :writable }
-    turn = turns.Turn.wait("db", access) catch _ { return 1 }
-    _ = store.Store.open(turn, store.Tuning {}) catch _ { return 1 }
-    Console.print("{(Clock.monotonic() - start).ms()}")
-    _ = tasks.sleep(300ms)
-  }
-}
-
-// The blanks make it 150 reads long, and each read's lines are synced separately.
-fn time_load() -> Duration {
-  start = Clock.monotonic()
-  expect run_command("db batch", "add-node{" ".repeat(1 << 16)}\n".repeat(150)).exit_code == 0
-  Clock.monotonic() - start
-}
-
-test "whoever keeps asking for the store, a load gets most of the time, and they get their turns"
-    with scenarios {
-  set_time_limit(120s)
-  others: List<Text> = each(["reader"], ["reader", "reader", "reader"], ["writer"])
-  with_programs(keep_taking_turns, () => {
-    _ = answer("init")
-    scenarios.set_disk_fault(:slow(10ms))
-    alone = time_load()
-
-    processes = others.map(name => start_and_wait("", program: name))
-    expect time_load() <= alone * 3
-    wait(1s)
-    for process in processes {
-      expect process.exit_code() is none
-      expect process.stdout().lines().all(line => line.to_int() is some(ms) and ms <= 2000)
-      process.signal(:kill)
-    }
-  })
-}
-
-test "a batch that stops to wait in the middle of a load holds nobody up" with scenarios {
-  with_store("", () => {
-    batch = start_command("db batch")
-    batch.type_text("add-node\n".repeat(1000))
-    wait(each(100ms, 1m))
-    expect start_command("db {each("check", "add-node")}").wait_for_exit(100ms) == 0
   })
 }
 
@@ -722,28 +466,11 @@ test "whatever fails, an old store gets its first name completely or not at all"
   })
 }
 
-table NameChange | arguments: Str {
-  add_node       | "db add-node cy"
-  rename         | "db name-node 1 cy"
-  delete_node    | "db delete-node ann"
-  create_edge    | "db add-edge cy likes di --create"
-}
-
 test "whatever fails, a change to the names is made completely or not at all" with scenarios {
   set_time_limit(120s)
   change = each(NameChange.all)
   with_named_store(() => {
     expect_all_or_nothing(change.arguments, reads: name_questions)
-  })
-}
-
-test "two changes to the names at once act as if one ran after the other" (
-  first: NameChange,
-  second: NameChange,
-) with scenarios {
-  set_time_limit(120s)
-  with_named_store(() => {
-    check_concurrent(first.arguments, second.arguments, reads: name_questions)
   })
 }
 

@@ -76,6 +76,14 @@ pub fn with_named_store(scene: fn()) {
   })
 }
 
+// Each kind of change to the names of that store.
+pub table NameChange | arguments: Str {
+  add_node           | "db add-node cy"
+  rename             | "db name-node 1 cy"
+  delete_node        | "db delete-node ann"
+  create_edge        | "db add-edge cy likes di --create"
+}
+
 // The program wrote these before nodes had names. Each has the sample graph, crowded at 5, and a
 // kill left most of the second in its journal.
 const closed_old_store = embed "../../test/old_stores/closed/"
