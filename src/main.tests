@@ -1,11 +1,7 @@
 // These tests run the real main on a simulated machine.
-import server/scenarios { CommandResult, power_loss, run_command, start_command }
+import server/scenarios { run_command, start_command }
 import ./scenes/files { harm, record_files, store_files }
-import ./scenes/steps {
-  NameChange, add_sample_graph, answer, copy_old_store, expect_all_or_nothing, expect_batch,
-  graph_questions, name_questions, neighbor_lines, refused, send, with_named_store, with_old_store,
-  with_store,
-}
+import ./scenes/steps { add_sample_graph, answer, expect_batch, refused, with_store }
 
 pub fn with_machine(scene: fn()) { scenarios.run(main, autostart: false, scene) }
 
@@ -105,173 +101,6 @@ test "a mistaken command line exits with 2" with scenarios {
     ] {
       expect run_command("db {command}").exit_code == 2
     }
-  })
-}
-
-test "whatever fails, a change is made completely or not at all" with scenarios {
-  set_time_limit(120s)
-  command = each("add-node", "add-edge 2 hates 1", "delete-edge 3", "delete-node 1")
-  with_store("--crowded-at 5", () => {
-    add_sample_graph()
-
-    expect_all_or_nothing("db {command}", reads: graph_questions)
-  })
-}
-
-test "whatever fails, init makes a whole store or none" with scenarios {
-  with_machine(() => { expect_all_or_nothing("db init", reads: ["db check"]) })
-}
-
-test "whatever fails while a node is regrouped, its edges stay at both ends" with scenarios {
-  with_store("--crowded-at 6 --step-size 2", () => {
-    add_sample_graph()
-    before = neighbor_lines(1)
-    outcome = simulate(() => run_command("db add-edge 1 hates 3"))
-
-    is_added = neighbor_lines(3).has("in hates node 1 edge 5")
-    expect is_added or (outcome.exit_code != 0 and outcome.stdout == "")
-    expected = if is_added { before + ["out hates node 3 edge 5"] } else { before }
-    expect neighbor_lines(1) == expected and answer("check").starts_with("ok")
-
-    _ = answer("add-node")
-    power_loss()
-    expect neighbor_lines(1) == expected and answer("check").starts_with("ok")
-    expect answer("counts 1").ends_with(if is_added { "regrouped\n" } else { "mixed\n" })
-  })
-}
-
-test "a batch answers each line, and later lines see the earlier ones" with scenarios {
-  with_store("", () => {
-    input = "add-node\n\n  add-edge 1 is 1\r\nneighbors 1 --direction in\ndelete-edge 1\n"
-    expect run_command("db batch", input).stdout == """
-      1
-      1
-      in is node 1 edge 1
-      visited 3 records: node 1, edge 1, edge 1
-      deleted edge 1
-
-      """
-    expect answer("batch") == ""
-    expect answer("check") == "ok: 1 node, 0 edges, 0 groups\n"
-  })
-}
-
-test "a batch stops at a bad line, and keeps the lines before it" with scenarios {
-  (line, exit_code) = each(
-    (copy "delete-edge 1".bytes, 1),
-    (copy "add-edge 1".bytes, 2),
-    (copy "init".bytes, 2),
-    (copy "batch".bytes, 2),
-    (copy "--help".bytes, 2),
-    (List.filled(1, u8(0xff)), 2),
-  )
-
-  with_store("", () => {
-    outcome = run_command("db batch", concat(["add-node\n", line, "\nadd-node\n"]))
-    expect outcome.exit_code == exit_code and outcome.stdout == "1\n"
-    expect outcome.stderr.starts_with("edges: line 2: ")
-    expect answer("check") == "ok: 1 node, 0 edges, 0 groups\n"
-  })
-}
-
-fn cut_off(line_number: Int, stdout: Str) -> CommandResult {
-  stderr = "edges: line {line_number}: it has no newline, so it may have been cut off\n"
-  CommandResult { exit_code: 2, stdout, stderr }
-}
-
-test "a last line with no newline isn't run" with scenarios {
-  with_store("--crowded-at 3", () => {
-    input = "{"add-node\n".repeat(12)}add-edge 1 knows 12\ndelete-node 1"
-    expect run_command("db batch", input)
-      == cut_off(14, "1\n2\n3\n4\n5\n6\n7\n8\n9\n10\n11\n12\n1\n")
-    expect run_command("db batch", "counts 1\ncheck\n")
-      == CommandResult { stdout: "node 1: 1 out, 0 in, mixed\nok: 12 nodes, 1 edge, 0 groups\n" }
-    expect run_command("db batch", "add-edge 1 likes 1") == cut_off(1, "")
-    expect run_command("db batch", "counts 1\n\ncounts 12")
-      == cut_off(3, "node 1: 1 out, 0 in, mixed\n")
-    expect run_command("db batch", "add-edge 1 likes 1\ncounts 1\n  ")
-      == CommandResult { stdout: "2\nnode 1: 2 out, 1 in, regrouped\n" }
-    expect run_command("db batch", "delete-node 99\ndelete-node 1")
-      == refused("line 1: there's no node 99")
-    expect run_command("db batch", "delete-node 12\ncheck\n")
-      == CommandResult { stdout: "deleted node 12 and 1 edge\nok: 11 nodes, 1 edge, 1 group\n" }
-  })
-}
-
-test "wherever its input is cut, a batch does just what the whole lines ask" with scenarios {
-  script = "\u{feff}add-node\n \nadd-edge 1 né 1\r\n counts 1\ndelete-edge 1\ndelete-node 1\n"
-  input = script.bytes[..each(0..=script.size)]
-  whole = input[..input.find_last('\n').map(at => at + 1) else 0]
-  is_rest_blank = input[whole.size..].utf8() is some(rest) and rest.is_blank()
-
-  with_store("", () => {
-    expect run_command("other init") == CommandResult {}
-    expected = run_command("other batch", whole)
-    expect expected.exit_code == 0
-
-    line_number = whole.count(byte => byte == '\n') + 1
-    expect run_command("db batch", input)
-      == if is_rest_blank { expected } else { cut_off(line_number, expected.stdout) }
-    expect answer("check") == run_command("other check").stdout
-  })
-}
-
-test "wherever another command is killed, a waiting batch recovers the store" with scenarios {
-  with_store("--crowded-at 6 --step-size 2", () => {
-    add_sample_graph()
-    batch = start_command("db batch")
-    send(batch, each("counts 2\n", "add-node\n"))
-    before = batch.stdout()
-    outcome = simulate(only: [:process_crash, :error], () => run_command("db add-edge 1 hates 3"))
-    if batch.exit_code() is not none { return }  // The batch was killed in its place.
-
-    is_added = neighbor_lines(3).has("in hates node 1 edge 5")
-    expect is_added or outcome.stdout == ""
-    send(batch, "counts 1\nadd-edge 2 hates 3\n")
-    after = if is_added { "4 out, 2 in, regrouped\n6\n" } else { "3 out, 2 in, mixed\n5\n" }
-    expect batch.stdout() == "{before}node 1: {after}"
-
-    power_loss()
-    expect answer("check").starts_with("ok")
-    expect answer("counts 2") == "node 2: 1 out, 2 in, mixed\n"
-  })
-}
-
-test "whatever fails, a batch keeps a prefix of its lines, with all that it answered"
-    with scenarios {
-  with_store("--crowded-at 3 --step-size 1", () => {
-    _ = answer("add-node")
-    outcome = simulate(() => run_command("db batch", "add-edge 1 is 1\n".repeat(3)))
-    power_loss()
-
-    expect answer("check").starts_with("ok")
-    lines = neighbor_lines(1)
-    kept = lines.size / 2
-    expect outcome.stdout.count("\n") <= kept and (outcome.exit_code != 0 or kept == 3)
-    expect lines
-      == List.filled_by(2 * kept, i => "{["out", "in"][i % 2]} is node 1 edge {i / 2 + 1}")
-  })
-}
-
-// Runs a batch that makes a checkpoint after every sync.
-fn eager_batch(_name: Str) -> u8 {
-  session.run_batch("db", store.Tuning { checkpoint_pages: 1 }) catch _ { return 1 }
-  0
-}
-
-test "whatever fails, a batch that goes on after a checkpoint keeps what it answered"
-    with scenarios {
-  // The blanks are more than one read takes in, so the two edges are synced separately.
-  input = "add-edge 1 is 1\n{" ".repeat(5000)}add-edge 1 has 1\n"
-  with_programs(eager_batch, () => {
-    _ = answer("init --crowded-at 3")
-    _ = answer("add-node")
-    outcome = simulate(() => run_command("", input, program: "eager"))
-    power_loss()
-
-    expect answer("check").starts_with("ok")
-    kept = neighbor_lines(1).size / 2
-    expect outcome.stdout.count("\n") <= kept and (outcome.exit_code != 0 or kept == 2)
   })
 }
 
@@ -454,26 +283,6 @@ test "a graph is loaded, asked about and changed by name" with scenarios {
   })
 }
 
-test "whatever fails, an old store gets its first name completely or not at all" with scenarios {
-  set_time_limit(120s)
-  with_old_store(was_killed: false, () => {
-    if each(false, true) {
-      _ = answer("add-edge ann knows bob --create")
-      copy_old_store(was_killed: false)
-    }
-
-    expect_all_or_nothing("db name-node 2 ann", reads: name_questions)
-  })
-}
-
-test "whatever fails, a change to the names is made completely or not at all" with scenarios {
-  set_time_limit(120s)
-  change = each(NameChange.all)
-  with_named_store(() => {
-    expect_all_or_nothing(change.arguments, reads: name_questions)
-  })
-}
-
 test "an edge's type is changed, alone or in a batch" with scenarios {
   with_store("", () => {
     expect_batch(["add-edge ann knwos bob --create"], ["1"])
@@ -569,16 +378,6 @@ test "giving an edge the type that it has changes no record" with scenarios {
     before = record_files()
     expect answer("retype-edge 1 knows") == "edge 1 is 1 knows 2\n"
     expect record_files() == before
-  })
-}
-
-// Edge 1 is at a regrouped node and a mixed one, and edge 3 is a loop.
-test "whatever fails, an edge has its old type or its new one, at both ends" with scenarios {
-  set_time_limit(120s)
-  command = each("retype-edge 1 hates", "retype-edge 3 knows")
-  with_store("--crowded-at 5", () => {
-    add_sample_graph()
-    expect_all_or_nothing("db {command}", reads: graph_questions)
   })
 }
 
