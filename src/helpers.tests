@@ -1,4 +1,5 @@
 // What the tests of several modules share. Each keeps its store in the folder db.
+import tasks
 import ./store { Store, Tuning }
 import ./turns { Access, Turn }
 
@@ -9,4 +10,12 @@ pub const file_names: List<Text> = [
 // The turn lasts only while the store is opened, so this suits a test with one command at a time.
 pub fn open_store(access: Access, tuning: Tuning = Tuning {}) -> Store {
   Store.open(Turn.wait("db", access), tuning)
+}
+
+// Returns how long a command that comes after `delay` has to wait for the store.
+pub fn wait_for_store(delay: Duration, access: Access) -> Duration {
+  _ = tasks.sleep(delay)
+  start = Clock.monotonic()
+  _ = open_store(access)
+  Clock.monotonic() - start
 }

@@ -1,6 +1,6 @@
 import system { FakeDisk, FakeLog, FakeStdin, FakeStdout }
 import tasks
-import ./helpers { open_store }
+import ./helpers { open_store, wait_for_store }
 import ./store { Settings }
 import ./turns
 
@@ -87,14 +87,6 @@ SlowReader is Stdout {
 }
 
 type Millis = Int where 0 <= it <= 3000
-
-// Returns how long a command that comes after `delay` has to wait for the store.
-fn wait_for_store(delay: Duration, access: turns.Access) -> Duration {
-  _ = tasks.sleep(delay)
-  start = Clock.monotonic()
-  _ = open_store(access)
-  Clock.monotonic() - start
-}
 
 test "however slowly a batch is fed or its answers are read, nobody else waits for that" (
   byte_gap: Millis,
