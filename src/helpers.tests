@@ -7,6 +7,8 @@ pub const file_names: List<Text> = [
   "journal", "receipt", "nodes", "edges", "groups", "types", "names", "buckets",
 ]
 
+pub fn all_files_but(name: Str) -> List<Text> { file_names.filter(it => it != name) }
+
 // The turn lasts only while the store is opened, so this suits a test with one command at a time.
 pub fn open_store(access: Access, tuning: Tuning = Tuning {}) -> Store {
   Store.open(Turn.wait("db", access), tuning)

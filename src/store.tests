@@ -1,7 +1,7 @@
 import sim
 import system { FakeDisk }
 import tasks
-import ./helpers { open_store }
+import ./helpers { all_files_but, open_store }
 
 with Fs, Disk, FileInfo, FileControl = FakeDisk.new()
 
@@ -95,7 +95,7 @@ test "a folder with no journal is either free for a new store, or a damaged one"
 
   io.remove("db/journal")
   var has_data_left = false
-  for name in ["receipt", "nodes", "edges", "groups", "types", "names", "buckets"] {
+  for name in all_files_but("journal") {
     match each("kept", "emptied", "removed") {
       "kept" => has_data_left = true
       "emptied" => io.save("db/{name}", "")
@@ -112,14 +112,24 @@ test "a folder with no journal is either free for a new store, or a damaged one"
   }
 }
 
+type Pair = [Table; 2]
+
 // Adds a record to each of two tables, and returns once that's durable.
-fn add_pair(edit saved: Int) {
+fn add_pair(edit saved: Int, pair: Pair = [:nodes, :edges]) {
   var store = open_store(:writable)
-  for table in [Table.nodes, Table.edges] { _ = store.insert(table, words_of(7)) }
+  if pair.has(:names) and not store.has_name_tables() { store.add_name_tables() }
+  for table in pair { _ = store.insert(table, words_of(7)) }
   store.commit()
   store.sync()
   saved += 1
   store.checkpoint()
+}
+
+// No pair is stored by half, none that was saved is lost, and there are no more than were tried.
+fn expect_whole_and_kept(saved: Int, most: Int, pair: Pair = [:nodes, :edges]) {
+  values = stored_values(pair[0])
+  expect values == stored_values(pair[1]) and values.all(value => value == 7)
+  expect saved <= values.size <= most
 }
 
 fn try_pairs(count: Int, edit saved: Int) {
@@ -132,7 +142,7 @@ type Runs = first | second | both
 
 // Makes two runs, and lets those in `faulty` fail. They have more faults than one simulation tries,
 // so the tests below take them in lots, which together leave none out.
-fn expect_whole_and_kept(faulty: Runs, only: [sim.FaultKind], except: [sim.FaultKind] = []) {
+fn simulate_two_runs(faulty: Runs, only: [sim.FaultKind], except: [sim.FaultKind] = []) {
   create("db", Settings {})
   var saved = 0
   if faulty is :second { add_pair(edit saved) }
@@ -140,34 +150,31 @@ fn expect_whole_and_kept(faulty: Runs, only: [sim.FaultKind], except: [sim.Fault
   if faulty is :first { try_pairs(1, edit saved) }
   add_pair(edit saved)
   Disk.restart(Sim.below(4))
-
-  nodes = stored_values(:nodes)
-  expect nodes == stored_values(:edges) and nodes.all(value => value == 7)
-  expect saved <= nodes.size <= 3
+  expect_whole_and_kept(saved, most: 3)
 }
 
 test "whatever fails, a transaction is whole, and a synced one is kept: an error in run 1" {
-  expect_whole_and_kept(:first, [:error])
+  simulate_two_runs(:first, [:error])
 }
 
 test "whatever fails, a transaction is whole, and a synced one is kept: an error in run 2" {
-  expect_whole_and_kept(:second, [:error])
+  simulate_two_runs(:second, [:error])
 }
 
 test "whatever fails, a transaction is whole, and a synced one is kept: an outage" {
-  expect_whole_and_kept(:both, [:outage])
+  simulate_two_runs(:both, [:outage])
 }
 
 test "whatever fails, a transaction is whole, and a synced one is kept: the rest in run 1" {
-  expect_whole_and_kept(:first, sim.FaultKind.all, except: [:error, :outage])
+  simulate_two_runs(:first, sim.FaultKind.all, except: [:error, :outage])
 }
 
 test "whatever fails, a transaction is whole, and a synced one is kept: the rest in run 2" {
-  expect_whole_and_kept(:second, sim.FaultKind.all, except: [:error, :outage])
+  simulate_two_runs(:second, sim.FaultKind.all, except: [:error, :outage])
 }
 
 // This has the faults in just one run, which may be the store's first or not.
-fn expect_one_run_whole_and_kept(is_first: Bool) {
+fn simulate_one_run(is_first: Bool) {
   create("db", Settings {})
   var saved = 0
   if not is_first { add_pair(edit saved) }
@@ -180,18 +187,15 @@ fn expect_one_run_whole_and_kept(is_first: Bool) {
 
   add_pair(edit saved)
   Disk.restart(Sim.below(4))
-
-  nodes = stored_values(:nodes)
-  expect nodes == stored_values(:edges) and nodes.all(value => value == 7)
-  expect saved <= nodes.size <= most
+  expect_whole_and_kept(saved, most)
 }
 
 test "whatever fails in a store's first run, a transaction is whole, and a synced one is kept" {
-  expect_one_run_whole_and_kept(is_first: true)
+  simulate_one_run(is_first: true)
 }
 
 test "whatever fails in one later run, a transaction is whole, and a synced one is kept" {
-  expect_one_run_whole_and_kept(is_first: false)
+  simulate_one_run(is_first: false)
 }
 
 test "a power cut at any moment leaves a transaction whole" {
@@ -202,10 +206,7 @@ test "a power cut at any moment leaves a transaction whole" {
   add_pair(edit saved) catch _ {}
   Disk.restart(each(0..8))
   add_pair(edit saved)
-
-  nodes = stored_values(:nodes)
-  expect nodes == stored_values(:edges) and nodes.all(value => value == 7)
-  expect saved <= nodes.size <= 3
+  expect_whole_and_kept(saved, most: 3)
 }
 
 // A checkpoint rewrites whole pages, so on such a disk it can spoil a record that it didn't change,
@@ -235,6 +236,11 @@ test "a power cut that garbles a write spoils only an older record, and that's r
 // What someone who takes no lock may do to a store that a writer has open.
 type Meddling = swap_folder | overwrite_all | swap_file(Text) | remove_file(Text)
 
+fn each_meddling() -> Meddling {
+  name = each(all_files_but("receipt"))
+  each(:swap_folder, :overwrite_all, :swap_file(name), :remove_file(name))
+}
+
 fn meddle(meddling: Meddling) {
   match meddling {
     :swap_folder => {
@@ -254,9 +260,7 @@ fn meddle(meddling: Meddling) {
 }
 
 test "a writer whose files have been replaced saves nothing more, and says so" {
-  name: Text = each("journal", "nodes", "edges", "groups", "types", "names", "buckets")
-  meddling: Meddling = each(:swap_folder, :overwrite_all, :swap_file(name), :remove_file(name))
-
+  meddling = each_meddling()
   create("other", Settings {})
   var other = Store.open(Turn.wait("other", :writable), Tuning {}), store = new_store()
   for table in Table.all { _ = other.insert(table, words_of(8)) }
@@ -286,9 +290,7 @@ test "a writer whose files have been replaced saves nothing more, and says so" {
 }
 
 test "a writer notices files that were replaced during a pause, or in the turn after it" {
-  name: Text = each("journal", "nodes", "edges", "groups", "types", "names", "buckets")
-  meddling: Meddling = each(:swap_folder, :overwrite_all, :swap_file(name), :remove_file(name))
-
+  meddling = each_meddling()
   create("other", Settings { step_size: 1 })
   var store = new_store()
   _ = store.insert(:nodes, words_of(7))
@@ -367,16 +369,6 @@ fn create_without_names() {
   for table in name_tables { io.remove(table_path("db", table)) }
 }
 
-fn add_name_pair(edit saved: Int) {
-  var store = open_store(:writable)
-  if not store.has_name_tables() { store.add_name_tables() }
-  for table in name_tables { _ = store.insert(table, words_of(7)) }
-  store.commit()
-  store.sync()
-  saved += 1
-  store.checkpoint()
-}
-
 test "wherever the power is cut, added name tables hold nothing that a restore left behind" {
   create_without_names()
   if each(false, true) {
@@ -386,15 +378,13 @@ test "wherever the power is cut, added name tables hold nothing that a restore l
   }
 
   expect stored_values(:names).is_empty()
+  pair: Pair = [:names, :buckets]
   var saved = 0
   Disk.power_loss_after = each(0..32)
-  add_name_pair(edit saved) catch _ {}
+  add_pair(edit saved, pair) catch _ {}
   Disk.restart(each(0..8))
-  add_name_pair(edit saved)
-
-  names = stored_values(:names)
-  expect names == stored_values(:buckets) and names.all(value => value == 7)
-  expect saved <= names.size <= 2
+  add_pair(edit saved, pair)
+  expect_whole_and_kept(saved, most: 2, pair)
 }
 
 test "a writer whose store has been replaced doesn't empty the new one's name files" {

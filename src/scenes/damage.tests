@@ -3,7 +3,7 @@ import server/scenarios {
   CommandResult, HostProcess, kill, power_loss, read_file_bytes, run_command, start_command, wait,
   write_file,
 }
-import ../helpers { file_names }
+import ../helpers { all_files_but, file_names }
 import ../main { with_machine }
 import ./files { contents_of, harm, record_files, store_files }
 import ./steps {
@@ -89,7 +89,7 @@ test "damage to a name is reported, and doesn't pass for a name that's free" wit
 }
 
 test "a store that has lost its journal or a record file is reported as damaged" with scenarios {
-  name = each("journal", "nodes", "edges", "groups", "types", "names", "buckets")
+  name = each(all_files_but("receipt"))
   with_store("", () => {
     add_sample_graph()
     harm(name, :removed)
