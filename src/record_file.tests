@@ -16,35 +16,59 @@ fn numbered_file(count: RecordCount) -> RecordFile {
   file
 }
 
-type Step = append(u32) | overwrite(u16, u32) | read(u16) | flush | reopen
+// Generated numbers are mostly small, so a record is picked from either end of the file.
+type Pick = from_start(u16) | from_end(u8)
+type Step = append(u32) | overwrite(Pick, u32) | read(Pick)
 
-test "a file with a tiny cache agrees with a plain list" (steps: List<Step>) {
-  // It starts one record short of its third page.
-  var file = numbered_file(255), model = List.filled_by(255, index => u32(index + 1))
-  for step in steps {
-    match step {
-      :append(value) => {
-        model.push(value)
-        file.put(model.size, words_of(value))
-      }
-      :overwrite(pick, value) => {
-        index = Int(pick) % model.size
-        model[index] = value
-        file.put(index + 1, words_of(value))
-      }
-      :read(pick) => {
-        index = Int(pick) % model.size
-        expect file.get(index + 1) == words_of(model[index])
-      }
-      :flush => file.flush()
-      :reopen => {
-        file.flush()
-        file = open(model.size)
-      }
+fn Pick.number(self, count: Int) -> Int {
+  match self {
+    :from_start(skipped) => Int(skipped) % count + 1
+    :from_end(skipped) => max(count - Int(skipped), 1)
+  }
+}
+
+// The model is a plain list of the records' values. It starts one record short of a third page.
+fn new_model() -> List<u32> { List.filled_by(255, index => u32(index + 1)) }
+
+fn take_step(edit file: RecordFile, edit model: List<u32>, step: Step, is_lazy: Bool) {
+  (number, value) = match step {
+    :append(value) => (model.size + 1, value)
+    :overwrite(pick, value) => (pick.number(model.size), value)
+    :read(pick) => {
+      picked = pick.number(model.size)
+      expect file.get(picked) == words_of(model[picked - 1])
+      return
     }
   }
 
+  if number > model.size { model.push(value) } else { model[number - 1] = value }
+  if is_lazy { file.put_lazily(number, words_of(value)) } else { file.put(number, words_of(value)) }
+}
+
+fn expect_agreement(edit file: RecordFile, model: [u32]) {
   for index, value in model { expect file.get(index + 1) == words_of(value) }
+}
+
+// Each round begins with a flush.
+data Round { is_reopened: Bool, steps: List<Step> }
+
+test "a file with a tiny cache agrees with a plain list" (rounds: List<Round>) {
+  var model = new_model(), file = numbered_file(model.size)
+  for round in rounds {
+    file.flush()
+    if round.is_reopened { file = open(model.size) }
+    for step in round.steps { take_step(edit file, edit model, step, is_lazy: false) }
+  }
+
+  expect_agreement(edit file, model)
+}
+
+test "lazy changes read back as others do, with a tiny cache" (steps: List<Step>) {
+  var model = new_model()
+  _ = numbered_file(model.size)
+  var file = open(model.size)
+  for step in steps { take_step(edit file, edit model, step, is_lazy: true) }
+  expect_agreement(edit file, model)
 }
 
 test "nothing reaches the file before a flush" {
@@ -52,32 +76,6 @@ test "nothing reaches the file before a flush" {
   before = Fs.files["things"]
   for number in 1..=301 { file.put(number, words_of(7)) }
   expect Fs.files["things"] == before and file.dirty_page_count == 3
-}
-
-type LazyStep = append(u32) | overwrite(u8, u32) | read(u8)
-
-test "lazy changes read back as others do, with a tiny cache" (steps: List<LazyStep>) {
-  _ = numbered_file(255)
-  var file = open(255), model = List.filled_by(255, index => u32(index + 1))
-  for step in steps {
-    match step {
-      :append(value) => {
-        model.push(value)
-        file.put_lazily(model.size, words_of(value))
-      }
-      :overwrite(back, value) => {
-        number = max(model.size - Int(back), 1)
-        model[number - 1] = value
-        file.put_lazily(number, words_of(value))
-      }
-      :read(back) => {
-        number = max(model.size - Int(back), 1)
-        expect file.get(number) == words_of(model[number - 1])
-      }
-    }
-  }
-
-  for index, value in model { expect file.get(index + 1) == words_of(value) }
 }
 
 test "a lazy change reads no page until it's needed" {
