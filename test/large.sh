@@ -1,10 +1,7 @@
 #!/bin/sh
 # Loads a million edges, which takes several checkpoints, and a fifth of them at one node.
 set -eu
-
-expect() {
-  [ "$1" = "$2" ] || { echo "expected '$2', but got '$1'"; exit 1; }
-}
+. "$(dirname "$0")/expect.sh"
 
 "$PROGRAM" db init
 awk 'BEGIN {

@@ -1,10 +1,7 @@
 #!/bin/sh
 # Runs the built program, $PROGRAM, with no standard output to print its answers to.
 set -u
-
-expect() {
-  [ "$1" = "$2" ] || { echo "expected '$2', but got '$1'"; exit 1; }
-}
+. "$(dirname "$0")/expect.sh"
 
 "$PROGRAM" done init
 "$PROGRAM" done add-node >&- 2> error

@@ -1,10 +1,7 @@
 #!/bin/sh
 # Runs the built program, $PROGRAM, with a million names, and with batches that race and are killed.
 set -eu
-
-expect() {
-  [ "$1" = "$2" ] || { echo "expected '$2', but got '$1'"; exit 1; }
-}
+. "$(dirname "$0")/expect.sh"
 
 # Prints lines that each add an edge between two new nodes.
 pairs() { seq "$1" | sed 's/.*/add-edge from-& needs to-& --create/'; }

@@ -1,10 +1,7 @@
 #!/bin/sh
 # Runs the built program, $PROGRAM, in pipelines that have the same store on both sides.
 set -eu
-
-expect() {
-  [ "$1" = "$2" ] || { echo "expected '$2', but got '$1'"; exit 1; }
-}
+. "$(dirname "$0")/expect.sh"
 
 edges() { timeout 30 "$PROGRAM" "$@"; }
 
