@@ -9,7 +9,7 @@ None.
 3. Once a node is regrouped, asking for one type of edge never walks the edges of another.
 4. Regrouping never loses, repeats or changes an edge, wherever it's interrupted.
 5. A change that I was told about is never lost, and one that was refused changes nothing. However commands and batches overlap, they act as if they had taken turns, a line at a time.
-6. Damage is reported. It's never given to me as an answer, and never passes for a name that no node has.
+6. A damaged record is reported. It's never given to me as an answer, and damage never passes for a name that no node has.
 7. A batch never runs a line that it didn't get whole.
 8. A batch that's only waiting never locks me out of my store.
 9. A name leads to exactly the node that has it, and no two nodes share one, even after a kill or when commands overlap.
