@@ -113,6 +113,7 @@ pub fn Graph.open(
   Graph { turn, linker }
 }
 
+// A parameter's default can't use `proof_only` itself.
 fn empty_snapshot() -> ProofOnly<Snapshot> {
   claim identical(result, Snapshot {})
 

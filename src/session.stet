@@ -75,7 +75,6 @@ pub fn run_batch(folder: Path, tuning: Tuning = Tuning {}) {
   batch.print_answers()
   while batch.stopped is none and wait_for_line(edit batch.input) {
     graph = batch.resume(between.into_pause()) catch NoStore(_) { fail io.error(folder, :changed) }
-
     between = batch.take_turn(graph)
     batch.print_answers()
   }
